@@ -1,7 +1,7 @@
 // A branch is a piece and all that hangs below it. It owns those pieces as values, so the tree
 // can't have a loop, and nothing in it can have two parents.
 import ./lever { Lever, Pivot, best_pivot }
-import ./specs { copies, is_balanced, listed, total_weight }
+import ./specs { branch_at, copies, is_balanced, listed, total_weight }
 
 // More pieces than this would be too small to pick up.
 pub const max_pieces = 48
@@ -87,6 +87,8 @@ pub fn Branch.has(self, wanted: Id) -> Bool {
 
 // Returns the branch that has this piece at its top, or a bare one if there's no such piece.
 pub fn Branch.find(self, id: Id) -> Branch {
+  claim result == branch_at(self, id)
+
   if @id() == id { return self }
   match self {
     :bare | :sandbag(_, _) => :bare

@@ -1,6 +1,6 @@
 // The words that the claims are written in. None of this runs, and it's kept apart from the code
 // that it judges, so that one slip can't change both.
-import ./branch { Branch, Hook, Piece }
+import ./branch { Branch, Hook, Id, Piece }
 
 // Every piece of a branch that hangs from `hook`, each with its own hook.
 pub spec fn listed(branch: Branch, hook: Hook) -> [Piece] {
@@ -57,4 +57,63 @@ pub spec fn is_balanced(branch: Branch) -> Bool {
       is_best and is_balanced(left) and is_balanced(right)
     }
   }
+}
+
+// Whether a branch that hangs from `here` has this piece, on the hook that the piece names.
+pub spec fn hangs(branch: Branch, here: Hook, piece: Piece) -> Bool {
+  claim result == listed(branch, here).has(piece)
+
+  match branch {
+    :bare => false
+    :sandbag(id, weight) => piece == Piece { id, kind: :sandbag(weight), hook: here }
+    :tower(id, tower, below) =>
+      piece == Piece { id, kind: :tower(tower), hook: here } or hangs(below, :under(id), piece)
+    :arm(id, _, left, right) => piece == Piece { id, kind: :arm, hook: here }
+      or hangs(left, :left_end(id), piece)
+      or hangs(right, :right_end(id), piece)
+  }
+}
+
+pub spec fn has_hook(branch: Branch, hook: Hook) -> Bool {
+  match branch {
+    :bare | :sandbag(_, _) => false
+    :tower(id, _, below) => hook == :under(id) or has_hook(below, hook)
+    :arm(id, _, left, right) => hook == :left_end(id)
+      or hook == :right_end(id)
+      or has_hook(left, hook)
+      or has_hook(right, hook)
+  }
+}
+
+// A piece and all that hangs below it.
+pub spec fn branch_at(tree: Branch, top: Int) -> Branch {
+  claim if copies(tree, top) == 0 { result is :bare } else { result.id() == top }
+
+  match tree {
+    :bare => :bare
+    :sandbag(id, _) => if id == top { tree } else { :bare }
+    :tower(id, _, below) => if id == top { tree } else { branch_at(below, top) }
+    :arm(id, _, left, right) => if id == top {
+      tree
+    } else if copies(left, top) > 0 {
+      branch_at(left, top)
+    } else {
+      branch_at(right, top)
+    }
+  }
+}
+
+// The tree has the whole of `branch`, hanging from `hook`.
+pub spec fn carries(tree: Branch, here: Hook, hook: Hook, branch: Branch) -> Bool {
+  every piece: Piece {
+    if hangs(branch, hook, piece) { hangs(tree, here, piece) }
+  }
+}
+
+// The whole of `branch` hangs from `hook`, or else from the spare arm, which hangs from `hook`.
+pub spec fn is_tied(tree: Branch, here: Hook, hook: Hook, branch: Branch, spare: Id?) -> Bool {
+  carries(tree, here, hook, branch)
+    or (spare is some(id)
+      and hangs(tree, here, Piece { id, kind: :arm, hook })
+      and carries(tree, here, :right_end(id), branch))
 }

@@ -1,0 +1,139 @@
+// The whole mobile, and every change that can be made to it.
+import ./branch { Branch, Hook, Id, Piece, SandWeight, max_pieces }
+import ./rigging { offers, replaced, tied }
+import ./specs { branch_at, copies, hangs, has_hook, is_balanced, is_tied, listed, total_weight }
+
+pub type Refusal =
+  | no_such_piece
+  | no_such_hook
+  | from_itself
+  | full
+  | not_a_sandbag
+  | not_a_spare_arm
+
+pub type Mobile { pub readonly root: Branch }
+  // No piece hangs in two places.
+  claim every id in 0..max_pieces { copies(@root, id) <= 1 }
+
+// This is none if the tree has a piece twice.
+pub fn Mobile.of(root: Branch) -> Mobile? {
+  claim if result is some(mobile) { mobile.root == root }
+
+  pieces = root.pieces(:balloon)
+  for id in 0..max_pieces {
+    invariant every earlier in 0..id { copies(root, earlier) <= 1 }
+
+    if pieces.count(piece => piece.id == id) > 1 { return none }
+  }
+
+  Mobile { root }
+}
+
+pub fn Mobile.pieces(self) -> List<Piece> {
+  claim result == listed(@root, :balloon)
+
+  @root.pieces(:balloon)
+}
+
+fn unused_id(root: Branch, from: Size = 0) -> Id? {
+  claim if result is some(id) { id >= from and copies(root, id) == 0 }
+  claim if result is none {
+    every id in from..max_pieces { copies(root, id) > 0 }
+  }
+
+  for id in from..max_pieces {
+    if not root.has(id) { return id }
+  }
+
+  none
+}
+
+spec fn is_full(root: Branch) -> Bool {
+  every id in 0..max_pieces { copies(root, id) > 0 }
+}
+
+// Hangs a piece, and all that's below it, from another hook.
+pub fn Mobile.move(edit self, top: Id, hook: Hook) {
+  spec before = old @root
+  spec moved = branch_at(before, top)
+  spec is_allowed = moved is not :bare
+    and (hook == :balloon or has_hook(before, hook))
+    and not has_hook(moved, hook)
+  claim if succeeds { is_allowed } else { not is_allowed or is_full(before) }
+  claim if fails { @root == before }
+  claim if succeeds {
+    any spare: Id? { is_tied(@root, :balloon, hook, moved, spare) }
+  }
+
+  // Nothing is lost on the way.
+  claim total_weight(@root) == total_weight(before)
+  claim every id: Int { copies(@root, id) >= copies(before, id) }
+
+  // No other piece changes hooks, but for one that has to make room.
+  claim every piece: Piece {
+    if hangs(before, :balloon, piece) and piece.id != top and piece.hook != hook {
+      hangs(@root, :balloon, piece)
+    }
+  }
+
+  branch = @root.find(top)
+  if branch is :bare { fail Refusal.no_such_piece }
+  if hook != :balloon and not offers(@root, hook) { fail Refusal.no_such_hook }
+  if offers(branch, hook) { fail Refusal.from_itself }
+  rest = replaced(@root, top, :bare)
+  @root = tied(rest, :balloon, hook, branch, unused_id(@root)) else fail Refusal.full
+}
+
+// Cuts a sandbag loose.
+pub fn Mobile.cut(edit self, id: Id) {
+  spec before = old @root
+  claim succeeds == (branch_at(before, id) is :sandbag(_, _))
+  claim if fails { @root == before } else { copies(@root, id) == 0 }
+  claim if branch_at(before, id) is :sandbag(_, weight) {
+    total_weight(@root) == total_weight(before) - weight
+  }
+
+  // Nothing else falls.
+  claim every piece: Piece {
+    if hangs(before, :balloon, piece) and piece.id != id { hangs(@root, :balloon, piece) }
+  }
+
+  if @root.find(id) is not :sandbag(_, _) { fail Refusal.not_a_sandbag }
+  @root = replaced(@root, id, :bare)
+}
+
+// Ties on a new sandbag, and returns its id.
+pub fn Mobile.add_sandbag(edit self, weight: SandWeight, hook: Hook) -> Id {
+  spec before = old @root
+  claim if fails { @root == before } else { total_weight(@root) == total_weight(before) + weight }
+  claim every id: Int { copies(@root, id) >= copies(before, id) }
+
+  if hook != :balloon and not offers(@root, hook) { fail Refusal.no_such_hook }
+  id = unused_id(@root) else fail Refusal.full
+  @root = tied(@root, :balloon, hook, :sandbag(id, weight), unused_id(@root, from: id + 1))
+    else fail Refusal.full
+  id
+}
+
+// Takes away an arm that has a bare end. What hung from its other end takes its place.
+pub fn Mobile.remove_arm(edit self, id: Id) {
+  spec before = old @root
+  claim succeeds
+    == (branch_at(before, id) is :arm(_, _, left, right) and (left is :bare or right is :bare))
+  claim if fails { @root == before } else { copies(@root, id) == 0 }
+  claim total_weight(@root) == total_weight(before)
+  claim every other: Int { other == id or copies(@root, other) == copies(before, other) }
+
+  match @root.find(id) {
+    :arm(_, _, :bare, rest) | :arm(_, _, rest, :bare) => @root = replaced(@root, id, rest)
+    else => fail Refusal.not_a_spare_arm
+  }
+}
+
+// Slides every pivot to where it levels its arm, or as near to that as the beads allow.
+pub fn Mobile.balance(edit self) {
+  claim is_balanced(@root)
+  claim listed(@root, :balloon) == listed(old @root, :balloon)
+
+  @root = @root.balanced()
+}

@@ -1,0 +1,88 @@
+// Taking a branch off a tree, and tying one on. mobile.stet decides when that's allowed.
+import ./branch { Branch, Hook, Id, Piece }
+import ./lever { middle }
+import ./specs { branch_at, copies, hangs, has_hook, is_tied, total_weight }
+
+// Whether the hook is on one of this branch's pieces.
+pub fn offers(tree: Branch, hook: Hook) -> Bool {
+  claim result == has_hook(tree, hook)
+
+  match tree {
+    :bare | :sandbag(_, _) => false
+    :tower(id, _, below) => hook == :under(id) or offers(below, hook)
+    :arm(id, _, left, right) =>
+      hook == :left_end(id) or hook == :right_end(id) or offers(left, hook) or offers(right, hook)
+  }
+}
+
+// Returns the tree with `new` in place of the branch that has `top` at its top.
+pub fn replaced(take tree: Branch, top: Id, take new: Branch) -> Branch {
+  proved require copies(tree, top) > 0
+  claim total_weight(result)
+    == total_weight(tree) - total_weight(branch_at(tree, top)) + total_weight(new)
+  claim every id: Int {
+    copies(result, id) == copies(tree, id) - copies(branch_at(tree, top), id) + copies(new, id)
+  }
+
+  claim every hook: Hook {
+    if has_hook(tree, hook) {
+      has_hook(result, hook) or has_hook(branch_at(tree, top), hook)
+    }
+  }
+
+  claim every here: Hook {
+    every piece: Piece {
+      if hangs(tree, here, piece) and piece.id != top {
+        hangs(result, here, piece) or hangs(branch_at(tree, top), :balloon, piece)
+      }
+    }
+  }
+
+  if tree.id() == top { return new }
+  match tree {
+    :bare | :sandbag(_, _) => tree
+    :tower(id, tower, below) => :tower(id, tower, replaced(below, top, new))
+    :arm(id, pivot, left, right) if left.has(top) =>
+      :arm(id, pivot, replaced(left, top, new), right)
+    :arm(id, pivot, left, right) => :arm(id, pivot, left, replaced(right, top, new))
+  }
+}
+
+// Returns a tree that hangs from `here`, with `new` tied to `hook`. If something hangs there
+// already, the two share a new arm, and the result is none if there's no spare id for that.
+pub fn tied(take tree: Branch, here: Hook, hook: Hook, take new: Branch, spare: Id?) -> Branch? {
+  proved require here == hook or has_hook(tree, hook)
+  claim result is not none or spare is none
+  claim if result is some(after) {
+    total_weight(after) == total_weight(tree) + total_weight(new)
+  }
+
+  claim if result is some(after) {
+    every id: Int {
+      0 <= copies(after, id) - copies(tree, id) - copies(new, id) <= Int(spare == id)
+    }
+  }
+
+  claim if result is some(after) {
+    every piece: Piece {
+      if hangs(tree, here, piece) and piece.hook != hook { hangs(after, here, piece) }
+    }
+  }
+
+  claim if result is some(after) { is_tied(after, here, hook, new, spare) }
+
+  if here == hook {
+    if tree is :bare { return new }
+    return Branch.arm(try spare, middle, tree, new)
+  }
+
+  match tree {
+    :bare | :sandbag(_, _) => tree
+    :tower(id, tower, below) =>
+      Branch.tower(id, tower, try tied(below, :under(id), hook, new, spare))
+    :arm(id, pivot, left, right) if hook == :left_end(id) or offers(left, hook) =>
+      Branch.arm(id, pivot, try tied(left, :left_end(id), hook, new, spare), right)
+    :arm(id, pivot, left, right) =>
+      Branch.arm(id, pivot, left, try tied(right, :right_end(id), hook, new, spare))
+  }
+}
