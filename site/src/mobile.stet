@@ -62,7 +62,7 @@ pub fn Mobile.move(edit self, top: Id, hook: Hook) {
   claim if succeeds { is_allowed } else { not is_allowed or is_full(before) }
   claim if fails { @root == before }
   claim if succeeds {
-    any spare: Id? { is_tied(@root, :balloon, hook, moved, spare) }
+    any spare: Id? { is_tied(copy @root, :balloon, hook, moved, spare) }
   }
 
   // Nothing is lost on the way.
@@ -110,7 +110,7 @@ pub fn Mobile.add_sandbag(edit self, weight: SandWeight, hook: Hook) -> Id {
 
   if hook != :balloon and not offers(@root, hook) { fail Refusal.no_such_hook }
   id = unused_id(@root) else fail Refusal.full
-  @root = tied(@root, :balloon, hook, :sandbag(id, weight), unused_id(@root, from: id + 1))
+  @root = tied(copy @root, :balloon, hook, :sandbag(id, weight), unused_id(@root, from: id + 1))
     else fail Refusal.full
   id
 }

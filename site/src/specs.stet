@@ -74,7 +74,13 @@ pub spec fn hangs(branch: Branch, here: Hook, piece: Piece) -> Bool {
   }
 }
 
+// Whether the hook is on one of this branch's pieces.
 pub spec fn has_hook(branch: Branch, hook: Hook) -> Bool {
+  claim match hook {
+    :balloon => not result
+    :under(id) | :left_end(id) | :right_end(id) => not result or copies(branch, id) > 0
+  }
+
   match branch {
     :bare | :sandbag(_, _) => false
     :tower(id, _, below) => hook == :under(id) or has_hook(below, hook)

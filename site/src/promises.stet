@@ -1,0 +1,64 @@
+// The brief's rules about hanging, stated of any mobile at all, whatever was done to make it.
+import ./branch { Branch, Hook, Piece, max_pieces }
+import ./mobile { Mobile }
+import ./specs { branch_at, copies, hangs, has_hook }
+
+// A piece's hook is really there, and the piece is on no other.
+pub proof fn every_piece_has_exactly_one_parent(mobile: Mobile, piece: Piece, other: Piece) {
+  require hangs(mobile.root, :balloon, piece)
+  claim piece.hook == :balloon or has_hook(mobile.root, piece.hook)
+  claim if hangs(mobile.root, :balloon, other) and other.id == piece.id { other == piece }
+
+  hook_is_there(mobile.root, :balloon, piece)
+  two_places_are_two_copies(mobile.root, :balloon, piece, other)
+}
+
+// A piece's hook is neither its own, nor on anything below it.
+pub proof fn no_branch_hangs_from_itself(mobile: Mobile, piece: Piece) {
+  require hangs(mobile.root, :balloon, piece)
+  claim not has_hook(branch_at(mobile.root, piece.id), piece.hook)
+
+  hook_is_above(mobile.root, :balloon, piece)
+}
+
+proof fn hook_is_there(tree: Branch, here: Hook, piece: Piece) {
+  claim if hangs(tree, here, piece) {
+    copies(tree, piece.id) > 0 and (piece.hook == here or has_hook(tree, piece.hook))
+  }
+
+  if tree is :tower(id, _, below) { hook_is_there(below, :under(id), piece) }
+  if tree is :arm(id, _, left, right) {
+    hook_is_there(left, :left_end(id), piece)
+    hook_is_there(right, :right_end(id), piece)
+  }
+}
+
+proof fn two_places_are_two_copies(tree: Branch, here: Hook, a: Piece, b: Piece) {
+  claim if a != b and a.id == b.id {
+    copies(tree, a.id) >= Int(hangs(tree, here, a)) + Int(hangs(tree, here, b))
+  }
+
+  if tree is :tower(id, _, below) { two_places_are_two_copies(below, :under(id), a, b) }
+  if tree is :arm(id, _, left, right) {
+    two_places_are_two_copies(left, :left_end(id), a, b)
+    two_places_are_two_copies(right, :right_end(id), a, b)
+  }
+}
+
+proof fn hook_is_above(tree: Branch, here: Hook, piece: Piece) {
+  require every id in 0..max_pieces { copies(tree, id) <= 1 }
+  require not has_hook(tree, here)
+  claim if hangs(tree, here, piece) { not has_hook(branch_at(tree, piece.id), piece.hook) }
+
+  if tree is :tower(id, _, below) {
+    hook_is_there(below, :under(id), piece)
+    hook_is_above(below, :under(id), piece)
+  }
+
+  if tree is :arm(id, _, left, right) {
+    hook_is_there(left, :left_end(id), piece)
+    hook_is_there(right, :right_end(id), piece)
+    hook_is_above(left, :left_end(id), piece)
+    hook_is_above(right, :right_end(id), piece)
+  }
+}

@@ -1,0 +1,111 @@
+// A second opinion on the mobile's changes, from a plain model that has no tree. It's only a list
+// of pieces, each of which names its hook.
+import ./branch { Id, Kind, SandWeight }
+import ./lever { middle }
+
+// The numbers pick from the pieces and the hooks that there are at the time.
+type Step = move(piece: u8, hook: u8) | add(SandWeight, hook: u8) | remove(piece: u8) | balance
+
+type Model { pieces: List<Piece> }
+
+fn Model.hooks(self) -> List<Hook> {
+  var hooks: List<Hook> = [:balloon]
+  for piece in @pieces {
+    if piece.kind is :tower(_) { hooks.push(:under(piece.id)) }
+    if piece.kind is :arm { hooks += [:left_end(piece.id), :right_end(piece.id)] }
+  }
+
+  hooks
+}
+
+// Whether climbing from `hook` to the balloon passes `above`.
+fn Model.leads_to(self, hook: Hook, above: Hook) -> Bool {
+  if hook == above { return true }
+  match hook {
+    :balloon => false
+    :under(id) | :left_end(id) | :right_end(id) =>
+      @pieces.any(piece => piece.id == id and @leads_to(piece.hook, above))
+  }
+}
+
+fn Model.load(self, hook: Hook) -> Int {
+  @pieces.filter(piece => @leads_to(piece.hook, hook)).sum(piece => piece.kind.weight())
+}
+
+fn Model.unused_id(self, except: Int) -> Id {
+  var id = 0
+  while id == except or @pieces.any(piece => piece.id == id) { id += 1 }
+  id
+}
+
+fn Model.hang(edit self, id: Id, kind: Kind, hook: Hook) {
+  taken = @pieces.find_where(piece => piece.hook == hook)
+    else return @pieces.push(Piece { id, kind, hook })
+  arm = @unused_id(id)
+  @pieces[taken].hook = :left_end(arm)
+  @pieces += [Piece { id: arm, kind: :arm, hook }, Piece { id, kind, hook: :right_end(arm) }]
+}
+
+fn move_in_both(edit mobile: Mobile, edit model: Model, piece: Piece, hook: Hook) {
+  if hook != piece.hook and model.leads_to(hook, piece.hook) {
+    expect mobile.move(piece.id, hook) fails :from_itself
+    return
+  }
+
+  mobile.move(piece.id, hook)
+  model.pieces.retain(other => other != piece)
+  model.hang(piece.id, piece.kind, hook)
+}
+
+fn remove_from_both(edit mobile: Mobile, edit model: Model, piece: Piece) {
+  ends = [Hook.left_end(piece.id), Hook.right_end(piece.id)]
+  match piece.kind {
+    :sandbag(_) => mobile.cut(piece.id)
+    :arm if model.pieces.count(other => ends.has(other.hook)) < 2 => mobile.remove_arm(piece.id)
+    else => return
+  }
+
+  model.pieces.retain(other => other != piece)
+  for edit other in model.pieces {
+    if ends.has(other.hook) { other.hook = piece.hook }
+  }
+}
+
+fn expect_same(mobile: Mobile, model: Model, is_just_balanced: Bool) {
+  expect mobile.pieces().sorted_by(piece => piece.id) == model.pieces.sorted_by(piece => piece.id)
+  for piece in model.pieces {
+    lever = mobile.root.find(piece.id).lever() else continue
+    (left, right) = (model.load(:left_end(piece.id)), model.load(:right_end(piece.id)))
+    expect lever.left_load == left and lever.right_load == right
+    if is_just_balanced {
+      can_level = left <= 5 * right and right <= 5 * left
+      expect lever.is_level() == can_level and lever.is_stuck() != can_level
+    }
+  }
+}
+
+test "any run of changes agrees with the plain model" (steps: List<Step>) {
+  towers = Branch.arm(3, middle, :tower(4, :turret, :bare), :tower(5, :belfry, :bare))
+  var mobile = Mobile.of(:arm(0, middle, :tower(1, :keep, :sandbag(2, 4)), towers))
+    else panic("its ids differ")
+  var model = Model { pieces: mobile.pieces() }
+  for step in steps {
+    // mobile.tests has the mobile that's full.
+    if model.pieces.size > max_pieces - 2 { return }
+    pieces = copy model.pieces
+    hooks = model.hooks()
+    match step {
+      :move(piece, hook) =>
+        move_in_both(edit mobile, edit model, pieces[piece % pieces.size], hooks[hook % hooks.size])
+      :add(weight, hook) => {
+        id = model.unused_id(-1)
+        expect mobile.add_sandbag(weight, hooks[hook % hooks.size]) == id
+        model.hang(id, :sandbag(weight), hooks[hook % hooks.size])
+      }
+      :remove(piece) => remove_from_both(edit mobile, edit model, pieces[piece % pieces.size])
+      :balance => mobile.balance()
+    }
+
+    expect_same(mobile, model, step is :balance)
+  }
+}
