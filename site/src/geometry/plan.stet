@@ -10,7 +10,7 @@ pub type Point = vectors.Vec2<F64>
 // Each tower stands on a lump of rock this deep, which has its hook at the tip.
 pub const rock_depth = 38.0
 
-const gap = 26.0
+const gap = 44.0
 const steepest_tilt = 0.62
 
 // How one piece hangs. `share` is the part of an arm's span that's left of its pivot, `tilt` lowers
