@@ -18,7 +18,7 @@ view Page() {
       viewBox="{frame.left} {frame.top} {frame.width()} {frame.height()}"
     >
       <Balloon/>
-      for figure in arrange(parts, part => part.rest) {
+      for figure in arrange(parts, (part, _) => part.rest) {
         <HangingPiece figure={figure} name={name_of(parts, figure.id)}/>
       }
     </svg>

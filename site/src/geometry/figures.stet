@@ -2,7 +2,7 @@
 // y points down. Depth changes only how large a piece looks, so a level arm is always drawn level.
 import vectors { vec2 }
 import ../rules/branch { Hook, Id }
-import ./plan { Part, Point, Pose, size_of }
+import ./plan { Part, Point, Pose, origin, size_of }
 
 // An arm's wire, which is a quadratic curve.
 pub data Wire { left: Point, bend: Point, right: Point }
@@ -38,7 +38,7 @@ fn plumb(sway: F64) -> Point { vec2(sway.sin(), sway.cos()) }
 // Where a hook is.
 pub data Eye { key hook: Hook, at: Point, depth: F64 }
 
-pub const balloon_eye = Eye { hook: :balloon, at: vec2(0.0, 0.0), depth: 0.0 }
+pub const balloon_eye = Eye { hook: :balloon, at: origin, depth: 0.0 }
 
 pub fn Figure.eyes(self) -> List<Eye> {
   match @part.kind {
@@ -54,12 +54,13 @@ pub fn Figure.eyes(self) -> List<Eye> {
   }
 }
 
-pub fn arrange(parts: [Part], pose_of: fn(Part) -> Pose) -> List<Figure> {
+// `pose_of` is given each part, and where its hook is.
+pub fn arrange(parts: [Part], pose_of: fn(Part, Point) -> Pose) -> List<Figure> {
   var figures = List<Figure>(), eyes: List<Eye> = [balloon_eye]
   for part in parts {
     eye = eyes.last_where(it => it.hook == part.hook) else panic("its parent came first")
-    pose = pose_of(part)
-    top = eye.at + plumb(pose.sway) * pose.string
+    pose = pose_of(part, eye.at)
+    top = eye.at + plumb(pose.sway) * pose.string + pose.pull
     figure = Figure { id: part.id, part, pose, anchor: eye.at, top, depth: eye.depth }
     eyes += figure.eyes()
     figures.push(figure)

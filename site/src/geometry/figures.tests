@@ -8,7 +8,7 @@ import ./plan { parts_of }
 fn arm_with(pivot: Pivot, turn: F64 = 0.0) -> Figure {
   mobile =
     Mobile.of(Branch.arm(0, pivot, :sandbag(1, 6), :sandbag(2, 2))) else panic("its ids differ")
-  arrange(parts_of(mobile), part => Pose { ..part.rest, turn })[0]
+  arrange(parts_of(mobile), (part, _) => Pose { ..part.rest, turn })[0]
 }
 
 test "a level arm is drawn level and divided as its pivot says, however it has turned" {
@@ -25,7 +25,7 @@ test "the heavy end is drawn lower, and the pivot stays on the wire" {
 }
 
 test "no two towers or sandbags overlap at rest" {
-  figures = arrange(parts_of(each(Castle.all).mobile()), part => part.rest)
+  figures = arrange(parts_of(each(Castle.all).mobile()), (part, _) => part.rest)
   solid = figures.filter(figure => figure.part.kind != :arm)
   for i, a in solid {
     for b in solid[..i] {

@@ -7,6 +7,8 @@ import ../rules/mobile { Mobile }
 
 pub type Point = vectors.Vec2<F64>
 
+pub const origin: Point = vectors.vec2(0.0, 0.0)
+
 // Each tower stands on a lump of rock this deep, which has its hook at the tip.
 pub const rock_depth = 38.0
 
@@ -14,7 +16,8 @@ const gap = 44.0
 const steepest_tilt = 0.62
 
 // How one piece hangs. `share` is the part of an arm's span that's left of its pivot, `tilt` lowers
-// its right end, `turn` is about the string, and `sway` swings the string to the right.
+// its right end, `turn` is about the string, and `sway` swings the string to the right. `pull` is
+// how far the piece has been drawn away from the end of its string.
 pub data Pose {
   string: F64 = 0.0,
   span: F64 = 0.0,
@@ -22,6 +25,7 @@ pub data Pose {
   tilt: F64 = 0.0,
   turn: F64 = 0.0,
   sway: F64 = 0.0,
+  pull: Point = origin,
 }
 
 pub Pose is vector

@@ -29,6 +29,14 @@ pub type Branch =
 // A place to hang a branch from.
 pub type Hook = balloon | under(Id) | left_end(Id) | right_end(Id)
 
+// The piece that the hook is on.
+pub fn Hook.owner(self) -> Id? {
+  match self {
+    :balloon => none
+    :under(id) | :left_end(id) | :right_end(id) => id
+  }
+}
+
 pub type Kind = sandbag(SandWeight) | tower(Tower) | arm
 
 // One piece by itself, and where it hangs.

@@ -1,0 +1,69 @@
+// One moving piece. Each number of its pose is on a damped spring, which pulls it toward its rest.
+import math { pi, tau }
+import ./plan { Part, Point, Pose, origin }
+
+// A change in load takes this many seconds to climb from one piece to the next.
+pub const hop_time = 0.24
+
+pub data Body {
+  pose: Pose,
+  speed: Pose = Pose {},
+  aim: Pose,             // This is the old rest, until the news of a change arrives.
+  news_in: F64 = -10.0,  // Seconds until that news arrives, and negative once it has.
+  support: Point,        // Where the piece is held from.
+  support_speed: Point = origin,
+}
+
+// A new piece unreels from its hook.
+pub fn Body.new(part: Part, anchor: Point) -> Body {
+  pose = Pose { span: part.rest.span * 0.2, share: part.rest.share }
+  Body { pose, aim: part.rest, support: anchor }
+}
+
+// This rises from 0 to 1 as the news arrives, and then fades.
+pub fn Body.glow(self) -> F64 {
+  max(0.0, if @news_in > 0.0 { 1.0 - @news_in / 0.1 } else { 1.0 + @news_in / 0.7 })
+}
+
+pub fn Body.advance(edit self, part: Part, breeze: F64, seconds: F64) {
+  @news_in -= seconds
+  if @news_in <= 0.0 { @aim = part.rest }
+  @speed += @acceleration(part, breeze) * seconds
+  @pose += @speed * seconds
+  @pose.share = @pose.share.clamp(0.0, 1.0)
+  @pose.sway = @pose.sway.clamp(-1.1, 1.1)
+
+  // The strings have swivels, so a piece that has spun round doesn't unwind.
+  @pose.turn = (@pose.turn + pi).floor_mod(tau) - pi
+}
+
+fn Body.acceleration(self, part: Part, breeze: F64) -> Pose {
+  off = @aim - @pose
+  twist = if part.kind == :arm { 0.55 } else { 2.2 }
+  Pose {
+    string: 60.0 * off.string - 5.0 * @speed.string,
+    span: 14.0 * off.span - 7.5 * @speed.span,
+    share: 14.0 * off.share - 7.5 * @speed.share,
+    tilt: 11.0 * off.tilt - 2.0 * @speed.tilt,
+    turn: twist * (breeze - @pose.turn) - 0.7 * @speed.turn,
+    sway: 13.0 * off.sway - 1.5 * @speed.sway,
+    pull: off.pull * 45.0 - @speed.pull * 10.0,
+  }
+}
+
+// A piece lags behind when its support speeds up, and so it swings.
+pub fn Body.feel_support(edit self, anchor: Point, seconds: F64) {
+  support = anchor + @pose.pull
+  speed = (support - @support) * (1.0 / seconds)
+  jolt = speed - @support_speed
+  @speed.sway = (@speed.sway - jolt.x / 420.0).clamp(-5.0, 5.0)
+  @support = support
+  @support_speed = speed
+}
+
+// The angle to which still air turns a piece. Those with more below them turn more slowly.
+pub fn breeze_on(part: Part, time: F64) -> F64 {
+  pace = 1.3 / (6.0 + F64(part.load)).sqrt()
+  reach = if part.kind == :arm { 0.62 - 0.005 * F64(min(part.load, 64)) } else { 0.4 }
+  reach * (time * pace + 2.4 * F64(part.id)).sin()
+}

@@ -1,0 +1,97 @@
+// The whole mobile in motion. This is only for show: it follows the rules' answers, and nothing
+// here can change them.
+import ../rules/branch { Id }
+import ../rules/flight
+import ./body { Body, breeze_on, hop_time }
+import ./figures { Figure, arrange }
+import ./frame { Frame }
+import ./plan { Part }
+
+pub type Motion {
+  pub readonly parts: List<Part>,
+  pub readonly figures: List<Figure>,
+  pub readonly altitude: F64,
+  pub readonly time: F64 = 0.0,
+  bodies: Map<Id, Body>,
+  frame: Frame,
+  frame_aim: Frame,
+  altitude_aim: F64,
+  climb: F64 = 0.0,
+}
+
+pub fn Motion.new(parts: [Part]) -> Motion {
+  figures = arrange(parts, (part, _) => part.rest)
+  bodies = Map.of(figures, it => (it.id, Body { pose: it.pose, aim: it.pose, support: it.anchor }))
+  (frame, altitude) = (Frame.around(parts), altitude_of(parts))
+  Motion { parts, figures, altitude, bodies, frame, frame_aim: frame, altitude_aim: altitude }
+}
+
+fn altitude_of(parts: [Part]) -> F64 { F64(flight.altitude(parts.first()?.load else 0)) }
+
+pub fn Motion.figure(self, id: Id) -> Figure? { @figures.first_where(figure => figure.id == id) }
+
+pub fn Motion.glow(self, id: Id) -> F64 { @bodies[id].glow() }
+
+// The view lags behind a climb, so the castle is seen to lurch.
+pub fn Motion.view(self) -> Frame {
+  lag = 34.0 * (@climb / 250.0).tanh()
+  @frame + Frame { left: 0.0, top: lag, right: 0.0, bottom: lag }
+}
+
+// Heads for a new arrangement, with each piece starting from where it is now.
+pub fn Motion.follow(edit self, parts: [Part]) {
+  var bodies = Map<Id, Body>()
+  figures = arrange(parts, (part, anchor) => {
+    var body = Body(part, anchor)
+    if @figure(part.id) is some(before) and before.part.kind == part.kind {
+      body = @bodies[part.id]
+      body.pose.pull += before.anchor - anchor
+    }
+
+    bodies[part.id] = body
+    body.pose
+  })
+
+  @bodies = bodies
+  @send_news(parts)
+  @figures = figures
+  @parts = parts
+  @frame_aim = Frame.around(parts)
+}
+
+// Each changed part hears one hop later than the changed parts below it.
+fn Motion.send_news(edit self, parts: [Part]) {
+  var delays = Map<Id, F64>()
+  for part in reverse parts {
+    if @parts.any(it => it.id == part.id and it.load == part.load and it.lever == part.lever) {
+      continue
+    }
+
+    delay = delays.get(part.id) else 0.0
+    @bodies[part.id].news_in = delay
+    if part.hook.owner() is some(parent) {
+      delays[parent] = max(delays.get(parent) else 0.0, delay + hop_time)
+    }
+  }
+}
+
+pub fn Motion.advance(edit self, seconds: F64, has_breeze: Bool) {
+  if seconds <= 0.0 { return }
+  @time += seconds
+  @figures = arrange(@parts, (part, anchor) => {
+    edit body = @bodies[part.id]
+    body.advance(part, if has_breeze { breeze_on(part, @time) } else { 0.0 }, seconds)
+    body.feel_support(anchor, seconds)
+    body.pose
+  })
+
+  @frame += (@frame_aim - @frame) * (2.0 * seconds)
+  @float(seconds)
+}
+
+// The balloon is the last to hear of a change.
+fn Motion.float(edit self, seconds: F64) {
+  if @bodies.all((_, body) => body.news_in <= 0.0) { @altitude_aim = altitude_of(@parts) }
+  @climb += (2.6 * (@altitude_aim - @altitude) - 2.5 * @climb) * seconds
+  @altitude = max(0.0, @altitude + @climb * seconds)
+}

@@ -1,0 +1,60 @@
+import ../rules/castles { Castle }
+import ./plan { parts_of }
+
+// In the chandelier, the sandbag of 5 hangs under the hall, which is below these three arms.
+const hall_sandbag = 6
+const low_arm = 4
+const middle_arm = 1
+const top_arm = 0
+
+// This one is on the far side.
+const other_arm = 9
+
+fn run(edit motion: Motion, seconds: F64, step: F64 = 0.02) {
+  end = motion.time + seconds
+  while motion.time < end { motion.advance(step, false) }
+}
+
+fn tilts(motion: Motion) -> List<Bool> {
+  [low_arm, middle_arm, top_arm, other_arm].map(id => motion.bodies[id].pose.tilt.abs() > 0.001)
+}
+
+test "a cut tilts the arms above it one at a time, and then lifts the balloon" {
+  var mobile = Castle.chandelier.mobile()
+  var motion = Motion(parts_of(mobile))
+  mobile.cut(hall_sandbag)
+  motion.follow(parts_of(mobile))
+  run(edit motion, 0.4)
+  expect tilts(motion) == [true, false, false, false]
+  run(edit motion, 0.22)
+  expect tilts(motion) == [true, true, false, false] and motion.altitude == 900.0
+  run(edit motion, 0.3)
+  expect tilts(motion) == [true, true, true, false] and motion.altitude > 900.0
+  run(edit motion, 10.0)
+  expect motion.altitude.is_near(1400.0, 0.1)
+}
+
+test "after any moves, nothing jumps, and all comes to rest even on a slow screen" (
+  moves: List<(u8, u8)>,
+) {
+  var mobile = Castle.cascade.mobile()
+  var motion = Motion(parts_of(mobile))
+  for (from, to) in moves[..min(moves.size, 6)] {
+    pieces = mobile.pieces()
+    mobile.move(pieces[from % pieces.size].id, pieces[to % pieces.size].hook) catch :from_itself {
+      continue
+    }
+
+    before = copy motion.figures
+    motion.follow(parts_of(mobile))
+    expect are_within(0.001, before, motion)
+    run(edit motion, 0.2, step: 0.05)
+  }
+
+  run(edit motion, 20.0, step: 0.05)
+  expect are_within(1.0, Motion(parts_of(mobile)).figures, motion)
+}
+
+fn are_within(distance: F64, figures: [Figure], motion: Motion) -> Bool {
+  figures.all(it => motion.figure(it.id) is some(now) and (now.top - it.top).length() < distance)
+}
