@@ -3,6 +3,7 @@
 @palette { color: #b8432f; gray: warm }
 
 :root {
+  --background: light-dark(#fffaf0, #221c26);
   --font-heading: "Iowan Old Style", "Palatino Linotype", Palatino, Georgia, serif;
 
   /* The paints of the picture, which are the same in light and dark mode. */

@@ -1,26 +1,21 @@
-import ./geometry/figures { arrange }
-import ./geometry/frame { Frame }
-import ./geometry/plan { parts_of }
-import ./rules/castles { Castle }
-import ./views/balloon { Balloon }
-import ./views/pieces { HangingPiece }
-import ./words { name_of }
+import widgets/toasts
+import ./state/castle
+import ./views/controls { Controls }
+import ./views/picture { Picture }
 
 view Page() {
-  parts = parts_of(Castle.chandelier.mobile())
-  frame = Frame.around(parts)
-
-  <main>
-    <svg
-      class="mobile"
-      role="img"
-      aria-label="A castle in pieces, hanging from a balloon"
-      viewBox="{frame.left} {frame.top} {frame.width()} {frame.height()}"
-    >
-      <Balloon/>
-      for figure in arrange(parts, (part, _) => part.rest) {
-        <HangingPiece figure={figure} name={name_of(parts, figure.id)}/>
-      }
-    </svg>
-  </main>
+  <div class="page">
+    <main>
+      <header>
+        <h1>"The Castle Mobile"</h1>
+        <dl>
+          <div><dt>"Load"</dt><dd>"{castle.load} stone"</dd></div>
+          <div><dt>"Altitude"</dt><dd>"{castle.altitude.with_commas()} m"</dd></div>
+        </dl>
+      </header>
+      <div class="air"><Picture/></div>
+      <Controls/>
+    </main>
+    <toasts.ToastList/>
+  </div>
 }

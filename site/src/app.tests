@@ -1,10 +1,54 @@
-import test_tabs { css, open_tab }
+import test_tabs { css, wait }
+import ./helpers { gauges, headline, loads, open_castle, piece, pivot_share, slope }
 
 with test_tabs
 
 test "each arm shows the sum of the weights that are drawn below it" {
-  tab = open_tab("/")
-  expect tab.texts(css(".carved")) == ["5", "7", "2", "10", "3", "8", "5"]
-  expect tab.texts(css(".stencil")) == ["3", "5", "2", "1", "6", "4"]
-  expect tab.texts(css(".load")) == ["61", "24", "16", "37", "14", "23"]
+  tab = open_castle()
+  towers = ["Observatory", "Great hall", "Turret", "Keep", "Belfry", "Gatehouse", "Chapel"]
+  expect towers.flat_map(name => tab.texts(piece(name))) == ["5", "7", "2", "10", "3", "8", "5"]
+  for weight in 1..=6 {
+    expect tab.texts(piece("Sandbag of {weight}")) == ["{weight}"]
+  }
+
+  expect loads(tab) == ["61", "24", "16", "37", "14", "23"]
+  expect gauges(tab) == ["61 stone", "900 m"]
+  expect headline(tab) == "Floating level."
+}
+
+test "a snipped sandbag falls away, the arms above it tilt, and the castle rises" {
+  tab = open_castle()
+  tab.click(piece("Sandbag of 5"))
+  expect loads(tab) == ["56", "19", "11", "37", "14", "23"]
+  expect gauges(tab) == ["56 stone", "1,400 m"]
+  expect headline(tab) == "3 arms tilt."
+  expect tab.texts(css(".effect")) == ["5"]
+  wait(5s)
+  expect tab.count(css(".effect")) == 0
+  expect slope(tab, "Arm 1") > 20.0 and slope(tab, "Arm 2") < -20.0 and slope(tab, "Arm 3") > 20.0
+  expect slope(tab, "Arm 4") == 0.0
+}
+
+test "Balance slides the pivots until every arm is drawn level" {
+  tab = open_castle()
+  tab.click(piece("Sandbag of 5"))
+  wait(2s)
+  expect pivot_share(tab, "Arm 3") < 0.3
+  tab.click("Balance")
+  expect headline(tab) == "Floating level."
+  wait(8s)
+  for number in 1..=6 { expect slope(tab, "Arm {number}").abs() < 0.5 }
+  expect pivot_share(tab, "Arm 1").is_near(37.0 / 56.0, 0.002)
+  expect pivot_share(tab, "Arm 3").is_near(4.0 / 11.0, 0.002)
+}
+
+test "Balance marks the arm that it can't level, until that can be leveled" {
+  tab = open_castle()
+  tab.click(piece("Sandbag of 2"))
+  expect tab.count(css(".tag")) == 0
+  tab.click("Balance")
+  expect headline(tab) == "1 arm can’t be leveled."
+  expect tab.attribute(css(".tag"), "data-on") == "Arm 3"
+  tab.click(piece("Sandbag of 5"))
+  expect tab.count(css(".tag")) == 0
 }

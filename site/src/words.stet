@@ -1,6 +1,9 @@
 // What the page calls things.
 import ./geometry/plan { Part }
 import ./rules/branch { Id }
+import ./rules/flight { Trim }
+import ./rules/lever { most_leverage }
+import ./rules/mobile { Refusal }
 
 // Arms are numbered in the order that they're listed, from the top.
 pub fn name_of(parts: [Part], id: Id) -> Text {
@@ -10,4 +13,30 @@ pub fn name_of(parts: [Part], id: Id) -> Text {
     :tower(tower) => tower.title
     :arm => "Arm {parts[..at].count(part => part.kind == :arm) + 1}"
   }
+}
+
+pub table reason_for(refusal: Refusal) -> Str {
+  :no_such_piece   => "That piece has gone."
+  :no_such_hook    => "That hook has gone."
+  :from_itself     => "A branch can’t hang from itself."
+  :full            => "There’s no wire left. Cut a sandbag or remove a spare arm first."
+  :not_a_sandbag   => "Only sandbags can be cut loose."
+  :not_a_spare_arm => "Both ends of that arm are in use."
+}
+
+// Returns a headline, and what to do about it.
+pub fn status_of(trim: Trim) -> (Text, Text) {
+  if trim.stuck > 0 {
+    advice = "One end carries over {most_leverage} times the other. Hang more on the light end."
+    return ("{trim.stuck.with_noun("arm", "arms")} can’t be leveled.", advice)
+  }
+
+  if trim.tilted > 0 {
+    return (
+      "{trim.tilted.with_noun("arm tilts", "arms tilt")}.",
+      "Balance slides the pivots to suit the new loads.",
+    )
+  }
+
+  ("Floating level.", "Snip a sandbag, and watch what follows.")
 }

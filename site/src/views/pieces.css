@@ -7,6 +7,9 @@
 
 .arm { --metal: var(--gold); --medal: var(--cream) }
 .arm.tilted { --metal: #f58a4b; --medal: #ffc59a }
+.arm.stuck { --metal: #e23b3b; --medal: #ffb0a8 }
+
+.glow { fill: none; stroke: #fff3a6; stroke-width: 14; stroke-linecap: round; pointer-events: none }
 
 .bead, .eye, .medal { stroke: var(--ink); stroke-width: 1.4 }
 .bead { fill: var(--teal) }
@@ -15,3 +18,16 @@
 
 .load { fill: var(--ink); font-size: 15px }
 .carved { fill: #fff; font-size: 16px }
+
+.tag { pointer-events: none }
+.tag path { fill: #c22a2a; stroke: var(--cream); stroke-width: 1.4 }
+.tag text { fill: #fff; font-size: 14px }
+
+/* This makes a small piece easier to hit. */
+.reach { fill: transparent }
+
+.ballast { cursor: pointer }
+.scissors { fill: none; stroke: var(--ink); stroke-width: 1.4; stroke-linecap: round }
+.scissors .disk { fill: var(--cream); fill-opacity: 0.8; stroke: none }
+.ballast:hover .scissors { stroke: #fff }
+.ballast:hover .disk { fill: var(--red); fill-opacity: 1 }

@@ -13,22 +13,51 @@ fn placement(figure: Figure) -> Text {
   "translate({xy(figure.top)}) rotate({(-figure.pose.sway.to_degrees()).to_fixed(2)}) scale({figure.scale().to_fixed(3)})"
 }
 
-pub view HangingPiece(figure: Figure, name: Str) {
-  live kind = figure.part.kind
+// `glow` lights the piece while a change in load passes through it.
+pub view HangingPiece(figure: Figure, name: Str, glow: F64, on.press) {
   live string = "M{xy(figure.anchor)} L{xy(figure.top)}"
 
-  <g class="piece" data-name={name}>
+  <g class="piece" data-name={name} on.pointerdown={on.press()}>
+    if glow > 0.0 {
+      <path class="glow" d="{@string} {curve_of(figure)}" opacity={glow}/>
+    }
     <path class="string" d={@string}/>
     <path class="string core" d={@string}/>
-    match @kind {
-      :sandbag(weight) => <g class="body" transform={placement(figure)}>
+    match figure.part.kind {
+      :sandbag(weight) => <g class="body ballast" transform={placement(figure)}>
+        <rect class="reach" x="-34" y="-34" width="68" height="104"/>
         <Sandbag weight={weight}/>
+        <Scissors/>
       </g>
       :tower(tower) => <g class="body" transform={placement(figure)}>
         <TurningTower tower={tower} turn={figure.pose.turn}/>
       </g>
       :arm => if figure.part.lever is some(lever) { <Arm figure={figure} lever={lever}/> }
     }
+  </g>
+}
+
+// An arm's wire. Any other piece has none.
+fn curve_of(figure: Figure) -> Text {
+  if figure.part.kind != :arm { return "" }
+  wire = figure.wire()
+  "M{xy(wire.left)} Q{xy(wire.bend)} {xy(wire.right)}"
+}
+
+view Scissors() {
+  <g class="scissors" transform="translate(13 -17)">
+    <circle class="disk" r="11"/>
+    <path d="M-7 -4 L3 2 M-7 4 L3 -2"/>
+    <circle cx="4.5" cy="-3.6" r="2.3"/>
+    <circle cx="4.5" cy="3.6" r="2.3"/>
+  </g>
+}
+
+// The tag on an arm that balancing couldn't level.
+pub view StuckTag(at: Point, name: Str) {
+  <g class="tag" data-on={name} transform="translate({xy(at)})">
+    <path d="M0 -16 l-6 -7 h-34 q-5 0 -5 -5 v-13 q0 -5 5 -5 h80 q5 0 5 5 v13 q0 5 -5 5 h-34 Z"/>
+    <text y="-34.5">"can’t level"</text>
   </g>
 }
 
@@ -44,10 +73,10 @@ view TurningTower(tower: Tower, turn: F64) {
 
 view Arm(figure: Figure, lever: Lever) {
   wire = figure.wire()
-  curve = "M{xy(wire.left)} Q{xy(wire.bend)} {xy(wire.right)}"
+  curve = curve_of(figure)
   bead = 1.0 / F64(most_leverage + 1)
 
-  <g class="arm" class.tilted={not lever.is_level()}>
+  <g class="arm" class.tilted={not lever.is_level()} class.stuck={lever.is_stuck()}>
     <path class="wire" d={curve}/>
     <path class="wire core" d={curve}/>
     for i, share in [bead, 1.0 - bead] key i {

@@ -1,0 +1,44 @@
+// Ways for the page tests to find things in the picture, and to read them back.
+import test_tabs { BrowserTab, css, open_tab }
+
+// The springs' longest step is a twentieth of a second, so more frames would only be slower.
+pub fn open_castle() -> BrowserTab {
+  tab = open_tab("/")
+  tab.set_frame_rate(20)
+  tab
+}
+
+pub fn piece(name: Str) -> Text { css("[data-name='{name}'] .body") }
+
+pub fn loads(tab: BrowserTab) -> List<Text> {
+  List.filled_by(tab.count(css(".arm")), i => tab.texts(css("[data-name='Arm {i + 1}'] .load"))[0])
+}
+
+pub fn gauges(tab: BrowserTab) -> List<Text> { tab.texts(css("header dd")) }
+
+pub fn headline(tab: BrowserTab) -> Text { tab.texts(css("#status strong"))[0] }
+
+// The numbers in an attribute, such as a path's.
+pub fn numbers(tab: BrowserTab, selector: Str, attribute: Str) -> List<F64> {
+  var text = tab.attribute(css(selector), attribute) else panic("{selector} has no {attribute}")
+  for letter in ["M", "L", "Q", "(", ")"] { text = text.replace(letter, " ") }
+  text.words().list().filter_map(word => word.to_float())
+}
+
+// How much lower an arm's right end is drawn than its left.
+pub fn slope(tab: BrowserTab, arm: Str) -> F64 {
+  curve = numbers(tab, "[data-name='{arm}'] .wire.core", "d")
+  curve[5] - curve[1]
+}
+
+// How far along its wire an arm's pivot is drawn, from 0 to 1.
+pub fn pivot_share(tab: BrowserTab, arm: Str) -> F64 {
+  curve = numbers(tab, "[data-name='{arm}'] .wire.core", "d")
+  (position(tab, arm).0 - curve[0]) / (curve[4] - curve[0])
+}
+
+// Where the top of a piece is drawn.
+pub fn position(tab: BrowserTab, name: Str) -> (F64, F64) {
+  place = numbers(tab, "[data-name='{name}'] .body", "transform")
+  (place[0], place[1])
+}

@@ -1,0 +1,29 @@
+// The mobile as it hangs now, and the things that a person can do to it.
+import widgets/toasts
+import ../geometry/plan { parts_of }
+import ../rules/branch { Id }
+import ../rules/castles { Castle }
+import ../rules/flight
+import ../rules/mobile { Mobile, Refusal }
+import ../words
+
+pub var current = Castle.chandelier.mobile()
+
+pub live parts = parts_of(@current)
+pub live load = @current.root.load()
+pub live altitude = flight.altitude(@load)
+pub live trim = flight.trim(@current)
+
+// Returns false, and says why, if the rules refuse the change.
+fn change(attempt: fn(edit Mobile) fails Refusal) -> Bool {
+  attempt(edit @current) catch refusal {
+    toasts.show(words.reason_for(refusal), kind: :warning)
+    return false
+  }
+
+  true
+}
+
+pub fn cut(id: Id) { _ = change(it => it.cut(id)) }
+
+pub fn balance() { _ = change(it => it.balance()) }

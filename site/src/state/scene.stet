@@ -1,0 +1,47 @@
+// All that moves from one frame to the next.
+import ../geometry/figures { Figure }
+import ../geometry/motion { Motion }
+import ../geometry/plan { Point }
+import ../rules/branch { SandWeight }
+import ./castle
+
+const effect_seconds = 2.0
+
+pub type Passing = sandbag(SandWeight)
+
+// Something that's drawn for a moment, and isn't part of the mobile.
+pub data Effect { key number: Int, what: Passing, at: Point, start: F64 }
+
+pub var motion = Motion(castle.parts)
+pub var effects: List<Effect> = []
+var effect_count = 0
+
+task animate {
+  var last_frame = await Window.next_frame()
+  loop {
+    now = await Window.next_frame()
+
+    // A hidden tab gets no frames, and one long step would throw the springs off.
+    seconds = min(now - last_frame, 50.0) / 1000.0
+    last_frame = now
+    @motion.advance(seconds, not Window.matches_media("(prefers-reduced-motion: reduce)"))
+    oldest = @motion.time - effect_seconds
+    @effects.retain(effect => effect.start > oldest)
+  }
+}
+
+task follow_the_castle {
+  restart on castle.parts
+
+  for figure in copy @motion.figures {
+    is_gone = not castle.parts.any(part => part.id == figure.id and part.kind == figure.part.kind)
+    if is_gone and figure.part.kind is :sandbag(weight) { show(:sandbag(weight), figure.top) }
+  }
+
+  @motion.follow(castle.parts)
+}
+
+fn show(what: Passing, at: Point) {
+  @effect_count += 1
+  @effects.push(Effect { number: @effect_count, what, at, start: @motion.time })
+}

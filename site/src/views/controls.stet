@@ -1,0 +1,17 @@
+// The bar under the picture: how the castle floats, and the buttons.
+import icons { Icon }
+import ../state/castle
+import ../words { status_of }
+
+pub view Controls() {
+  live status = status_of(castle.trim)
+
+  <footer>
+    <p id="status" role="status"><strong>{@status.0}</strong>" "<span>{@status.1}</span></p>
+    <div class="buttons">
+      <button class="primary" on.click={castle.balance()}>
+        <Icon name={icons.scale}/>"Balance"
+      </button>
+    </div>
+  </footer>
+}
