@@ -4,7 +4,6 @@ main {
   grid-template: minmax(0, 1fr) auto / minmax(0, 1fr);
   height: 100dvh;
   overflow: clip;
-  background: #5b9bd0;
 }
 
 .air { position: relative }

@@ -1,11 +1,14 @@
 import widgets/toasts
 import ./state/castle
+import ./state/scene
+import ./views/backdrop { Backdrop }
 import ./views/controls { Controls }
 import ./views/picture { Picture }
 
 view Page() {
   <div class="page">
     <main>
+      <Backdrop altitude={scene.altitude}/>
       <header>
         <h1>"The Castle Mobile"</h1>
         <dl>

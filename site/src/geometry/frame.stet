@@ -13,7 +13,7 @@ pub fn Frame.height(self) -> F64 { @bottom - @top }
 
 // The frame that holds the balloon and every part at rest.
 pub fn Frame.around(parts: [Part]) -> Frame {
-  var frame = Frame { left: -300.0, top: -250.0, right: 300.0, bottom: 400.0 }
+  var frame = Frame { left: -300.0, top: -272.0, right: 300.0, bottom: 400.0 }
   for figure in arrange(parts, (part, _) => part.rest) {
     frame.include(figure.down(1.0), size_of(figure.part.kind).0)
     for eye in figure.eyes() { frame.include(eye.at, 0.0) }

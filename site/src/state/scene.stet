@@ -16,6 +16,9 @@ pub var motion = Motion(castle.parts)
 pub var effects: List<Effect> = []
 var effect_count = 0
 
+// Rounding lets the landscape stop being redrawn once the castle has settled.
+pub live altitude = @motion.altitude.round_to(1)
+
 task animate {
   var last_frame = await Window.next_frame()
   loop {
