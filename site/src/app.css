@@ -1,3 +1,14 @@
+.page { display: grid; grid-template-columns: minmax(0, 1fr) 20rem }
+
+aside {
+  display: flex;
+  flex-direction: column;
+  gap: 1rem;
+  height: 100dvh;
+  padding: 1rem;
+  overflow-y: auto;
+}
+
 main {
   position: relative;
   display: grid;
@@ -6,6 +17,7 @@ main {
   overflow: clip;
 }
 
+.dusk { --window: #ffc23d }
 .air { position: relative }
 
 header {
@@ -21,6 +33,16 @@ header {
 }
 
 h1 { max-width: 6em; margin: 0; font: italic 700 2.3rem/1 var(--font-heading) }
-dl { display: flex; gap: 0.25rem 1.5rem; margin: 0; text-align: right }
+
+dl {
+  display: flex;
+  gap: 0.25rem 1.25rem;
+  margin: 0;
+  padding: 0.5rem 0.9rem;
+  border-radius: 0.8rem;
+  background: #1f2050b8;
+  text-align: right;
+}
+
 dt { color: inherit; font-size: 0.7rem; letter-spacing: 0.1em; text-transform: uppercase }
-dd { margin: 0; font: 700 1.6rem/1.1 var(--font-heading); white-space: nowrap }
+dd { margin: 0; font: 700 1.35rem/1.1 var(--font-heading); white-space: nowrap }

@@ -3,12 +3,17 @@ import ./state/castle
 import ./state/scene
 import ./views/backdrop { Backdrop }
 import ./views/controls { Controls }
+import ./views/logbook { Logbook }
 import ./views/picture { Picture }
+import ./views/places { Cliffs }
+
+const lamps_lit_above = 1650.0
 
 view Page() {
   <div class="page">
-    <main>
+    <main class.dusk={scene.altitude > lamps_lit_above}>
       <Backdrop altitude={scene.altitude}/>
+      <Cliffs altitude={scene.altitude} visited={castle.visited}/>
       <header>
         <h1>"The Castle Mobile"</h1>
         <dl>
@@ -19,6 +24,7 @@ view Page() {
       <div class="air"><Picture/></div>
       <Controls/>
     </main>
+    <aside><Logbook/></aside>
     <toasts.ToastList/>
   </div>
 }

@@ -1,8 +1,8 @@
 // What the page calls things.
 import ./geometry/plan { Part }
 import ./rules/branch { Id }
-import ./rules/flight { Trim }
-import ./rules/lever { most_leverage }
+import ./rules/flight { Place, Trim, altitude }
+import ./rules/lever { Load, most_leverage }
 import ./rules/mobile { Refusal }
 
 // Arms are numbered in the order that they're listed, from the top.
@@ -25,7 +25,8 @@ pub table reason_for(refusal: Refusal) -> Str {
 }
 
 // Returns a headline, and what to do about it.
-pub fn status_of(trim: Trim) -> (Text, Text) {
+pub fn status_of(trim: Trim, mooring: Place?) -> (Text, Text) {
+  if mooring is some(place) { return ("Moored at {place.title}.", place.greeting) }
   if trim.stuck > 0 {
     advice = "One end carries over {most_leverage} times the other. Hang more on the light end."
     return ("{trim.stuck.with_noun("arm", "arms")} can’t be leveled.", advice)
@@ -39,4 +40,12 @@ pub fn status_of(trim: Trim) -> (Text, Text) {
   }
 
   ("Floating level.", "Snip a sandbag, and watch what follows.")
+}
+
+pub fn way_to(place: Place, load: Load, trim: Trim) -> Text {
+  if altitude(load) == place.altitude {
+    return if trim.is_level() { "moored" } else { "not level" }
+  }
+
+  if load > place.load() { "drop {load - place.load()}" } else { "add {place.load() - load}" }
 }

@@ -55,7 +55,7 @@ pub data Range { rock: Text = "", snow: Text = "", shadow: Text = "" }
 // A row of peaks up to `tallest` high, with their feet at y = 0.
 pub fn Range.new(seed: u64, tallest: Int) -> Range {
   var rng = random.new(seed), x = -half_width
-  var range = Range { rock: "M{-half_width} -1 H{half_width} V900 H{-half_width} Z" }
+  var range = Range { rock: "M{-half_width} {tallest / 2 - 1} H{half_width} V900 H{-half_width} Z" }
   while x < half_width {
     range.add_peak(x, tallest / 2 + rng.below(tallest / 2))
     x += tallest * 3 / 5 + rng.below(tallest / 2)
@@ -67,13 +67,13 @@ pub fn Range.new(seed: u64, tallest: Int) -> Range {
 // A peak is laid out in twentieths of its height, from its top.
 fn Range.add_peak(edit self, x: Int, height: Int) {
   @rock += outline(x, height, [
-    (4, 5), (6, 6), (11, 13), (20, 20), (-21, 20), (-12, 12), (-9, 11), (-4, 4),
+    (4, 5), (6, 6), (11, 13), (40, 40), (-42, 40), (-12, 12), (-9, 11), (-4, 4),
   ])
   @snow += outline(x, height, [
     (4, 5), (6, 6), (3, 6), (2, 8), (0, 5), (-2, 7), (-3, 5), (-5, 6), (-4, 4),
   ])
   @shadow += outline(x, height, [
-    (4, 5), (6, 6), (11, 13), (20, 20), (5, 20), (1, 13), (2, 9), (-1, 4),
+    (4, 5), (6, 6), (11, 13), (24, 25), (5, 20), (1, 13), (2, 9), (-1, 4),
   ])
 }
 

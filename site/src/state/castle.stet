@@ -3,16 +3,18 @@ import widgets/toasts
 import ../geometry/plan { parts_of }
 import ../rules/branch { Id }
 import ../rules/castles { Castle }
-import ../rules/flight
+import ../rules/flight { Place }
 import ../rules/mobile { Mobile, Refusal }
 import ../words
 
 pub var current = Castle.chandelier.mobile()
+pub var visited: List<Place> = []
 
 pub live parts = parts_of(@current)
 pub live load = @current.root.load()
 pub live altitude = flight.altitude(@load)
 pub live trim = flight.trim(@current)
+pub live mooring = flight.mooring(@current)
 
 // Returns false, and says why, if the rules refuse the change.
 fn change(attempt: fn(edit Mobile) fails Refusal) -> Bool {
@@ -21,6 +23,7 @@ fn change(attempt: fn(edit Mobile) fails Refusal) -> Bool {
     return false
   }
 
+  if @mooring is some(place) and not @visited.has(place) { @visited.push(place) }
   true
 }
 

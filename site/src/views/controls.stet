@@ -4,7 +4,7 @@ import ../state/castle
 import ../words { status_of }
 
 pub view Controls() {
-  live status = status_of(castle.trim)
+  live status = status_of(castle.trim, castle.mooring)
 
   <footer>
     <p id="status" role="status"><strong>{@status.0}</strong>" "<span>{@status.1}</span></p>

@@ -1,0 +1,25 @@
+import test_tabs { css }
+import ../helpers { headline, open_castle, piece }
+
+with test_tabs
+
+test "the logbook says how much to drop or add for each place" {
+  tab = open_castle()
+  expect tab.texts(css("#places .height"))
+    == ["3,000 m", "2,400 m", "1,800 m", "1,200 m", "600 m", "0 m"]
+  expect tab.texts(css("#places .way"))
+    == ["drop 21", "drop 15", "drop 9", "drop 3", "add 3", "add 9"]
+}
+
+test "a place is visited only once the castle is level there, and only counts once" {
+  tab = open_castle()
+  tab.click(piece("Sandbag of 3"))
+  expect tab.texts(css(".here .way")) == ["not level"] and tab.is_visible("0 of 6 visited")
+  tab.click("Balance")
+  tab.click("Balance")
+  expect headline(tab) == "Moored at the monastery."
+  expect tab.texts(css(".here .way")) == ["moored"] and tab.is_visible("1 of 6 visited")
+  tab.click(piece("Sandbag of 1"))
+  expect tab.attribute(css(".stamp"), "aria-label") == "Visited the monastery"
+  expect tab.texts(css(".place.visited")) == ["1,200 m"]
+}
