@@ -61,9 +61,22 @@ pub fn Body.feel_support(edit self, anchor: Point, seconds: F64) {
   @support_speed = speed
 }
 
+// A positive push is to the right. It moves a heavy piece less than a light one.
+pub fn Body.push(edit self, part: Part, push: F64) {
+  kick = push / F64(part.load + 2).sqrt()
+  if part.kind == :arm {
+    // Neighbors turn opposite ways, as if each had caught the air differently.
+    way = if part.hook is :left_end(_) { -1.0 } else { 1.0 }
+    @speed.turn = (@speed.turn + 1.3 * kick * way).clamp(-2.6, 2.6)
+  } else {
+    @speed.sway = (@speed.sway + 3.0 * kick).clamp(-2.2, 2.2)
+    @speed.turn = (@speed.turn + 14.0 * kick).clamp(-9.0, 9.0)
+  }
+}
+
 // The angle to which still air turns a piece. Those with more below them turn more slowly.
 pub fn breeze_on(part: Part, time: F64) -> F64 {
-  pace = 1.3 / (6.0 + F64(part.load)).sqrt()
-  reach = if part.kind == :arm { 0.62 - 0.005 * F64(min(part.load, 64)) } else { 0.4 }
+  pace = 1.6 / (6.0 + F64(part.load)).sqrt()
+  reach = if part.kind == :arm { 0.86 - 0.007 * F64(min(part.load, 64)) } else { 0.4 }
   reach * (time * pace + 2.4 * F64(part.id)).sin()
 }

@@ -5,7 +5,9 @@ import ../rules/flight
 import ./body { Body, breeze_on, hop_time }
 import ./figures { Figure, arrange }
 import ./frame { Frame }
-import ./plan { Part }
+import ./plan { Part, Point }
+
+const puff_reach = 170.0
 
 pub type Motion {
   pub readonly parts: List<Part>,
@@ -72,6 +74,18 @@ fn Motion.send_news(edit self, parts: [Part]) {
     if part.hook.owner() is some(parent) {
       delays[parent] = max(delays.get(parent) else 0.0, delay + hop_time)
     }
+  }
+}
+
+// Pushes the towers and sandbags near `point`, and turns the arms that they hang from.
+pub fn Motion.blow(edit self, point: Point, strength: F64) {
+  var from_below = Map<Id, F64>()
+  for figure in reverse @figures {
+    nearness = max(0.0, 1.0 - (figure.down(0.5) - point).length() / puff_reach)
+    passed_up = from_below.get(figure.id) else 0.0
+    push = if figure.part.kind == :arm { passed_up } else { strength * nearness + 0.2 * passed_up }
+    @bodies[figure.id].push(figure.part, push)
+    if figure.part.hook.owner() is some(parent) { from_below.get_or_insert(parent, 0.0) += push }
   }
 }
 

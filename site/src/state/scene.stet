@@ -1,13 +1,14 @@
 // All that moves from one frame to the next.
+import vectors { vec2 }
 import ../geometry/figures { Figure }
 import ../geometry/motion { Motion }
 import ../geometry/plan { Point }
-import ../rules/branch { SandWeight }
+import ../rules/branch { Id, SandWeight }
 import ./castle
 
 const effect_seconds = 2.0
 
-pub type Passing = sandbag(SandWeight)
+pub type Passing = sandbag(SandWeight) | puff(strength: F64)
 
 // Something that's drawn for a moment, and isn't part of the mobile.
 pub data Effect { key number: Int, what: Passing, at: Point, start: F64 }
@@ -42,6 +43,27 @@ task follow_the_castle {
   }
 
   @motion.follow(castle.parts)
+}
+
+// A positive strength blows to the right.
+pub fn puff(at: Point, strength: F64) {
+  @motion.blow(at, strength)
+  show(:puff(strength), at)
+}
+
+pub fn blow_on(id: Id) {
+  if @motion.figure(id) is some(figure) { puff(figure.down(0.5) - vec2(20.0, 0.0), 1.4) }
+}
+
+// A gust crosses the castle from left to right.
+pub action gust() {
+  skip if running
+
+  towers = @motion.figures.filter(figure => figure.part.kind is :tower(_))
+  for tower in towers.sorted_by(figure => figure.top.x.to_int_clamped()) {
+    puff(tower.down(0.5), 0.7)
+    await sleep(110ms)
+  }
 }
 
 fn show(what: Passing, at: Point) {

@@ -1,6 +1,7 @@
 // The bar under the picture: how the castle floats, and the buttons.
 import icons { Icon }
 import ../state/castle
+import ../state/scene
 import ../words { status_of }
 
 pub view Controls() {
@@ -9,6 +10,7 @@ pub view Controls() {
   <footer>
     <p id="status" role="status"><strong>{@status.0}</strong>" "<span>{@status.1}</span></p>
     <div class="buttons">
+      <button on.click={scene.gust()}><Icon name={icons.wind}/>"Blow"</button>
       <button class="primary" on.click={castle.balance()}>
         <Icon name={icons.scale}/>"Balance"
       </button>

@@ -1,5 +1,5 @@
 // The mobile, drawn from the back to the front.
-import ../state/castle
+import ../state/hand
 import ../state/scene
 import ../words { name_of }
 import ./balloon { Balloon }
@@ -14,6 +14,10 @@ pub view Picture() {
     role="img"
     aria-label="A castle in pieces, hanging from a balloon"
     viewBox="{@frame.left} {@frame.top} {@frame.width()} {@frame.height()}"
+    on.pointerdown={hand.press_air(event)}
+    on.pointermove={hand.move(event)}
+    on.pointerup={hand.release(event)}
+    on.pointercancel={hand.cancel(event)}
   >
     <Balloon/>
     for figure in scene.motion.figures.sorted_by(it => it.depth.to_int_clamped()) {
@@ -21,7 +25,7 @@ pub view Picture() {
         figure={figure}
         name={name_of(scene.motion.parts, figure.id)}
         glow={scene.motion.glow(figure.id)}
-        on.press={if figure.part.kind is :sandbag(_) { castle.cut(figure.id) }}
+        on.pointerdown={hand.press_piece(event, figure.id)}
       />
     }
     for figure in scene.motion.figures {

@@ -14,10 +14,10 @@ fn placement(figure: Figure) -> Text {
 }
 
 // `glow` lights the piece while a change in load passes through it.
-pub view HangingPiece(figure: Figure, name: Str, glow: F64, on.press) {
+pub view HangingPiece(figure: Figure, name: Str, glow: F64, ...g) {
   live string = "M{xy(figure.anchor)} L{xy(figure.top)}"
 
-  <g class="piece" data-name={name} on.pointerdown={on.press()}>
+  <g class="piece" data-name={name} ...>
     if glow > 0.0 {
       <path class="glow" d="{@string} {curve_of(figure)}" opacity={glow}/>
     }

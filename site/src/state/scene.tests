@@ -1,0 +1,54 @@
+import test_tabs { BrowserTab, css, wait }
+import ../helpers { headline, loads, numbers, open_castle, piece, position }
+
+with test_tabs
+
+// In degrees, and positive when the piece has swung to the right.
+fn swing(tab: BrowserTab, name: Str) -> F64 {
+  -numbers(tab, "[data-name='{name}'] .body", "transform")[2]
+}
+
+test "the arms turn by themselves" {
+  tab = open_castle()
+  before = position(tab, "Chapel").0
+  wait(5s)
+  expect (position(tab, "Chapel").0 - before).abs() > 5.0
+}
+
+test "they keep still for someone who has asked for less motion" {
+  tab = open_castle()
+  tab.set_reduced_motion(true)
+  tab.reload()
+  before = position(tab, "Chapel")
+  wait(2s)
+  expect position(tab, "Chapel") == before
+}
+
+test "a click on a tower blows on it, and not on the far side of the castle" {
+  tab = open_castle()
+  tab.click(piece("Observatory"))
+  wait(300ms)
+  expect swing(tab, "Observatory") > 5.0 and swing(tab, "Chapel").abs() < 2.0
+}
+
+test "a sweep through the air blows the way that it goes" {
+  tab = open_castle()
+  x = position(tab, "Observatory").0
+  tab.point_at(css(".mobile"), x, 40.0)
+  tab.pointer_down()
+  wait(5s)
+  tab.point_at(css(".mobile"), x - 10.0, 300.0)
+  tab.pointer_up()
+  wait(300ms)
+  expect swing(tab, "Observatory") < -3.0
+}
+
+test "Blow reaches every tower, and changes no load" {
+  tab = open_castle()
+  tab.click("Blow")
+  wait(400ms)
+  expect swing(tab, "Observatory") > 5.0
+  wait(700ms)
+  expect swing(tab, "Chapel") > 5.0
+  expect loads(tab) == ["61", "24", "16", "37", "14", "23"] and headline(tab) == "Floating level."
+}
