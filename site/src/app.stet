@@ -1,5 +1,6 @@
 import widgets/toasts
 import ./state/castle
+import ./state/hand
 import ./state/scene
 import ./views/backdrop { Backdrop }
 import ./views/controls { Controls }
@@ -10,7 +11,7 @@ import ./views/places { Cliffs }
 const lamps_lit_above = 1650.0
 
 view Page() {
-  <div class="page">
+  <div class="page" on.keydown.escape={hand.let_go()}>
     <main class.dusk={scene.altitude > lamps_lit_above}>
       <Backdrop altitude={scene.altitude}/>
       <Cliffs altitude={scene.altitude} visited={castle.visited}/>

@@ -1,6 +1,6 @@
 // What the page calls things.
 import ./geometry/plan { Part }
-import ./rules/branch { Id }
+import ./rules/branch { Hook, Id }
 import ./rules/flight { Place, Trim, altitude }
 import ./rules/lever { Load, most_leverage }
 import ./rules/mobile { Refusal }
@@ -13,6 +13,27 @@ pub fn name_of(parts: [Part], id: Id) -> Text {
     :tower(tower) => tower.title
     :arm => "Arm {parts[..at].count(part => part.kind == :arm) + 1}"
   }
+}
+
+pub fn place_of(parts: [Part], hook: Hook) -> Text {
+  match hook {
+    :balloon => "Under the balloon"
+    :under(id) => "Under the {name_of(parts, id).lower_ascii()}"
+    :left_end(id) => "{name_of(parts, id)}, left end"
+    :right_end(id) => "{name_of(parts, id)}, right end"
+  }
+}
+
+// Returns a headline for a branch that's being carried, and what letting go would do.
+pub fn status_in_hand(parts: [Part], id: Id, target: Hook?) -> (Text, Text) {
+  hook = target else return ("Carry it to a ring.", "Let go anywhere else to put it back.")
+  outcome = match parts.first_where(part => part.hook == hook) {
+    none => "Let go to hang it here."
+    some(part) if part.id == id => "This is where it was."
+    some(part) => "Let go, and it shares a new arm with {name_of(parts, part.id)}."
+  }
+
+  ("{place_of(parts, hook)}.", outcome)
 }
 
 pub table reason_for(refusal: Refusal) -> Str {

@@ -1,5 +1,6 @@
 // One moving piece. Each number of its pose is on a damped spring, which pulls it toward its rest.
 import math { pi, tau }
+import ./figures { plumb }
 import ./plan { Part, Point, Pose, origin }
 
 // A change in load takes this many seconds to climb from one piece to the next.
@@ -49,6 +50,12 @@ fn Body.acceleration(self, part: Part, breeze: F64) -> Pose {
     sway: 13.0 * off.sway - 1.5 * @speed.sway,
     pull: off.pull * 45.0 - @speed.pull * 10.0,
   }
+}
+
+// Puts the piece's top at `point`, whatever its springs would do.
+pub fn Body.hold_at(edit self, point: Point, anchor: Point) {
+  @pose.pull = point - anchor - plumb(@pose.sway) * @pose.string
+  @speed.pull = origin
 }
 
 // A piece lags behind when its support speeds up, and so it swings.

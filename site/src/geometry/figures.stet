@@ -33,7 +33,7 @@ pub fn Figure.down(self, share: F64) -> Point {
   @top + plumb(@pose.sway) * (size_of(@part.kind).1 * @scale() * share)
 }
 
-fn plumb(sway: F64) -> Point { vec2(sway.sin(), sway.cos()) }
+pub fn plumb(sway: F64) -> Point { vec2(sway.sin(), sway.cos()) }
 
 // Where a hook is.
 pub data Eye { key hook: Hook, at: Point, depth: F64 }

@@ -9,6 +9,9 @@ import ./plan { Part, Point }
 
 const puff_reach = 170.0
 
+// A piece that someone is carrying, and where their hand is.
+pub data Held { id: Id, at: Point }
+
 pub type Motion {
   pub readonly parts: List<Part>,
   pub readonly figures: List<Figure>,
@@ -89,18 +92,26 @@ pub fn Motion.blow(edit self, point: Point, strength: F64) {
   }
 }
 
-pub fn Motion.advance(edit self, seconds: F64, has_breeze: Bool) {
+pub fn Motion.advance(edit self, seconds: F64, has_breeze: Bool, held: Held? = none) {
   if seconds <= 0.0 { return }
   @time += seconds
+  carried = held.map(it => @toward_hand(it, seconds))
   @figures = arrange(@parts, (part, anchor) => {
     edit body = @bodies[part.id]
     body.advance(part, if has_breeze { breeze_on(part, @time) } else { 0.0 }, seconds)
+    if carried is some(it) and it.id == part.id { body.hold_at(it.at, anchor) }
     body.feel_support(anchor, seconds)
     body.pose
   })
 
-  @frame += (@frame_aim - @frame) * (2.0 * seconds)
+  if held is none { @frame += (@frame_aim - @frame) * (2.0 * seconds) }
   @float(seconds)
+}
+
+// A piece that's picked up by its foot slides until it's held by its top.
+fn Motion.toward_hand(self, held: Held, seconds: F64) -> Held {
+  figure = @figure(held.id) else return held
+  Held { ..held, at: held.at.mix(figure.top, (-24.0 * seconds).exp()) }
 }
 
 // The balloon is the last to hear of a change.

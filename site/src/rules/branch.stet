@@ -42,6 +42,15 @@ pub type Kind = sandbag(SandWeight) | tower(Tower) | arm
 // One piece by itself, and where it hangs.
 pub data Piece { key id: Id, kind: Kind, hook: Hook }
 
+// The hooks on the piece itself.
+pub fn Piece.hooks(self) -> List<Hook> {
+  match @kind {
+    :sandbag(_) => []
+    :tower(_) => [:under(@id)]
+    :arm => [:left_end(@id), :right_end(@id)]
+  }
+}
+
 pub fn Kind.weight(self) -> Int {
   match self {
     :sandbag(weight) => weight

@@ -35,6 +35,13 @@ pub fn Mobile.pieces(self) -> List<Piece> {
   @root.pieces(:balloon)
 }
 
+// The hooks that a piece can be moved to, which are all but those in its own branch.
+pub fn Mobile.hooks_for(self, id: Id) -> List<Hook> {
+  branch = @root.find(id)
+  [Hook.balloon]
+    + @pieces().filter(piece => not branch.has(piece.id)).flat_map(piece => piece.hooks())
+}
+
 fn unused_id(root: Branch, from: Size = 0) -> Id? {
   claim if result is some(id) { id >= from and copies(root, id) == 0 }
   claim if result is none {

@@ -47,7 +47,9 @@ fn Model.hang(edit self, id: Id, kind: Kind, hook: Hook) {
 }
 
 fn move_in_both(edit mobile: Mobile, edit model: Model, piece: Piece, hook: Hook) {
-  if hook != piece.hook and model.leads_to(hook, piece.hook) {
+  is_own_hook = hook != piece.hook and model.leads_to(hook, piece.hook)
+  expect mobile.hooks_for(piece.id).has(hook) != is_own_hook
+  if is_own_hook {
     expect mobile.move(piece.id, hook) fails :from_itself
     return
   }

@@ -1,7 +1,7 @@
 // The mobile as it hangs now, and the things that a person can do to it.
 import widgets/toasts
 import ../geometry/plan { parts_of }
-import ../rules/branch { Id }
+import ../rules/branch { Hook, Id }
 import ../rules/castles { Castle }
 import ../rules/flight { Place }
 import ../rules/mobile { Mobile, Refusal }
@@ -28,5 +28,7 @@ fn change(attempt: fn(edit Mobile) fails Refusal) -> Bool {
 }
 
 pub fn cut(id: Id) { _ = change(it => it.cut(id)) }
+
+pub fn move(id: Id, hook: Hook) { _ = change(it => it.move(id, hook)) }
 
 pub fn balance() { _ = change(it => it.balance()) }

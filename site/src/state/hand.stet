@@ -1,19 +1,47 @@
 // What the pointer is doing to the picture, from its press to its release.
 import vectors { vec2 }
+import ../geometry/figures { Eye, balloon_eye }
+import ../geometry/motion { Held }
 import ../geometry/plan { Point }
-import ../rules/branch { Id }
+import ../rules/branch { Hook, Id }
 import ./castle
 import ./scene
 
 // A sweep through the air makes one puff for each stretch of this length.
 const puff_spacing = 55.0
 
-type Gesture = pressing(Id) | fanning(last_puff: Point)
+// A press is still a tap until it has moved this many pixels.
+const tap_slack = 7.0
+
+// How near to a hook a branch has to be let go.
+const hook_reach = 80.0
+
+type Gesture = pressing(id: Id, pixel: Point) | carrying(Id) | fanning(last_puff: Point)
 
 // Only one pointer is followed at a time.
 data Grip { pointer: Int, gesture: Gesture }
 
 var grip: Grip? = none
+
+live carried = scene.held?.id
+live open_hooks = if @carried is some(id) { castle.current.hooks_for(id) } else { List<Hook>() }
+
+// Where the branch that's being carried could go, and where it would go now.
+pub live open_eyes = eyes_of(@open_hooks)
+pub live target = if scene.held is some(held) { nearest_hook(@open_eyes, held.at) } else { none }
+
+fn eyes_of(hooks: [Hook]) -> List<Eye> {
+  if hooks.is_empty() { return [] }
+  eyes = [balloon_eye] + scene.motion.figures.flat_map(figure => figure.eyes())
+  eyes.filter(eye => hooks.has(eye.hook))
+}
+
+fn nearest_hook(eyes: [Eye], point: Point) -> Hook? {
+  nearest = try eyes.min_by(eye => (eye.at - point).length().to_int_clamped())
+  if (nearest.at - point).length() <= hook_reach { nearest.hook } else { none }
+}
+
+fn pixel_of(event: PointerEvent) -> Point { vec2(event.client_x, event.client_y) }
 
 // The event has to be the <svg>'s own.
 fn point_of(event: PointerEvent) -> Point {
@@ -27,7 +55,9 @@ fn gesture_of(event: PointerEvent) -> Gesture? {
 }
 
 pub fn press_piece(event: PointerEvent, id: Id) {
-  if can_begin(event) { @grip = Grip { pointer: event.id, gesture: :pressing(id) } }
+  if can_begin(event) {
+    @grip = Grip { pointer: event.id, gesture: :pressing(id, pixel_of(event)) }
+  }
 }
 
 // A press on a piece bubbles up to here too, but has taken the grip by then.
@@ -39,25 +69,45 @@ pub fn press_air(event: PointerEvent) {
 }
 
 pub fn move(event: PointerEvent) {
-  point = point_of(event)
-  if gesture_of(event) is some(:fanning(last_puff))
-      and (point - last_puff).length() > puff_spacing {
-    scene.puff(point, (0.6).copysign(point.x - last_puff.x))
-    @grip = Grip { pointer: event.id, gesture: :fanning(point) }
+  gesture = gesture_of(event) else return
+  match gesture {
+    :pressing(id, pixel) => if (pixel_of(event) - pixel).length() > tap_slack { carry(event, id) }
+    :carrying(id) => carry(event, id)
+    :fanning(last_puff) => fan(event, last_puff)
   }
+}
+
+fn carry(event: PointerEvent, id: Id) {
+  @grip = Grip { pointer: event.id, gesture: :carrying(id) }
+  scene.hold(Held { id, at: point_of(event) })
+}
+
+fn fan(event: PointerEvent, last_puff: Point) {
+  point = point_of(event)
+  if (point - last_puff).length() < puff_spacing { return }
+  @grip = Grip { pointer: event.id, gesture: :fanning(point) }
+  scene.puff(point, (0.6).copysign(point.x - last_puff.x))
 }
 
 pub fn release(event: PointerEvent) {
   gesture = gesture_of(event) else return
+  match gesture {
+    :pressing(id, _) => tap(id)
+    :carrying(id) => if @target is some(hook) { castle.move(id, hook) }
+    :fanning(_) => {}
+  }
+
   let_go()
-  if gesture is :pressing(id) { tap(id) }
 }
 
 pub fn cancel(event: PointerEvent) {
   if gesture_of(event) is not none { let_go() }
 }
 
-pub fn let_go() { @grip = none }
+pub fn let_go() {
+  @grip = none
+  scene.hold(none)
+}
 
 fn tap(id: Id) {
   if castle.current.root.find(id) is :sandbag(_, _) { castle.cut(id) } else { scene.blow_on(id) }
@@ -69,4 +119,11 @@ task let_go_on_leaving {
     await Window.wait_for(["blur"])
     let_go()
   }
+}
+
+// A key or a second finger can change the castle, and take away the piece that's in hand.
+task let_go_on_change {
+  restart on castle.current
+
+  let_go()
 }

@@ -1,7 +1,7 @@
 // All that moves from one frame to the next.
 import vectors { vec2 }
 import ../geometry/figures { Figure }
-import ../geometry/motion { Motion }
+import ../geometry/motion { Held, Motion }
 import ../geometry/plan { Point }
 import ../rules/branch { Id, SandWeight }
 import ./castle
@@ -14,6 +14,7 @@ pub type Passing = sandbag(SandWeight) | puff(strength: F64)
 pub data Effect { key number: Int, what: Passing, at: Point, start: F64 }
 
 pub var motion = Motion(castle.parts)
+pub var held: Held? = none
 pub var effects: List<Effect> = []
 var effect_count = 0
 
@@ -28,7 +29,8 @@ task animate {
     // A hidden tab gets no frames, and one long step would throw the springs off.
     seconds = min(now - last_frame, 50.0) / 1000.0
     last_frame = now
-    @motion.advance(seconds, not Window.matches_media("(prefers-reduced-motion: reduce)"))
+    has_breeze = not Window.matches_media("(prefers-reduced-motion: reduce)")
+    @motion.advance(seconds, has_breeze, held: @held)
     oldest = @motion.time - effect_seconds
     @effects.retain(effect => effect.start > oldest)
   }
@@ -44,6 +46,8 @@ task follow_the_castle {
 
   @motion.follow(castle.parts)
 }
+
+pub fn hold(piece: Held?) { @held = piece }
 
 // A positive strength blows to the right.
 pub fn puff(at: Point, strength: F64) {

@@ -10,3 +10,6 @@
   /* On a layer of its own, the mobile can move without the landscape being painted again. */
   will-change: transform;
 }
+
+.hook { fill: #ffffff50; stroke: #fff; stroke-width: 2.5; pointer-events: none; transition: r 0.15s }
+.hook.target { r: 22px; fill: #ffe27acc }

@@ -4,7 +4,7 @@ import ../state/scene
 import ../words { name_of }
 import ./balloon { Balloon }
 import ./effects { PassingEffect }
-import ./pieces { HangingPiece, StuckTag }
+import ./pieces { HangingPiece, StuckTag, xy }
 
 pub view Picture() {
   live frame = scene.motion.view()
@@ -32,6 +32,14 @@ pub view Picture() {
       if figure.part.lever is some(lever) and lever.is_stuck() {
         <StuckTag at={figure.top} name={name_of(scene.motion.parts, figure.id)}/>
       }
+    }
+    for eye in hand.open_eyes {
+      <circle
+        class="hook"
+        class.target={hand.target == eye.hook}
+        r="13"
+        transform="translate({xy(eye.at)})"
+      />
     }
     for effect in scene.effects { <PassingEffect effect={effect}/> }
   </svg>

@@ -26,6 +26,7 @@
 /* This makes a small piece easier to hit. */
 .reach { fill: transparent }
 
+.piece { cursor: grab }
 .ballast { cursor: pointer }
 .scissors { fill: none; stroke: var(--ink); stroke-width: 1.4; stroke-linecap: round }
 .scissors .disk { fill: var(--cream); fill-opacity: 0.8; stroke: none }

@@ -86,6 +86,7 @@ view Arm(figure: Figure, lever: Lever) {
       <circle class="eye" r="4" transform="translate({xy(end)})"/>
     }
     <g class="body" transform="translate({xy(figure.top)})">
+      <circle class="reach" r="28"/>
       <circle class="medal" r="15"/>
       <text class="load">"{figure.part.load}"</text>
     </g>
