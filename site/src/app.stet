@@ -4,7 +4,9 @@ import ./state/hand
 import ./state/scene
 import ./views/backdrop { Backdrop }
 import ./views/controls { Controls }
+import ./views/inspector { Inspector }
 import ./views/logbook { Logbook }
+import ./views/outline { Outline }
 import ./views/picture { Picture }
 import ./views/places { Cliffs }
 
@@ -25,7 +27,11 @@ view Page() {
       <div class="air"><Picture/></div>
       <Controls/>
     </main>
-    <aside><Logbook/></aside>
+    <aside>
+      <Logbook/>
+      <Outline/>
+      <Inspector part={castle.selected}/>
+    </aside>
     <toasts.ToastList/>
   </div>
 }

@@ -1,5 +1,5 @@
 // Ways for the page tests to find things in the picture, and to read them back.
-import test_tabs { BrowserTab, css, open_tab }
+import test_tabs { BrowserTab, css, open_tab, role }
 
 // The springs' longest step is a twentieth of a second, so more frames would only be slower.
 pub fn open_castle() -> BrowserTab {
@@ -9,6 +9,14 @@ pub fn open_castle() -> BrowserTab {
 }
 
 pub fn piece(name: Str) -> Text { css("[data-name='{name}'] .body") }
+
+pub fn choose(tab: BrowserTab, name: Str) { tab.click(css("[role=treeitem] span", text: name)) }
+
+pub fn hang(tab: BrowserTab, name: Str, hook: Str) {
+  choose(tab, name)
+  tab.click(css("#hook"))
+  tab.click(role(:option, hook))
+}
 
 pub fn loads(tab: BrowserTab) -> List<Text> {
   List.filled_by(tab.count(css(".arm")), i => tab.texts(css("[data-name='Arm {i + 1}'] .load"))[0])

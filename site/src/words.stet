@@ -2,7 +2,7 @@
 import ./geometry/plan { Part }
 import ./rules/branch { Hook, Id }
 import ./rules/flight { Place, Trim, altitude }
-import ./rules/lever { Load, most_leverage }
+import ./rules/lever { Lever, Load, most_leverage }
 import ./rules/mobile { Refusal }
 
 // Arms are numbered in the order that they're listed, from the top.
@@ -13,6 +13,12 @@ pub fn name_of(parts: [Part], id: Id) -> Text {
     :tower(tower) => tower.title
     :arm => "Arm {parts[..at].count(part => part.kind == :arm) + 1}"
   }
+}
+
+pub fn state_of(lever: Lever) -> Text {
+  if lever.is_level() { return "is level" }
+  if lever.is_stuck() { return "can’t level" }
+  if lever.torque() > 0 { "sinks right" } else { "sinks left" }
 }
 
 pub fn place_of(parts: [Part], hook: Hook) -> Text {

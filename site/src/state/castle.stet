@@ -9,8 +9,10 @@ import ../words
 
 pub var current = Castle.chandelier.mobile()
 pub var visited: List<Place> = []
+pub var chosen: Id? = none
 
 pub live parts = parts_of(@current)
+pub live selected = @parts.first_where(part => part.id == @chosen) else @parts[0]
 pub live load = @current.root.load()
 pub live altitude = flight.altitude(@load)
 pub live trim = flight.trim(@current)
@@ -24,6 +26,7 @@ fn change(attempt: fn(edit Mobile) fails Refusal) -> Bool {
   }
 
   if @mooring is some(place) and not @visited.has(place) { @visited.push(place) }
+  if @chosen is some(id) and not @current.root.has(id) { @chosen = none }
   true
 }
 
@@ -31,4 +34,13 @@ pub fn cut(id: Id) { _ = change(it => it.cut(id)) }
 
 pub fn move(id: Id, hook: Hook) { _ = change(it => it.move(id, hook)) }
 
-pub fn balance() { _ = change(it => it.balance()) }
+pub fn remove_arm(id: Id) { _ = change(it => it.remove_arm(id)) }
+
+// An arm that can't be leveled is then chosen, so that its sums are in view.
+pub fn balance() {
+  _ = change(it => it.balance())
+  stuck = @parts.last_where(part => part.lever is some(lever) and lever.is_stuck()) else return
+  select(stuck.id)
+}
+
+pub fn select(id: Id) { @chosen = id }

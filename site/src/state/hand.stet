@@ -110,7 +110,9 @@ pub fn let_go() {
 }
 
 fn tap(id: Id) {
-  if castle.current.root.find(id) is :sandbag(_, _) { castle.cut(id) } else { scene.blow_on(id) }
+  if castle.current.root.find(id) is :sandbag(_, _) { return castle.cut(id) }
+  castle.select(id)
+  scene.blow_on(id)
 }
 
 // A button that's released in another window may never be reported.

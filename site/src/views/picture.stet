@@ -1,4 +1,5 @@
 // The mobile, drawn from the back to the front.
+import ../state/castle
 import ../state/hand
 import ../state/scene
 import ../words { name_of }
@@ -25,6 +26,7 @@ pub view Picture() {
         figure={figure}
         name={name_of(scene.motion.parts, figure.id)}
         glow={scene.motion.glow(figure.id)}
+        class.chosen={castle.chosen == figure.id}
         on.pointerdown={hand.press_piece(event, figure.id)}
       />
     }

@@ -32,3 +32,5 @@
 .scissors .disk { fill: var(--cream); fill-opacity: 0.8; stroke: none }
 .ballast:hover .scissors { stroke: #fff }
 .ballast:hover .disk { fill: var(--red); fill-opacity: 1 }
+
+.chosen .body { filter: drop-shadow(0 0 2px #fff) drop-shadow(0 0 6px #fff) }

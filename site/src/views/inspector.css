@@ -1,0 +1,28 @@
+section {
+  display: flex;
+  flex: none;
+  flex-direction: column;
+  min-height: 11rem;
+  padding: 0.75rem;
+  border: 1px solid var(--border);
+  border-radius: 0.75rem;
+  background: var(--card);
+}
+
+h3 { margin: 0; font: 700 1.1rem var(--font-heading) }
+
+.sums {
+  display: grid;
+  grid-template-columns: 1fr auto 1fr;
+  margin: 0.4rem 0;
+  color: var(--primary-text);
+  line-height: 1.2;
+  text-align: center;
+}
+
+.sums.level { color: inherit }
+b { font: 700 1.2rem var(--font-heading) }
+small { display: block; color: var(--muted-foreground); font-size: 0.72rem }
+
+.actions { display: flex; gap: 0.4rem; margin-top: auto }
+.actions :global(#hook) { flex: 1; min-width: 0 }

@@ -1,0 +1,63 @@
+// The chosen piece: its sums, and buttons for all that the pointer can do to it.
+import icons { Icon }
+import widgets/menus
+import ../geometry/plan { Part }
+import ../rules/lever { Lever }
+import ../state/castle
+import ../state/scene
+import ../words { name_of, place_of, state_of }
+
+pub view Inspector(part: Part) {
+  <section id="inspector" aria-label="Chosen piece" tabindex="-1">
+    <h3>{name_of(castle.parts, part.id)}</h3>
+    if part.lever is some(lever) {
+      <LeverSums lever={lever}/>
+    } else {
+      below = part.load - part.kind.weight()
+      <p class="hint">
+        "Weighs {part.kind.weight()} stone" if below > 0 { ", with {below} more below" } "."
+      </p>
+    }
+    <div class="actions">
+      <menus.Select id="hook" aria-label="Hangs from" popup_label="Hooks">
+        view label() { {place_of(castle.parts, part.hook)} }
+        for i, hook in castle.current.hooks_for(part.id) key i {
+          <menus.Option selected={hook == part.hook} on.click={castle.move(part.id, hook)}>
+            {place_of(castle.parts, hook)}
+          </menus.Option>
+        }
+      </menus.Select>
+      match castle.current.root.find(part.id) {
+        :sandbag(id, _) => <button on.click={castle.cut(id)}>
+          <Icon name={icons.scissors}/>"Cut"
+        </button>
+        :tower(id, _, _) => <button on.click={scene.blow_on(id)}>
+          <Icon name={icons.wind}/>"Puff"
+        </button>
+        :arm(id, _, :bare, _) | :arm(id, _, _, :bare) => <button on.click={castle.remove_arm(id)}>
+          "Remove"
+        </button>
+        else => {}
+      }
+    </div>
+  </section>
+}
+
+// Sets out the law of the lever for one arm, with its lengths in their lowest terms.
+view LeverSums(lever: Lever) {
+  (left, right) = (lever.left_load, lever.right_load)
+  unit = lever.pivot.left.gcd(lever.pivot.right)
+
+  <p class="hint">"Carries {left} + {right} = {left + right} stone, and {state_of(lever)}."</p>
+  <div class="sums" class.level={lever.is_level()}>
+    <Pull side="left" load={left} length={lever.pivot.left / unit}/>
+    <b>
+      if lever.is_level() { "=" } else if lever.torque() > 0 { "<" } else { ">" }
+    </b>
+    <Pull side="right" load={right} length={lever.pivot.right / unit}/>
+  </div>
+}
+
+view Pull(side: Str, load: Int, length: Int) {
+  <div><b>"{load} × {length}"</b><small>"{side} load × length"</small></div>
+}

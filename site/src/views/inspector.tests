@@ -1,0 +1,62 @@
+import test_tabs { css, role }
+import ../helpers { choose, gauges, hang, headline, loads, open_castle, piece }
+
+with test_tabs
+
+const summary = css("#inspector .hint")
+const sums = css(".sums b")
+
+test "an arm's sums follow a cut, and then its new pivot" {
+  tab = open_castle()
+  choose(tab, "Arm 3")
+  expect tab.texts(summary) == ["Carries 12 + 4 = 16 stone, and is level."]
+  expect tab.texts(sums) == ["12 × 1", "=", "4 × 3"]
+  tab.click(piece("Sandbag of 5"))
+  expect tab.texts(summary) == ["Carries 7 + 4 = 11 stone, and sinks right."]
+  expect tab.texts(sums) == ["7 × 1", "<", "4 × 3"]
+  tab.click("Balance")
+  expect tab.texts(sums) == ["7 × 4", "=", "4 × 7"]
+}
+
+test "a click in the picture chooses a tower" {
+  tab = open_castle()
+  tab.click(piece("Gatehouse"))
+  expect tab.texts(summary) == ["Weighs 8 stone, with 6 more below."]
+  expect tab.attribute(css(".piece.chosen"), "data-name") == "Gatehouse"
+}
+
+test "cutting the chosen sandbag goes back to the top arm" {
+  tab = open_castle()
+  choose(tab, "Sandbag of 3")
+  tab.click("Cut")
+  expect gauges(tab) == ["58 stone", "1,200 m"] and tab.texts(css("h3")) == ["Arm 1"]
+}
+
+test "a branch is offered every hook but its own" {
+  tab = open_castle()
+  choose(tab, "Arm 4")
+  tab.click(css("#hook"))
+  expect tab.texts(role(:option)) == [
+    "Under the balloon",
+    "Arm 1, left end",
+    "Arm 1, right end",
+    "Arm 2, left end",
+    "Arm 2, right end",
+    "Under the observatory",
+    "Arm 3, left end",
+    "Arm 3, right end",
+    "Under the great hall",
+    "Under the turret",
+  ]
+}
+
+test "a move leaves a bare end, whose arm can't be leveled but can be removed" {
+  tab = open_castle()
+  expect not tab.is_visible("Remove")
+  hang(tab, "Turret", "Under the observatory")
+  tab.click("Balance")
+  expect loads(tab) == ["61", "24", "7", "12", "37", "14", "23"]
+  expect headline(tab) == "1 arm can’t be leveled." and tab.texts(css("h3")) == ["Arm 4"]
+  tab.click("Remove")
+  expect loads(tab) == ["61", "24", "7", "37", "14", "23"] and headline(tab) == "Floating level."
+}
