@@ -18,6 +18,11 @@ pub fn hang(tab: BrowserTab, name: Str, hook: Str) {
   tab.click(role(:option, hook))
 }
 
+pub fn add_sandbag(tab: BrowserTab, weight: Int) {
+  tab.click("Sandbag")
+  tab.click(role(:menuitem, "{weight} stone"))
+}
+
 pub fn loads(tab: BrowserTab) -> List<Text> {
   List.filled_by(tab.count(css(".arm")), i => tab.texts(css("[data-name='Arm {i + 1}'] .load"))[0])
 }

@@ -1,7 +1,8 @@
 // The mobile as it hangs now, and the things that a person can do to it.
 import widgets/toasts
 import ../geometry/plan { parts_of }
-import ../rules/branch { Hook, Id }
+import ../rules/ballast { hook_for_sandbag }
+import ../rules/branch { Hook, Id, SandWeight }
 import ../rules/castles { Castle }
 import ../rules/flight { Place }
 import ../rules/mobile { Mobile, Refusal }
@@ -13,32 +14,37 @@ pub var chosen: Id? = none
 
 pub live parts = parts_of(@current)
 pub live selected = @parts.first_where(part => part.id == @chosen) else @parts[0]
+pub live sandbag_hook = hook_for_sandbag(@current, @chosen)
 pub live load = @current.root.load()
 pub live altitude = flight.altitude(@load)
 pub live trim = flight.trim(@current)
 pub live mooring = flight.mooring(@current)
 
-// Returns false, and says why, if the rules refuse the change.
-fn change(attempt: fn(edit Mobile) fails Refusal) -> Bool {
+// Every change goes through here. If the rules refuse it, the person is told why.
+fn change(attempt: fn(edit Mobile) fails Refusal) {
   attempt(edit @current) catch refusal {
     toasts.show(words.reason_for(refusal), kind: :warning)
-    return false
+    return
   }
 
   if @mooring is some(place) and not @visited.has(place) { @visited.push(place) }
   if @chosen is some(id) and not @current.root.has(id) { @chosen = none }
-  true
 }
 
-pub fn cut(id: Id) { _ = change(it => it.cut(id)) }
+pub fn cut(id: Id) { change(it => it.cut(id)) }
 
-pub fn move(id: Id, hook: Hook) { _ = change(it => it.move(id, hook)) }
+pub fn add_sandbag(weight: SandWeight) {
+  hook = @sandbag_hook
+  change(it => { _ = it.add_sandbag(weight, hook) })
+}
 
-pub fn remove_arm(id: Id) { _ = change(it => it.remove_arm(id)) }
+pub fn move(id: Id, hook: Hook) { change(it => it.move(id, hook)) }
+
+pub fn remove_arm(id: Id) { change(it => it.remove_arm(id)) }
 
 // An arm that can't be leveled is then chosen, so that its sums are in view.
 pub fn balance() {
-  _ = change(it => it.balance())
+  change(it => it.balance())
   stuck = @parts.last_where(part => part.lever is some(lever) and lever.is_stuck()) else return
   select(stuck.id)
 }

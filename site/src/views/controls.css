@@ -18,3 +18,7 @@ strong { font: 700 1.1rem/1.25 var(--font-heading) }
 p span { color: var(--muted-foreground); font-size: 0.84rem }
 
 .buttons { display: flex; flex-wrap: wrap; gap: 0.35rem }
+
+.where { padding: 0.25rem 0.5rem }
+.sandbags { display: grid; grid-template-columns: repeat(3, 1fr) }
+.sandbags svg { width: 3.25rem; height: 3.25rem; margin: auto }

@@ -1,0 +1,28 @@
+// Where a new sandbag goes.
+import ./branch { Hook, Id, Piece }
+import ./mobile { Mobile }
+
+// It goes by the chosen piece. If there's none, it takes a bare hook, and an arm's before a
+// tower's.
+pub fn hook_for_sandbag(mobile: Mobile, chosen: Id?) -> Hook {
+  pieces = mobile.pieces()
+  if pieces.first_where(piece => piece.id == chosen) is some(piece) {
+    return hook_by(mobile, piece)
+  }
+
+  hooks = pieces.flat_map(piece => piece.hooks())
+  bare = hooks.filter(hook => pieces.all(piece => piece.hook != hook))
+  bare.first_where(hook => hook is not :under(_)) else bare.first() else hooks.last() else :balloon
+}
+
+fn hook_by(mobile: Mobile, piece: Piece) -> Hook {
+  match mobile.root.find(piece.id) {
+    :arm(id, _, left, right) => if left.load() < right.load() {
+      :left_end(id)
+    } else {
+      :right_end(id)
+    }
+    :tower(id, _, _) => :under(id)
+    else => piece.hook
+  }
+}
