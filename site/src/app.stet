@@ -1,9 +1,12 @@
 import widgets/toasts
+import widgets/tooltips
 import ./state/castle
+import ./state/commands
 import ./state/hand
 import ./state/scene
 import ./views/backdrop { Backdrop }
 import ./views/controls { Controls }
+import ./views/help { Help }
 import ./views/inspector { Inspector }
 import ./views/logbook { Logbook }
 import ./views/outline { Outline }
@@ -13,7 +16,7 @@ import ./views/places { Cliffs }
 const lamps_lit_above = 1650.0
 
 view Page() {
-  <div class="page" on.keydown.escape={hand.let_go()}>
+  <div class="page" on.keydown={commands.press(event)} on.keydown.escape={hand.let_go()}>
     <main class.dusk={scene.altitude > lamps_lit_above}>
       <Backdrop altitude={scene.altitude}/>
       <Cliffs altitude={scene.altitude} visited={castle.visited}/>
@@ -32,6 +35,8 @@ view Page() {
       <Outline/>
       <Inspector part={castle.selected}/>
     </aside>
+    if commands.shows_help { <Help on.close={commands.show_help(false)}/> }
     <toasts.ToastList/>
+    <tooltips.Tooltips/>
   </div>
 }

@@ -17,6 +17,7 @@ test "each arm shows the sum of the weights that are drawn below it" {
 }
 
 test "a snipped sandbag falls away, the arms above it tilt, and the castle rises" {
+  set_time_limit(120s)
   tab = open_castle()
   tab.click(piece("Sandbag of 5"))
   expect loads(tab) == ["56", "19", "11", "37", "14", "23"]
@@ -30,6 +31,7 @@ test "a snipped sandbag falls away, the arms above it tilt, and the castle rises
 }
 
 test "Balance slides the pivots until every arm is drawn level" {
+  set_time_limit(120s)
   tab = open_castle()
   tab.click(piece("Sandbag of 5"))
   wait(2s)

@@ -1,4 +1,5 @@
 // The mobile as it hangs now, and the things that a person can do to it.
+import extra/undo { History }
 import widgets/toasts
 import ../geometry/plan { parts_of }
 import ../rules/ballast { hook_for_sandbag }
@@ -11,6 +12,7 @@ import ../words
 pub var current = Castle.chandelier.mobile()
 pub var visited: List<Place> = []
 pub var chosen: Id? = none
+pub var history = History<Mobile>.new()
 
 pub live parts = parts_of(@current)
 pub live selected = @parts.first_where(part => part.id == @chosen) else @parts[0]
@@ -22,11 +24,15 @@ pub live mooring = flight.mooring(@current)
 
 // Every change goes through here. If the rules refuse it, the person is told why.
 fn change(attempt: fn(edit Mobile) fails Refusal) {
-  attempt(edit @current) catch refusal {
+  @history.change(edit @current, attempt) catch refusal {
     toasts.show(words.reason_for(refusal), kind: :warning)
     return
   }
 
+  after_change()
+}
+
+fn after_change() {
   if @mooring is some(place) and not @visited.has(place) { @visited.push(place) }
   if @chosen is some(id) and not @current.root.has(id) { @chosen = none }
 }
@@ -47,6 +53,21 @@ pub fn balance() {
   change(it => it.balance())
   stuck = @parts.last_where(part => part.lever is some(lever) and lever.is_stuck()) else return
   select(stuck.id)
+}
+
+pub fn start_over(castle: Castle) {
+  @chosen = none
+  change(it => it = castle.mobile())
+}
+
+pub fn step_back() {
+  @chosen = none
+  if @history.undo(edit @current) { after_change() }
+}
+
+pub fn step_forward() {
+  @chosen = none
+  if @history.redo(edit @current) { after_change() }
 }
 
 pub fn select(id: Id) { @chosen = id }

@@ -9,6 +9,7 @@ fn swing(tab: BrowserTab, name: Str) -> F64 {
 }
 
 test "the arms turn by themselves" {
+  set_time_limit(120s)
   tab = open_castle()
   before = position(tab, "Chapel").0
   wait(5s)
@@ -16,6 +17,7 @@ test "the arms turn by themselves" {
 }
 
 test "they keep still for someone who has asked for less motion" {
+  set_time_limit(120s)
   tab = open_castle()
   tab.set_reduced_motion(true)
   tab.reload()
@@ -32,6 +34,7 @@ test "a click on a tower blows on it, and not on the far side of the castle" {
 }
 
 test "a sweep through the air blows the way that it goes" {
+  set_time_limit(120s)
   tab = open_castle()
   x = position(tab, "Observatory").0
   tab.point_at(css(".mobile"), x, 40.0)

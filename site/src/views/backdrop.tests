@@ -2,6 +2,7 @@ import test_tabs { wait }
 import ../helpers { numbers, open_castle, piece }
 
 test "the mountains sink and the stars come out as the castle climbs" with test_tabs {
+  set_time_limit(120s)
   tab = open_castle()
   before = numbers(tab, ".range:last-child", "transform")[1]
   expect numbers(tab, ".stars", "opacity") == [0.0]

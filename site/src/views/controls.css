@@ -17,6 +17,8 @@ p { flex: 1 1 17rem; display: grid; align-content: center; min-height: 3.5rem; m
 strong { font: 700 1.1rem/1.25 var(--font-heading) }
 p span { color: var(--muted-foreground); font-size: 0.84rem }
 
+.tools { display: flex }
+.choice { display: grid; padding-block: 0.25rem; text-align: left }
 .buttons { display: flex; flex-wrap: wrap; gap: 0.35rem }
 
 .where { padding: 0.25rem 0.5rem }

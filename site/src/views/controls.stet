@@ -1,7 +1,9 @@
 // The bar under the picture: how the castle floats, and the buttons.
 import icons { Icon }
 import widgets/menus
+import ../rules/castles { Castle }
 import ../state/castle
+import ../state/commands
 import ../state/hand
 import ../state/scene
 import ../words { place_of, status_in_hand, status_of }
@@ -16,6 +18,7 @@ pub view Controls() {
 
   <footer>
     <p id="status" role="status"><strong>{@status.0}</strong>" "<span>{@status.1}</span></p>
+    <Tools/>
     <div class="buttons">
       <button on.click={scene.gust()}><Icon name={icons.wind}/>"Blow"</button>
       <SandbagMenu/>
@@ -40,4 +43,30 @@ view SandbagMenu() {
       }
     </div>
   </menus.Menu>
+}
+
+view Tools() {
+  <div class="tools">
+    <Tool label="How it works" on.click={commands.show_help(true)}><Icon name={icons.info}/></Tool>
+    <menus.Menu class="ghost icon" aria-label="Start over" data-tip="Start over">
+      view label() { <Icon name={icons.castle}/> }
+      for choice in Castle.all {
+        <menus.MenuItem on.click={castle.start_over(choice)}>
+          <span class="choice">
+            <b>{choice.title}</b><small class="muted">{choice.summary}</small>
+          </span>
+        </menus.MenuItem>
+      }
+    </menus.Menu>
+    <Tool label="Undo" disabled={not castle.history.can_undo()} on.click={castle.step_back()}>
+      <Icon name={icons.undo_2}/>
+    </Tool>
+    <Tool label="Redo" disabled={not castle.history.can_redo()} on.click={castle.step_forward()}>
+      <Icon name={icons.redo_2}/>
+    </Tool>
+  </div>
+}
+
+view Tool(label: Str, children: view(), ...button) {
+  <button class="ghost icon" aria-label={label} data-tip={label} ...>children()</button>
 }

@@ -1,0 +1,32 @@
+// The keyboard shortcuts.
+import widgets/shortcuts { Command, Listener }
+import ./castle
+import ./scene
+
+pub type Action = balance | blow | cut | undo | redo | help
+
+pub const list = [
+  Command { id: Action.balance, label: "Balance", keys: "b" },
+  Command { id: Action.blow, label: "Blow a gust", keys: "g" },
+  Command { id: Action.cut, label: "Cut the chosen sandbag", keys: "delete" },
+  Command { id: Action.undo, label: "Undo", keys: "mod+z" },
+  Command { id: Action.redo, label: "Redo", keys: "mod+shift+z" },
+  Command { id: Action.help, label: "Show this help", keys: "?" },
+]
+
+pub var shows_help = false
+var listener = Listener()
+
+pub fn show_help(is_shown: Bool) { @shows_help = is_shown }
+
+pub fn press(event: KeyEvent) {
+  pressed = @listener.press(event, list) else return
+  match pressed {
+    :balance => castle.balance()
+    :blow => scene.gust()
+    :cut => castle.cut(castle.selected.id)
+    :undo => castle.step_back()
+    :redo => castle.step_forward()
+    :help => show_help(true)
+  }
+}
