@@ -1,5 +1,6 @@
 // A branch is a piece and all that hangs below it. It owns those pieces as values, so the tree
 // can't have a loop, and nothing in it can have two parents.
+import json { Json }
 import ./lever { Lever, Pivot, best_pivot }
 import ./specs { branch_at, copies, is_balanced, listed, total_weight }
 
@@ -25,6 +26,8 @@ pub type Branch =
   | sandbag(id: Id, weight: SandWeight)
   | tower(id: Id, tower: Tower, below: Branch)
   | arm(id: Id, pivot: Pivot, left: Branch, right: Branch)
+
+pub Branch is Json
 
 // A place to hang a branch from.
 pub type Hook = balloon | under(Id) | left_end(Id) | right_end(Id)

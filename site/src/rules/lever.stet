@@ -1,4 +1,5 @@
 // The law of the lever, in whole numbers, so that "level" never depends on rounding.
+import json { Json }
 
 // A bead near each end of an arm stops its pivot, so one side is at most this many times the other.
 pub const most_leverage = 5
@@ -8,6 +9,7 @@ pub type Load = Int where 0 <= it <= 10_000
 
 // Where an arm hangs from, as the ratio of the lengths to its left and to its right.
 pub data Pivot { left: Load, right: Load } where is_between_beads(left, right)
+pub Pivot is Json
 
 pub const middle = Pivot { left: 1, right: 1 }
 

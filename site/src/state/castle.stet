@@ -1,4 +1,5 @@
 // The mobile as it hangs now, and the things that a person can do to it.
+import storage
 import extra/undo { History }
 import widgets/toasts
 import ../geometry/plan { parts_of }
@@ -7,10 +8,13 @@ import ../rules/branch { Hook, Id, SandWeight }
 import ../rules/castles { Castle }
 import ../rules/flight { Place }
 import ../rules/mobile { Mobile, Refusal }
+import ../rules/voyage { Voyage, to_text }
 import ../words
 
-pub var current = Castle.chandelier.mobile()
-pub var visited: List<Place> = []
+live saved = storage.slot("voyage", Voyage {}, to_text: to_text, on.outside_change: take_saved())
+
+pub var current: Mobile = @saved.value.mobile()
+pub var visited: List<Place> = @saved.value.places()
 pub var chosen: Id? = none
 pub var history = History<Mobile>.new()
 
@@ -35,6 +39,15 @@ fn change(attempt: fn(edit Mobile) fails Refusal) {
 fn after_change() {
   if @mooring is some(place) and not @visited.has(place) { @visited.push(place) }
   if @chosen is some(id) and not @current.root.has(id) { @chosen = none }
+  @saved.set(Voyage { tree: @current.root, visited: @visited })
+}
+
+// Another tab has changed the castle, and an Undo here would erase its work.
+fn take_saved() {
+  @current = @saved.value.mobile()
+  @visited = @saved.value.places()
+  @chosen = none
+  @history.clear()
 }
 
 pub fn cut(id: Id) { change(it => it.cut(id)) }

@@ -1,0 +1,27 @@
+// What's kept between visits to the page.
+import json { Json }
+import ./branch { Branch, Tower }
+import ./castles { Castle }
+import ./flight { Place }
+import ./mobile { Mobile }
+
+pub data Voyage { tree: Branch = :bare, visited: List<Place> = [] }
+pub Voyage is Json
+
+pub fn to_text(voyage: Voyage) -> Text {
+  json.encode_deep(voyage) catch _ { panic("a mobile has too few pieces to be too deep") }
+}
+
+// Saved text may have been edited, so anything but a whole castle gives way to a new one.
+pub fn Voyage.mobile(self) -> Mobile {
+  if Mobile.of(@tree) is some(mobile) and is_whole(mobile) { return mobile }
+  Castle.chandelier.mobile()
+}
+
+// Lists no place twice.
+pub fn Voyage.places(self) -> List<Place> { Place.all.filter(place => @visited.has(place)) }
+
+fn is_whole(mobile: Mobile) -> Bool {
+  pieces = mobile.pieces()
+  Tower.all.all(tower => pieces.count(piece => piece.kind == :tower(tower)) == 1)
+}

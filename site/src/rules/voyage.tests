@@ -1,0 +1,15 @@
+import ./branch { max_pieces }
+import ./lever { middle }
+
+test "the deepest possible mobile is saved and read back" {
+  var tree = Branch.bare
+  for id, tower in Tower.all { tree = :tower(id, tower, tree) }
+  for id in Tower.all.size..max_pieces { tree = :arm(id, middle, tree, :bare) }
+  expect json.decode<Voyage>(to_text(Voyage { tree })).mobile().root == tree
+}
+
+test "a tree that lacks a tower, or has a piece twice, gives way to a new castle" {
+  twice = Branch.arm(0, middle, Castle.cascade.mobile().root, :bare)
+  tree = each(twice, Branch.tower(0, :keep, :bare))
+  expect Voyage { tree }.mobile() == Castle.chandelier.mobile()
+}
