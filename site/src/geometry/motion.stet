@@ -37,6 +37,11 @@ pub fn Motion.figure(self, id: Id) -> Figure? { @figures.first_where(figure => f
 
 pub fn Motion.glow(self, id: Id) -> F64 { @bodies[id].glow() }
 
+// The parts that a change has reached within the last step, which was this long.
+pub fn Motion.just_reached(self, seconds: F64) -> List<Part> {
+  @parts.filter(part => -seconds <= @bodies[part.id].news_in < 0.0)
+}
+
 // The view lags behind a climb, so the castle is seen to lurch.
 pub fn Motion.view(self) -> Frame {
   lag = 34.0 * (@climb / 250.0).tanh()

@@ -5,8 +5,12 @@ import ../geometry/motion { Held, Motion }
 import ../geometry/plan { Point }
 import ../rules/branch { Id, SandWeight }
 import ./castle
+import ./chimes
 
 const effect_seconds = 2.0
+
+// A tower rings if a puff comes this near to its middle.
+const chime_reach = 45.0
 
 pub type Passing = sandbag(SandWeight) | puff(strength: F64)
 
@@ -31,6 +35,7 @@ task animate {
     last_frame = now
     has_breeze = not Window.matches_media("(prefers-reduced-motion: reduce)")
     @motion.advance(seconds, has_breeze, held: @held)
+    if @motion.just_reached(seconds).first() is some(part) { chimes.ring(part.load) }
     oldest = @motion.time - effect_seconds
     @effects.retain(effect => effect.start > oldest)
   }
@@ -53,6 +58,10 @@ pub fn hold(piece: Held?) { @held = piece }
 pub fn puff(at: Point, strength: F64) {
   @motion.blow(at, strength)
   show(:puff(strength), at)
+  for figure in @motion.figures {
+    is_near = (figure.down(0.5) - at).length() < chime_reach
+    if is_near and figure.part.kind is :tower(tower) { chimes.ring(tower.weight) }
+  }
 }
 
 pub fn blow_on(id: Id) {

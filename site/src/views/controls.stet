@@ -3,6 +3,7 @@ import icons { Icon }
 import widgets/menus
 import ../rules/castles { Castle }
 import ../state/castle
+import ../state/chimes
 import ../state/commands
 import ../state/hand
 import ../state/scene
@@ -48,6 +49,9 @@ view SandbagMenu() {
 view Tools() {
   <div class="tools">
     <Tool label="How it works" on.click={commands.show_help(true)}><Icon name={icons.info}/></Tool>
+    <Tool label="Chimes" aria-pressed={chimes.is_on} on.click={chimes.toggle()}>
+      <Icon name={if chimes.is_on { icons.volume_2 } else { icons.volume_x }}/>
+    </Tool>
     <menus.Menu class="ghost icon" aria-label="Start over" data-tip="Start over">
       view label() { <Icon name={icons.castle}/> }
       for choice in Castle.all {

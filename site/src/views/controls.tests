@@ -1,5 +1,5 @@
-import test_tabs { css }
-import ../helpers { add_sandbag, gauges, headline, loads, open_castle, piece }
+import test_tabs { css, wait }
+import ../helpers { add_sandbag, gauges, headline, loads, open_castle, piece, slope }
 
 with test_tabs
 
@@ -23,4 +23,15 @@ test "the advice on a stuck arm works" {
   add_sandbag(tab, 1)
   tab.click("Balance")
   expect headline(tab) == "Floating level."
+}
+
+test "the chimes start off, and the castle goes on moving once they're on" {
+  tab = open_castle()
+  expect tab.attribute("Chimes", "aria-pressed") == "false"
+  tab.click("Chimes")
+  expect tab.attribute("Chimes", "aria-pressed") == "true"
+  tab.click(piece("Keep"))
+  tab.click(piece("Sandbag of 3"))
+  wait(1500ms)
+  expect slope(tab, "Arm 1") > 10.0
 }
