@@ -22,27 +22,34 @@ main {
 
 header {
   position: absolute;
-  inset: 1.1rem 1.5rem auto;
+  inset: 0.75rem 0.75rem auto;
   z-index: 1;
   display: flex;
   justify-content: space-between;
-  align-items: start;
+  gap: 0.5rem;
   color: #fff;
-  text-shadow: 0 1px 8px #1b1f4d80;
   pointer-events: none;
 }
 
-h1 { max-width: 6em; margin: 0; font: italic 700 2.3rem/1 var(--font-heading) }
+/* Snow and clouds pass behind these, so each has a dark plaque. */
+h1, dl { margin: 0; padding: 0.5rem 0.9rem; border-radius: 0.8rem; background: #1f2050c0 }
 
-dl {
-  display: flex;
-  gap: 0.25rem 1.25rem;
-  margin: 0;
-  padding: 0.5rem 0.9rem;
-  border-radius: 0.8rem;
-  background: #1f2050b8;
-  text-align: right;
-}
-
+h1 { align-content: center; font: italic 700 1.6rem/1 var(--font-heading) }
+dl { display: flex; gap: 1.1rem; text-align: right }
 dt { color: inherit; font-size: 0.7rem; letter-spacing: 0.1em; text-transform: uppercase }
 dd { margin: 0; font: 700 1.35rem/1.1 var(--font-heading); white-space: nowrap }
+
+@media (width < 62rem) {
+  .page { grid-template-columns: minmax(0, 1fr) }
+
+  /* The top of the panel shows below the sky, as a sign that there's more. */
+  main { height: max(22rem, 100svh - 3.5rem) }
+  aside { height: auto; min-height: 52rem }
+}
+
+@media (width < 44rem) {
+  h1, dd { font-size: 1.05rem }
+  h1, dl { padding: 0.35rem 0.7rem }
+  main { max-height: calc(100vw + 14rem) }
+  .air { margin-top: 3.5rem }
+}

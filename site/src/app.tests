@@ -54,3 +54,19 @@ test "Balance marks the arm that it can't level, until that can be leveled" {
   tab.click(piece("Sandbag of 5"))
   expect tab.count(css(".tag")) == 0
 }
+
+test "on a phone, the castle and its buttons fit on the first screen" {
+  tab = open_castle()
+  tab.resize(360, 700)
+  expect not tab.overflows_horizontally(css("html"))
+  bar = tab.bounding_box(css("main footer"))
+  expect bar.y + bar.height <= 700.0
+  for box in tab.bounding_boxes(css(".piece")) {
+    expect box.x >= 0.0 and box.x + box.width <= 360.0 and not box.overlaps(bar)
+  }
+}
+
+test "random clicks and keys never break the page" {
+  set_time_limit(120s)
+  open_castle().run_random_steps(60)
+}

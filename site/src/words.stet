@@ -66,7 +66,7 @@ pub fn status_of(trim: Trim, mooring: Place?) -> (Text, Text) {
     )
   }
 
-  ("Floating level.", "Snip a sandbag, and watch what follows.")
+  ("Floating level.", "Snip a sandbag, blow on a tower, or drag a branch to a new hook.")
 }
 
 pub fn way_to(place: Place, load: Load, trim: Trim) -> Text {

@@ -10,3 +10,7 @@
 .studs { fill: none; stroke: var(--gold); stroke-width: 5; stroke-dasharray: 0 15 }
 .shade { fill: #48285a; opacity: 0.16; stroke: none }
 .stencil { fill: var(--ink); font-size: 19px }
+
+@media (width < 44rem) {
+  .stencil { font-size: 27px }
+}

@@ -24,3 +24,8 @@ p span { color: var(--muted-foreground); font-size: 0.84rem }
 .where { padding: 0.25rem 0.5rem }
 .sandbags { display: grid; grid-template-columns: repeat(3, 1fr) }
 .sandbags svg { width: 3.25rem; height: 3.25rem; margin: auto }
+
+@media (width < 44rem) {
+  footer { justify-content: center; gap: 0.25rem; padding: 0.4rem 0.75rem 0.75rem; text-align: center }
+  p { flex-basis: 100% }
+}

@@ -34,3 +34,9 @@
 .ballast:hover .disk { fill: var(--red); fill-opacity: 1 }
 
 .chosen .body { filter: drop-shadow(0 0 2px #fff) drop-shadow(0 0 6px #fff) }
+
+@media (width < 44rem) {
+  .medal { r: 21px }
+  .load, .carved { font-size: 24px }
+  .tag > * { scale: 1.5 }
+}

@@ -30,3 +30,8 @@ text { fill: #fff; font-size: 13px; stroke: #2a2550; stroke-width: 3; stroke-lin
 @keyframes turn {
   to { rotate: 360deg }
 }
+
+/* On a phone the castle covers the cliffs, and a bright place would pass for one of its towers. */
+@media (width < 44rem) {
+  .place { opacity: 0.45 }
+}
