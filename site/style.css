@@ -16,7 +16,8 @@
 
 svg text { font-weight: 700; text-anchor: middle; dominant-baseline: central }
 
-h2 { display: flex; justify-content: space-between; align-items: baseline; margin: 0; font: 700 1.25rem var(--font-heading) }
+h2 { font: 700 1.25rem var(--font-heading) }
+aside h2 { display: flex; justify-content: space-between; align-items: baseline; margin: 0 }
 h2 small { font: 0.8rem var(--font-sans); color: var(--muted-foreground) }
 .hint { margin: 0.15rem 0 0; color: var(--muted-foreground); font-size: 0.8rem; line-height: 1.35 }
 

@@ -18,7 +18,7 @@ pub proof fn a_lighter_castle_floats_higher(lighter: Load, heavier: Load) {
 }
 
 pub table Place | title: Str      | altitude: Int | greeting: Str {
-  village       | "the village"   | 0             | "Everyone has come out to stare."
+  village       | "the village"   | 0             | "Every window lights up."
   windmill      | "the windmill"  | 600           | "The miller sets the sails turning."
   monastery     | "the monastery" | 1200          | "The monks light their lamps."
   eyrie         | "the eyrie"     | 1800          | "The eggs are hatching."

@@ -83,4 +83,4 @@ pub fn step_forward() {
   if @history.redo(edit @current) { after_change() }
 }
 
-pub fn select(id: Id) { @chosen = id }
+pub fn select(id: Id?) { @chosen = id }

@@ -65,6 +65,7 @@ pub fn press_air(event: PointerEvent) {
   if not can_begin(event) { return }
   point = point_of(event)
   @grip = Grip { pointer: event.id, gesture: :fanning(point) }
+  castle.select(none)
   scene.puff(point, if point.x > 0.0 { -1.0 } else { 1.0 })
 }
 

@@ -8,20 +8,22 @@ import ../state/commands
 pub view Help(on.close) {
   <dialog.Dialog aria-label="How it works" on.close={on.close()}>
     <h2>"How it works"</h2>
-    <p>
-      <b>"Snip. "</b>
-      "Click a sandbag to cut it loose. Each stone that you drop is worth {meters_per_stone} m."
-    </p>
-    <p><b>"Blow. "</b>"Click a tower, or drag through the sky."</p>
-    <p>
-      <b>"Move. "</b>"Drag any piece to a ring, and all that hangs below it comes too. "
-      "If the ring is in use, the two branches share a new arm."
-    </p>
-    <p>
-      <b>"Balance. "</b>"The number on an arm is its load. It’s level when load × length is the "
-      "same on both sides. A pivot can’t pass the beads, so an arm is marked if one end carries "
-      "over {most_leverage} times the other."
-    </p>
+    <div class="stack">
+      <p>
+        <b>"Snip. "</b>
+        "Click a sandbag to cut it loose. Each stone that you drop is worth {meters_per_stone} m."
+      </p>
+      <p><b>"Blow. "</b>"Click a tower, or drag through the sky."</p>
+      <p>
+        <b>"Move. "</b>"Drag any piece to a ring, and all that hangs below it comes too. "
+        "If the ring is in use, the two branches share a new arm."
+      </p>
+      <p>
+        <b>"Balance. "</b>"The number on an arm is its load. It’s level when load × length is the "
+        "same on both sides. A pivot can’t pass the beads, so an arm is marked if one end carries "
+        "over {most_leverage} times the other."
+      </p>
+    </div>
     <shortcuts.Sheet commands={commands.list}/>
     <footer><button class="primary" on.click={on.close()}>"Back to the sky"</button></footer>
   </dialog.Dialog>

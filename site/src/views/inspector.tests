@@ -18,11 +18,14 @@ test "an arm's sums follow a cut, and then its new pivot" {
   expect tab.texts(sums) == ["7 × 4", "=", "4 × 7"]
 }
 
-test "a click in the picture chooses a tower" {
+test "a click in the picture chooses a tower, and one in the sky chooses nothing" {
   tab = open_castle()
   tab.click(piece("Gatehouse"))
   expect tab.texts(summary) == ["Weighs 8 stone, with 6 more below."]
   expect tab.attribute(css(".piece.chosen"), "data-name") == "Gatehouse"
+  tab.point_at(css(".mobile"), -200.0, -100.0)
+  tab.pointer_down()
+  expect tab.count(css(".piece.chosen")) == 0
 }
 
 test "cutting the chosen sandbag goes back to the top arm" {

@@ -1,4 +1,5 @@
 // The mobile, drawn from the back to the front.
+import ../rules/branch { Branch }
 import ../state/castle
 import ../state/hand
 import ../state/scene
@@ -9,6 +10,14 @@ import ./pieces { HangingPiece, StuckTag, xy }
 
 pub view Picture() {
   live frame = scene.motion.view()
+  live in_hand = if scene.held is some(held) {
+    castle.current.root.find(held.id)
+  } else {
+    Branch.bare
+  }
+
+  live figures =
+    scene.motion.figures.sorted_by(it => (@in_hand.has(it.id), it.depth.to_int_clamped()))
 
   <svg
     class="mobile"
@@ -21,7 +30,7 @@ pub view Picture() {
     on.pointercancel={hand.cancel(event)}
   >
     <Balloon/>
-    for figure in scene.motion.figures.sorted_by(it => it.depth.to_int_clamped()) {
+    for figure in @figures {
       <HangingPiece
         figure={figure}
         name={name_of(scene.motion.parts, figure.id)}
@@ -31,7 +40,7 @@ pub view Picture() {
       />
     }
     for figure in scene.motion.figures {
-      if figure.part.lever is some(lever) and lever.is_stuck() {
+      if figure.part.lever is some(lever) and lever.is_stuck() and scene.held is none {
         <StuckTag at={figure.top} name={name_of(scene.motion.parts, figure.id)}/>
       }
     }
