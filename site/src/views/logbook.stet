@@ -8,7 +8,11 @@ pub view Logbook() {
   <section aria-label="Logbook">
     <h2>"Logbook " <small>"{castle.visited.size} of {Place.all.size} visited"</small></h2>
     <p class="hint">
-      "Float level at a place’s height to moor there. One stone is worth {meters_per_stone} m."
+      if castle.visited.size == Place.all.size {
+        "From the village to the moon! Now hang the castle any way that you like."
+      } else {
+        "Float level at a place’s height to moor there. One stone is worth {meters_per_stone} m."
+      }
     </p>
     <ol id="places">
       for place in Place.all.reversed() {

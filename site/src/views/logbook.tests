@@ -1,5 +1,5 @@
 import test_tabs { css }
-import ../helpers { headline, open_castle, piece }
+import ../helpers { add_sandbag, headline, open_castle, piece }
 
 with test_tabs
 
@@ -22,4 +22,24 @@ test "a place is visited only once the castle is level there, and only counts on
   tab.click(piece("Sandbag of 1"))
   expect tab.attribute(css(".stamp"), "aria-label") == "Visited the monastery"
   expect tab.texts(css(".place.visited")) == ["1,200 m"]
+}
+
+test "one voyage can visit every place" {
+  set_time_limit(120s)
+  tab = open_castle()
+  way_up: List<List<Int>> = [[3], [6], [1, 5], [2, 4]]
+  for weights in way_up {
+    for weight in weights { tab.click(piece("Sandbag of {weight}")) }
+    tab.click("Balance")
+  }
+
+  expect headline(tab) == "Moored at the moon."
+  way_down: List<List<Int>> = [[8, 8, 8], [5, 1]]
+  for weights in way_down {
+    for weight in weights { add_sandbag(tab, weight) }
+    tab.click("Balance")
+  }
+
+  expect headline(tab) == "Moored at the village." and tab.is_visible("6 of 6 visited")
+  expect tab.has_text(css("aside"), "From the village to the moon!")
 }
