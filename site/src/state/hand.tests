@@ -1,5 +1,5 @@
 import test_tabs { BrowserTab, css, wait }
-import ../helpers { headline, loads, numbers, open_castle, position }
+import ../helpers { add_sandbag, headline, loads, numbers, open_castle, position }
 
 with test_tabs
 
@@ -70,4 +70,16 @@ test "a second finger neither cuts a sandbag nor drops what the first is carryin
   expect loads(tab) == first_loads
   tab.finger_up()
   expect loads(tab) == ["61", "21", "16", "40", "17", "23"]
+}
+
+test "an Undo that takes away the piece in hand ends the drag" {
+  tab = open_castle()
+  add_sandbag(tab, 9)
+  wait(1500ms)
+  carry_to(tab, "Sandbag of 9", hook_of(tab, "Sandbag of 4"))
+  expect headline(tab) == "Under the chapel."
+  tab.press("ctrl+z")
+  expect tab.count(css(".hook")) == 0
+  tab.pointer_up()
+  expect loads(tab) == first_loads and tab.count(css(".toast")) == 0
 }

@@ -35,3 +35,13 @@ test "the chimes start off, and the castle goes on moving once they're on" {
   wait(1500ms)
   expect slope(tab, "Arm 1") > 10.0
 }
+
+test "a full castle says why it takes no more sand" {
+  set_time_limit(120s)
+  tab = open_castle()
+
+  // There are 19 pieces. The first sandbag has a bare hook, and each of the others needs an arm.
+  for _ in 0..16 { add_sandbag(tab, 1) }
+  expect tab.count(css(".piece")) == 48 and gauges(tab)[0] == "76 stone"
+  expect tab.is_visible("There’s no wire left. Cut a sandbag or remove a spare arm first.")
+}
