@@ -14,7 +14,12 @@
   --gold: #f5bd45;
 }
 
-svg text { font-weight: 700; text-anchor: middle; dominant-baseline: central }
+svg text {
+  font-weight: 700;
+  text-anchor: middle;
+  dominant-baseline: central;
+  text-rendering: geometricPrecision;
+}
 
 h2 { font: 700 1.25rem var(--font-heading) }
 aside h2 { display: flex; justify-content: space-between; align-items: baseline; margin: 0 }
