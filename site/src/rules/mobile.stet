@@ -69,7 +69,7 @@ pub fn Mobile.move(edit self, top: Id, hook: Hook) {
   claim if succeeds { is_allowed } else { not is_allowed or is_full(before) }
   claim if fails { @root == before }
   claim if succeeds {
-    any spare: Id? { is_tied(copy @root, :balloon, hook, moved, spare) }
+    any spare: Id? { is_tied(@root, :balloon, hook, moved, spare) }
   }
 
   // Nothing is lost on the way.

@@ -10,7 +10,6 @@ pub proof fn every_piece_has_exactly_one_parent(mobile: Mobile, piece: Piece, ot
   claim if hangs(mobile.root, :balloon, other) and other.id == piece.id { other == piece }
 
   hook_is_there(mobile.root, :balloon, piece)
-  two_places_are_two_copies(mobile.root, :balloon, piece, other)
 }
 
 // A piece's hook is neither its own, nor on anything below it.
@@ -33,18 +32,6 @@ proof fn hook_is_there(tree: Branch, here: Hook, piece: Piece) {
   }
 }
 
-proof fn two_places_are_two_copies(tree: Branch, here: Hook, a: Piece, b: Piece) {
-  claim if a != b and a.id == b.id {
-    copies(tree, a.id) >= Int(hangs(tree, here, a)) + Int(hangs(tree, here, b))
-  }
-
-  if tree is :tower(id, _, below) { two_places_are_two_copies(below, :under(id), a, b) }
-  if tree is :arm(id, _, left, right) {
-    two_places_are_two_copies(left, :left_end(id), a, b)
-    two_places_are_two_copies(right, :right_end(id), a, b)
-  }
-}
-
 proof fn hook_is_above(tree: Branch, here: Hook, piece: Piece) {
   require every id in 0..max_pieces { copies(tree, id) <= 1 }
   require not has_hook(tree, here)
@@ -56,8 +43,6 @@ proof fn hook_is_above(tree: Branch, here: Hook, piece: Piece) {
   }
 
   if tree is :arm(id, _, left, right) {
-    hook_is_there(left, :left_end(id), piece)
-    hook_is_there(right, :right_end(id), piece)
     hook_is_above(left, :left_end(id), piece)
     hook_is_above(right, :right_end(id), piece)
   }
