@@ -19,9 +19,9 @@ pub view Help(on.close) {
         "If the ring is in use, the two branches share a new arm."
       </p>
       <p>
-        <b>"Balance. "</b>"The number on an arm is its load. It’s level when load × length is the "
-        "same on both sides. A pivot can’t pass the beads, so an arm is marked if one end carries "
-        "over {most_leverage} times the other."
+        <b>"Balance. "</b>"The number on an arm is its load. It’s level when load × length is "
+        "the same on both sides. A pivot can’t pass the beads, so an arm is marked if one end "
+        "carries over {most_leverage} times the other."
       </p>
     </div>
     <shortcuts.Sheet commands={commands.list}/>

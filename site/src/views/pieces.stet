@@ -10,7 +10,8 @@ import ./towers { TowerPicture }
 pub fn xy(point: Point) -> Text { "{point.x.to_fixed(2)} {point.y.to_fixed(2)}" }
 
 fn placement(figure: Figure) -> Text {
-  "translate({xy(figure.top)}) rotate({(-figure.pose.sway.to_degrees()).to_fixed(2)}) scale({figure.scale().to_fixed(3)})"
+  lean = -figure.pose.sway.to_degrees()
+  "translate({xy(figure.top)}) rotate({lean.to_fixed(2)}) scale({figure.scale().to_fixed(3)})"
 }
 
 // `glow` lights the piece while a change in load passes through it.
