@@ -23,6 +23,7 @@ test "a snipped sandbag falls away, the arms above it tilt, and the castle rises
   expect loads(tab) == ["56", "19", "11", "37", "14", "23"]
   expect gauges(tab) == ["56 stone", "1,400 m"]
   expect headline(tab) == "3 arms tilt."
+  expect tab.texts(css(".tilted .load")).sorted() == ["11", "19", "56"]
   expect tab.texts(css(".effect")) == ["5"]
   wait(5s)
   expect tab.count(css(".effect")) == 0
@@ -51,6 +52,7 @@ test "Balance marks the arm that it can't level, until that can be leveled" {
   tab.click("Balance")
   expect headline(tab) == "1 arm can’t be leveled."
   expect tab.attribute(css(".tag"), "data-on") == "Arm 3"
+  expect tab.texts(css(".stuck .load")) == ["14"]
   tab.click(piece("Sandbag of 5"))
   expect tab.count(css(".tag")) == 0
 }
