@@ -1,4 +1,5 @@
 // The keyboard shortcuts.
+import widgets/menus
 import widgets/shortcuts { Command, Listener }
 import ./castle
 import ./scene
@@ -19,8 +20,14 @@ var listener = Listener()
 
 pub fn show_help(is_shown: Bool) { @shows_help = is_shown }
 
+// The page calls this for every key that reaches it. A list that finds its rows by typing keeps the
+// letters from the page, so it has to call this too.
 pub fn press(event: KeyEvent) {
   pressed = @listener.press(event, list) else return
+  event.stop_propagation()
+
+  // The same letter may have opened the list of hooks.
+  menus.close_menu()
   match pressed {
     :balance => castle.balance()
     :blow => scene.gust()

@@ -1,20 +1,58 @@
-import test_tabs { role }
-import ../helpers { choose, gauges, headline, open_castle }
+import test_tabs { css, role, wait }
+import ../helpers { choose, gauges, hang, headline, open_castle }
 
 with test_tabs
+
+const rigging = css("[role=tree]")
 
 test "the keys cut, balance, undo and redo" {
   tab = open_castle()
   choose(tab, "Sandbag of 1")
   tab.press("delete")
   expect gauges(tab)[0] == "60 stone"
-  tab.focus("Blow")
   tab.press("b")
   expect headline(tab) == "Floating level."
   tab.press("ctrl+z")
   expect headline(tab) == "3 arms tilt."
   tab.press("ctrl+shift+z")
   expect headline(tab) == "Floating level."
+}
+
+test "each key acts once, wherever the focus is" {
+  set_time_limit(120s)
+  place = each(rigging, css("#hook"), role(:button, "Blow"), role(:button, "Sandbag"))
+  tab = open_castle()
+  tab.press_in(place, "g")
+  wait(1s)
+  expect tab.count(css(".effect")) == 7
+  choose(tab, "Sandbag of 1")
+  tab.press_in(place, "delete")
+  expect headline(tab) == "3 arms tilt." and not tab.is_visible("Only sandbags can be cut loose.")
+  tab.press_in(place, "b")
+  expect headline(tab) == "Floating level."
+  tab.press_in(place, "ctrl+z")
+  expect headline(tab) == "3 arms tilt."
+  tab.press_in(place, "ctrl+z")
+  tab.press_in(place, "ctrl+shift+z")
+  expect headline(tab) == "3 arms tilt."
+  tab.press_in(place, "?")
+  expect tab.count(role(:dialog)) == 1
+}
+
+test "B balances right after a move, and doesn't open the list of hooks again" {
+  tab = open_castle()
+  hang(tab, "Sandbag of 3", "Under the keep")
+  expect tab.is_focused(css("#hook")) and headline(tab) == "4 arms tilt."
+  tab.press("b")
+  expect headline(tab) == "Floating level." and tab.count(role(:option)) == 0
+  expect tab.is_focused(css("#hook"))
+}
+
+test "the other letters still find a piece in the list" {
+  tab = open_castle()
+  tab.press_in(rigging, "k")
+  tab.press("enter")
+  expect tab.texts(css("h3")) == ["Keep"]
 }
 
 test "a tower can't be cut loose" {

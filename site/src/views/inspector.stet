@@ -4,6 +4,7 @@ import widgets/menus
 import ../geometry/plan { Part }
 import ../rules/lever { Lever }
 import ../state/castle
+import ../state/commands
 import ../state/scene
 import ../words { name_of, place_of, state_of }
 
@@ -19,7 +20,7 @@ pub view Inspector(part: Part) {
       </p>
     }
     <div class="actions">
-      <menus.Select id="hook" aria-label="Hangs from" popup_label="Hooks">
+      <menus.Select id="hook" aria-label="Hangs from" popup_label="Hooks" on.keydown={commands.press(event)}>
         view label() { {place_of(castle.parts, part.hook)} }
         for i, hook in castle.current.hooks_for(part.id) key i {
           <menus.Option selected={hook == part.hook} on.click={castle.move(part.id, hook)}>

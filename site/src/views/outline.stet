@@ -3,6 +3,7 @@ import extra/tree_view
 import ../geometry/plan { Part }
 import ../rules/branch { Id }
 import ../state/castle
+import ../state/commands
 import ../words { name_of, state_of }
 
 pub view Outline() {
@@ -15,6 +16,7 @@ pub view Outline() {
       selected="{castle.selected.id}"
       selects_branches={true}
       on.select={castle.select(value.to_int() else panic("a row's id is its piece's"))}
+      on.keydown={commands.press(event)}
     />
   </section>
 }
