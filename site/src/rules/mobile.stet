@@ -1,7 +1,11 @@
 // The whole mobile, and every change that can be made to it.
 import ./branch { Branch, Hook, Id, Piece, SandWeight, max_pieces }
+import ./lever { Pivot }
 import ./rigging { offers, replaced, tied }
-import ./specs { branch_at, copies, hangs, has_hook, is_balanced, is_tied, listed, total_weight }
+import ./specs {
+  branch_at, copies, hangs, has_hook, has_pivot, is_balanced, is_tied, keeps_pivots, listed,
+  total_weight,
+}
 
 pub type Refusal =
   | no_such_piece
@@ -72,6 +76,8 @@ pub fn Mobile.move(edit self, top: Id, hook: Hook) {
     any spare: Id? { is_tied(@root, :balloon, hook, moved, spare) }
   }
 
+  claim keeps_pivots(before, @root)
+
   // Nothing is lost on the way.
   claim total_weight(@root) == total_weight(before)
   claim every id: Int { copies(@root, id) >= copies(before, id) }
@@ -100,6 +106,8 @@ pub fn Mobile.cut(edit self, id: Id) {
     total_weight(@root) == total_weight(before) - weight
   }
 
+  claim keeps_pivots(before, @root)
+
   // Nothing else falls.
   claim every piece: Piece {
     if hangs(before, :balloon, piece) and piece.id != id { hangs(@root, :balloon, piece) }
@@ -114,6 +122,7 @@ pub fn Mobile.add_sandbag(edit self, weight: SandWeight, hook: Hook) -> Id {
   spec before = old @root
   claim if fails { @root == before } else { total_weight(@root) == total_weight(before) + weight }
   claim every id: Int { copies(@root, id) >= copies(before, id) }
+  claim keeps_pivots(before, @root)
 
   if hook != :balloon and not offers(@root, hook) { fail Refusal.no_such_hook }
   id = unused_id(@root) else fail Refusal.full
@@ -130,6 +139,11 @@ pub fn Mobile.remove_arm(edit self, id: Id) {
   claim if fails { @root == before } else { copies(@root, id) == 0 }
   claim total_weight(@root) == total_weight(before)
   claim every other: Int { other == id or copies(@root, other) == copies(before, other) }
+  claim every other: Int {
+    every pivot: Pivot {
+      other == id or has_pivot(@root, other, pivot) == has_pivot(before, other, pivot)
+    }
+  }
 
   match @root.find(id) {
     :arm(_, _, :bare, rest) | :arm(_, _, rest, :bare) => @root = replaced(@root, id, rest)

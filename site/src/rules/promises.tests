@@ -1,12 +1,13 @@
 // A second opinion on the mobile's changes, from a plain model that has no tree. It's only a list
-// of pieces, each of which names its hook.
+// of pieces, each of which names its hook, and the pivot of each arm.
 import ./branch { Id, Kind, SandWeight }
-import ./lever { middle }
+import ./lever { Pivot }
 
 // The numbers pick from the pieces and the hooks that there are at the time.
 type Step = move(piece: u8, hook: u8) | add(SandWeight, hook: u8) | remove(piece: u8) | balance
 
-type Model { pieces: List<Piece> }
+// A pivot is the lengths to its left and to its right.
+type Model { pieces: List<Piece>, pivots: Map<Id, (Int, Int)> }
 
 fn Model.hooks(self) -> List<Hook> {
   var hooks: List<Hook> = [:balloon]
@@ -42,8 +43,22 @@ fn Model.hang(edit self, id: Id, kind: Kind, hook: Hook) {
   taken = @pieces.find_where(piece => piece.hook == hook)
     else return @pieces.push(Piece { id, kind, hook })
   arm = @unused_id(id)
+  @pivots[arm] = (1, 1)
   @pieces[taken].hook = :left_end(arm)
   @pieces += [Piece { id: arm, kind: :arm, hook }, Piece { id, kind, hook: :right_end(arm) }]
+}
+
+// Each side is as long as the other side is heavy, as far as the beads allow.
+fn Model.balance(edit self) {
+  for arm in @pivots.keys() {
+    (left, right) = (@load(:left_end(arm)), @load(:right_end(arm)))
+    @pivots[arm] = match (left, right) {
+      (0, 0) => (1, 1)
+      _ if left > 5 * right => (1, 5)
+      _ if right > 5 * left => (5, 1)
+      else => (right, left)
+    }
+  }
 }
 
 fn move_in_both(edit mobile: Mobile, edit model: Model, piece: Piece, hook: Hook) {
@@ -79,6 +94,8 @@ fn expect_same(mobile: Mobile, model: Model, is_just_balanced: Bool) {
     lever = mobile.root.find(piece.id).lever() else continue
     (left, right) = (model.load(:left_end(piece.id)), model.load(:right_end(piece.id)))
     expect lever.left_load == left and lever.right_load == right
+    lengths = model.pivots[piece.id]
+    expect lever.pivot.left * lengths.1 == lever.pivot.right * lengths.0
     if is_just_balanced {
       can_level = left <= 5 * right and right <= 5 * left
       expect lever.is_level() == can_level and lever.is_stuck() != can_level
@@ -87,10 +104,14 @@ fn expect_same(mobile: Mobile, model: Model, is_just_balanced: Bool) {
 }
 
 test "any run of changes agrees with the plain model" (steps: List<Step>) {
-  towers = Branch.arm(3, middle, :tower(4, :turret, :bare), :tower(5, :belfry, :bare))
-  var mobile = Mobile.of(:arm(0, middle, :tower(1, :keep, :sandbag(2, 4)), towers))
-    else panic("its ids differ")
-  var model = Model { pieces: mobile.pieces() }
+  towers =
+    Branch.arm(3, Pivot { left: 3, right: 2 }, :tower(4, :turret, :bare), :tower(5, :belfry, :bare))
+  var mobile = Mobile.of(
+    :arm(0, Pivot { left: 1, right: 4 }, :tower(1, :keep, :sandbag(2, 4)), towers)
+  ) else panic("its ids differ")
+  var model = Model { pieces: mobile.pieces(), pivots: Map() }
+  model.pivots[0] = (1, 4)
+  model.pivots[3] = (3, 2)
   for step in steps {
     // mobile.tests has the mobile that's full.
     if model.pieces.size > max_pieces - 2 { return }
@@ -105,7 +126,10 @@ test "any run of changes agrees with the plain model" (steps: List<Step>) {
         model.hang(id, :sandbag(weight), hooks[hook % hooks.size])
       }
       :remove(piece) => remove_from_both(edit mobile, edit model, pieces[piece % pieces.size])
-      :balance => mobile.balance()
+      :balance => {
+        mobile.balance()
+        model.balance()
+      }
     }
 
     expect_same(mobile, model, step is :balance)

@@ -1,7 +1,7 @@
 // Taking a branch off a tree, and tying one on. mobile.stet decides when that's allowed.
 import ./branch { Branch, Hook, Id, Piece }
-import ./lever { middle }
-import ./specs { branch_at, copies, hangs, has_hook, is_tied, total_weight }
+import ./lever { Pivot, middle }
+import ./specs { branch_at, copies, hangs, has_hook, has_pivot, is_tied, total_weight }
 
 // Whether the hook is on one of this branch's pieces.
 pub fn offers(tree: Branch, hook: Hook) -> Bool {
@@ -38,6 +38,17 @@ pub fn replaced(take tree: Branch, top: Id, take new: Branch) -> Branch {
     }
   }
 
+  // Only the arms of those two branches come or go, and no pivot slides.
+  claim every arm: Int {
+    every pivot: Pivot {
+      if has_pivot(new, arm, pivot) {
+        has_pivot(result, arm, pivot)
+      } else if not has_pivot(branch_at(tree, top), arm, pivot) {
+        has_pivot(result, arm, pivot) == has_pivot(tree, arm, pivot)
+      }
+    }
+  }
+
   if tree.id() == top { return new }
   match tree {
     :bare | :sandbag(_, _) => tree
@@ -70,6 +81,19 @@ pub fn tied(take tree: Branch, here: Hook, hook: Hook, take new: Branch, spare: 
   }
 
   claim if result is some(after) { is_tied(after, here, hook, new, spare) }
+
+  // No pivot slides, and the spare arm hangs from its middle.
+  claim if result is some(after) {
+    every arm: Int {
+      every pivot: Pivot {
+        if has_pivot(tree, arm, pivot) or has_pivot(new, arm, pivot) {
+          has_pivot(after, arm, pivot)
+        } else {
+          not has_pivot(after, arm, pivot) or (spare == arm and pivot.left == pivot.right)
+        }
+      }
+    }
+  }
 
   if here == hook {
     if tree is :bare { return new }

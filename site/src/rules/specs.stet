@@ -1,6 +1,7 @@
 // The words that the claims are written in. None of this runs, and it's kept apart from the code
 // that it judges, so that one slip can't change both.
 import ./branch { Branch, Hook, Id, Piece }
+import ./lever { Pivot }
 
 // Every piece of a branch that hangs from `hook`, each with its own hook.
 pub spec fn listed(branch: Branch, hook: Hook) -> [Piece] {
@@ -94,6 +95,11 @@ pub spec fn has_hook(branch: Branch, hook: Hook) -> Bool {
 // A piece and all that hangs below it.
 pub spec fn branch_at(tree: Branch, top: Int) -> Branch {
   claim if copies(tree, top) == 0 { result is :bare } else { result.id() == top }
+  claim every arm: Int {
+    every pivot: Pivot {
+      not has_pivot(result, arm, pivot) or has_pivot(tree, arm, pivot)
+    }
+  }
 
   match tree {
     :bare => :bare
@@ -122,4 +128,29 @@ pub spec fn is_tied(tree: Branch, here: Hook, hook: Hook, branch: Branch, spare:
     or (spare is some(id)
       and hangs(tree, here, Piece { id, kind: :arm, hook })
       and carries(tree, here, :right_end(id), branch))
+}
+
+// Whether the tree has this arm, with its pivot here.
+pub spec fn has_pivot(tree: Branch, arm: Int, pivot: Pivot) -> Bool {
+  claim if result { copies(tree, arm) > 0 }
+
+  match tree {
+    :bare | :sandbag(_, _) => false
+    :tower(_, _, below) => has_pivot(below, arm, pivot)
+    :arm(id, own, left, right) =>
+      (id == arm and own == pivot) or has_pivot(left, arm, pivot) or has_pivot(right, arm, pivot)
+  }
+}
+
+// Each arm has its pivot where it was, and a new arm hangs from its middle.
+pub spec fn keeps_pivots(before: Branch, after: Branch) -> Bool {
+  every arm: Int {
+    every pivot: Pivot {
+      if copies(before, arm) > 0 {
+        has_pivot(after, arm, pivot) == has_pivot(before, arm, pivot)
+      } else {
+        not has_pivot(after, arm, pivot) or pivot.left == pivot.right
+      }
+    }
+  }
 }

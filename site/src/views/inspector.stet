@@ -20,7 +20,12 @@ pub view Inspector(part: Part) {
       </p>
     }
     <div class="actions">
-      <menus.Select id="hook" aria-label="Hangs from" popup_label="Hooks" on.keydown={commands.press(event)}>
+      <menus.Select
+        id="hook"
+        aria-label="Hangs from"
+        popup_label="Hooks"
+        on.keydown={commands.press(event)}
+      >
         view label() { {place_of(castle.parts, part.hook)} }
         for i, hook in castle.current.hooks_for(part.id) key i {
           <menus.Option selected={hook == part.hook} on.click={castle.move(part.id, hook)}>
