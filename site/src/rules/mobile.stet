@@ -1,10 +1,11 @@
 // The whole mobile, and every change that can be made to it.
 import ./branch { Branch, Hook, Id, Piece, SandWeight, max_pieces }
+import ./ids { each_piece_uses_one_id, unused_id }
 import ./lever { Pivot }
 import ./rigging { offers, replaced, tied }
 import ./specs {
-  branch_at, copies, hangs, has_hook, has_pivot, is_balanced, is_tied, keeps_pivots, listed,
-  total_weight,
+  branch_at, copies, hangs, has_hook, has_pivot, is_balanced, is_in_use, is_tied, piece_count,
+  keeps_pivots, listed, total_weight,
 }
 
 pub type Refusal =
@@ -46,23 +47,6 @@ pub fn Mobile.hooks_for(self, id: Id) -> List<Hook> {
     + @pieces().filter(piece => not branch.has(piece.id)).flat_map(piece => piece.hooks())
 }
 
-fn unused_id(root: Branch, from: Size = 0) -> Id? {
-  claim if result is some(id) { id >= from and copies(root, id) == 0 }
-  claim if result is none {
-    every id in from..max_pieces { copies(root, id) > 0 }
-  }
-
-  for id in from..max_pieces {
-    if not root.has(id) { return id }
-  }
-
-  none
-}
-
-spec fn is_full(root: Branch) -> Bool {
-  every id in 0..max_pieces { copies(root, id) > 0 }
-}
-
 // Hangs a piece, and all that's below it, from another hook.
 pub fn Mobile.move(edit self, top: Id, hook: Hook) {
   spec before = old @root
@@ -70,8 +54,9 @@ pub fn Mobile.move(edit self, top: Id, hook: Hook) {
   spec is_allowed = moved is not :bare
     and (hook == :balloon or has_hook(before, hook))
     and not has_hook(moved, hook)
-  claim if succeeds { is_allowed } else { not is_allowed or is_full(before) }
-  claim if fails { @root == before }
+  spec new_count = piece_count(before) + Int(is_in_use(before, :balloon, hook, top))
+  claim succeeds == (is_allowed and new_count <= 48)
+  claim if fails { @root == before } else { piece_count(@root) == new_count }
   claim if succeeds {
     any spare: Id? { is_tied(@root, :balloon, hook, moved, spare) }
   }
@@ -94,6 +79,8 @@ pub fn Mobile.move(edit self, top: Id, hook: Hook) {
   if hook != :balloon and not offers(@root, hook) { fail Refusal.no_such_hook }
   if offers(branch, hook) { fail Refusal.from_itself }
   rest = replaced(@root, top, :bare)
+  proof each_piece_uses_one_id(@root)
+  proof an_absent_piece_is_no_exception(rest, :balloon, hook, top)
   @root = tied(rest, :balloon, hook, branch, unused_id(@root)) else fail Refusal.full
 }
 
@@ -120,11 +107,15 @@ pub fn Mobile.cut(edit self, id: Id) {
 // Ties on a new sandbag, and returns its id.
 pub fn Mobile.add_sandbag(edit self, weight: SandWeight, hook: Hook) -> Id {
   spec before = old @root
+  spec new_count = piece_count(before) + 1 + Int(is_in_use(before, :balloon, hook, none))
+  claim succeeds == ((hook == :balloon or has_hook(before, hook)) and new_count <= 48)
+  claim if succeeds { piece_count(@root) == new_count }
   claim if fails { @root == before } else { total_weight(@root) == total_weight(before) + weight }
   claim every id: Int { copies(@root, id) >= copies(before, id) }
   claim keeps_pivots(before, @root)
 
   if hook != :balloon and not offers(@root, hook) { fail Refusal.no_such_hook }
+  proof each_piece_uses_one_id(@root)
   id = unused_id(@root) else fail Refusal.full
   @root = tied(copy @root, :balloon, hook, :sandbag(id, weight), unused_id(@root, from: id + 1))
     else fail Refusal.full
@@ -157,4 +148,9 @@ pub fn Mobile.balance(edit self) {
   claim listed(@root, :balloon) == listed(old @root, :balloon)
 
   @root = @root.balanced()
+}
+
+proof fn an_absent_piece_is_no_exception(tree: Branch, here: Hook, hook: Hook, absent: Id) {
+  require copies(tree, absent) == 0
+  claim is_in_use(tree, here, hook, absent) == is_in_use(tree, here, hook, none)
 }

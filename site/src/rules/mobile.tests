@@ -71,3 +71,17 @@ test "a full mobile takes no more, but its branches still move to bare hooks" {
   mobile.move(4, :under(5))
   expect mobile.root.load() == 19 + 21 * 9
 }
+
+test "the 48th piece can be a sandbag on a bare hook, or the arm that a move needs" {
+  var mobile = sample()
+  for _ in 0..21 { _ = mobile.add_sandbag(9, :balloon) }
+  last = each(2, 46)
+  hook = mobile.pieces().first_where(piece => piece.id == last)?.hook else panic("it's there")
+  mobile.cut(last)
+  expect mobile.add_sandbag(1, :balloon) fails Refusal.full
+  expect mobile.add_sandbag(1, hook) == last
+  expect mobile.pieces().size == 48
+  mobile.cut(last)
+  mobile.move(4, :balloon)
+  expect mobile.pieces().size == 48
+}

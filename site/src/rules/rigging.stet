@@ -1,7 +1,10 @@
 // Taking a branch off a tree, and tying one on. mobile.stet decides when that's allowed.
 import ./branch { Branch, Hook, Id, Piece }
 import ./lever { Pivot, middle }
-import ./specs { branch_at, copies, hangs, has_hook, has_pivot, is_tied, total_weight }
+import ./specs {
+  branch_at, copies, hangs, has_hook, has_pivot, has_no_repeats, is_in_use, is_tied, piece_count,
+  total_weight,
+}
 
 // Whether the hook is on one of this branch's pieces.
 pub fn offers(tree: Branch, hook: Hook) -> Bool {
@@ -20,6 +23,8 @@ pub fn replaced(take tree: Branch, top: Id, take new: Branch) -> Branch {
   proved require copies(tree, top) > 0
   claim total_weight(result)
     == total_weight(tree) - total_weight(branch_at(tree, top)) + total_weight(new)
+  claim piece_count(result)
+    == piece_count(tree) - piece_count(branch_at(tree, top)) + piece_count(new)
   claim every id: Int {
     copies(result, id) == copies(tree, id) - copies(branch_at(tree, top), id) + copies(new, id)
   }
@@ -34,6 +39,16 @@ pub fn replaced(take tree: Branch, top: Id, take new: Branch) -> Branch {
     every piece: Piece {
       if hangs(tree, here, piece) and piece.id != top {
         hangs(result, here, piece) or hangs(branch_at(tree, top), :balloon, piece)
+      }
+    }
+  }
+
+  // Taking a branch off frees its hook, and no other.
+  claim if new is :bare {
+    every here: Hook {
+      every hook: Hook {
+        has_hook(branch_at(tree, top), hook)
+          or is_in_use(result, here, hook, top) == is_in_use(tree, here, hook, top)
       }
     }
   }
@@ -63,7 +78,13 @@ pub fn replaced(take tree: Branch, top: Id, take new: Branch) -> Branch {
 // already, the two share a new arm, and the result is none if there's no spare id for that.
 pub fn tied(take tree: Branch, here: Hook, hook: Hook, take new: Branch, spare: Id?) -> Branch? {
   proved require here == hook or has_hook(tree, hook)
-  claim result is not none or spare is none
+  proved require has_no_repeats(tree) and not has_hook(tree, here)
+  spec needs_arm = is_in_use(old tree, here, hook, none)
+  claim (result is none) == (needs_arm and spare is none)
+  claim if result is some(after) {
+    piece_count(after) == piece_count(tree) + piece_count(new) + Int(needs_arm)
+  }
+
   claim if result is some(after) {
     total_weight(after) == total_weight(tree) + total_weight(new)
   }

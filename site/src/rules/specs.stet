@@ -154,3 +154,38 @@ pub spec fn keeps_pivots(before: Branch, after: Branch) -> Bool {
     }
   }
 }
+
+// No piece is in the tree twice.
+pub spec fn has_no_repeats(tree: Branch) -> Bool {
+  every id: Int { copies(tree, id) <= 1 }
+}
+
+// This counts the arms too.
+pub spec fn piece_count(tree: Branch) -> Int {
+  claim every hook: Hook { result == listed(tree, hook).size }
+
+  match tree {
+    :bare => 0
+    :sandbag(_, _) => 1
+    :tower(_, _, below) => 1 + piece_count(below)
+    :arm(_, _, left, right) => 1 + piece_count(left) + piece_count(right)
+  }
+}
+
+// Whether a piece other than `except` is on `hook`, in a tree that hangs from `here`.
+pub spec fn is_in_use(tree: Branch, here: Hook, hook: Hook, except: Id?) -> Bool {
+  claim if result { here == hook or has_hook(tree, hook) }
+  claim every piece: Piece {
+    if hangs(tree, here, piece) and piece.hook == hook and except != piece.id { result }
+  }
+
+  match tree {
+    :bare => false
+    :sandbag(id, _) => here == hook and except != id
+    :tower(id, _, below) =>
+      (here == hook and except != id) or is_in_use(below, :under(id), hook, except)
+    :arm(id, _, left, right) => (here == hook and except != id)
+      or is_in_use(left, :left_end(id), hook, except)
+      or is_in_use(right, :right_end(id), hook, except)
+  }
+}
