@@ -4,8 +4,8 @@ import ./ids { each_piece_uses_one_id, unused_id }
 import ./lever { Pivot }
 import ./rigging { offers, replaced, tied }
 import ./specs {
-  branch_at, copies, hangs, has_hook, has_pivot, is_balanced, is_in_use, is_tied, piece_count,
-  keeps_pivots, listed, total_weight,
+  branch_at, carries, carries_on_arm, copies, hangs, has_hook, has_pivot, is_balanced, is_in_use,
+  keeps_pivots, listed, making_room, piece_count, total_weight,
 }
 
 pub type Refusal =
@@ -47,6 +47,37 @@ pub fn Mobile.hooks_for(self, id: Id) -> List<Hook> {
     + @pieces().filter(piece => not branch.has(piece.id)).flat_map(piece => piece.hooks())
 }
 
+// The whole of `branch` has come to `hook`, and the other pieces are where they were. If one of
+// them had that hook, a new arm hangs there, with that piece on its left end and `branch` on its
+// right.
+spec fn is_tied(before: Branch, after: Branch, hook: Hook, branch: Branch) -> Bool {
+  if is_in_use(before, :balloon, hook, branch.id()) {
+    any arm: Id { shares_a_new_arm(before, after, hook, branch, arm) }
+  } else {
+    carries(after, :balloon, hook, branch) and every piece: Piece {
+      if hangs(before, :balloon, piece) and branch.id() != piece.id {
+        hangs(after, :balloon, piece)
+      }
+    }
+  }
+}
+
+spec fn shares_a_new_arm(
+  before: Branch,
+  after: Branch,
+  hook: Hook,
+  branch: Branch,
+  arm: Id,
+) -> Bool {
+  copies(before, arm) == 0
+    and carries_on_arm(after, :balloon, hook, branch, arm)
+    and every piece: Piece {
+      if hangs(before, :balloon, piece) and branch.id() != piece.id {
+        hangs(after, :balloon, making_room(piece, hook, arm))
+      }
+    }
+}
+
 // Hangs a piece, and all that's below it, from another hook.
 pub fn Mobile.move(edit self, top: Id, hook: Hook) {
   spec before = old @root
@@ -57,10 +88,7 @@ pub fn Mobile.move(edit self, top: Id, hook: Hook) {
   spec new_count = piece_count(before) + Int(is_in_use(before, :balloon, hook, top))
   claim succeeds == (is_allowed and new_count <= 48)
   claim if fails { @root == before } else { piece_count(@root) == new_count }
-  claim if succeeds {
-    any spare: Id? { is_tied(@root, :balloon, hook, moved, spare) }
-  }
-
+  claim if succeeds { is_tied(before, @root, hook, moved) }
   claim keeps_pivots(before, @root)
 
   // Nothing is lost on the way.
@@ -81,7 +109,11 @@ pub fn Mobile.move(edit self, top: Id, hook: Hook) {
   rest = replaced(@root, top, :bare)
   proof each_piece_uses_one_id(@root)
   proof an_absent_piece_is_no_exception(rest, :balloon, hook, top)
-  @root = tied(rest, :balloon, hook, branch, unused_id(@root)) else fail Refusal.full
+  spare = unused_id(@root)
+  @root = tied(rest, :balloon, hook, branch, spare) else fail Refusal.full
+  prove if is_in_use(before, :balloon, hook, top) and spare is some(arm) {
+    shares_a_new_arm(before, @root, hook, moved, arm)
+  }
 }
 
 // Cuts a sandbag loose.
@@ -89,6 +121,7 @@ pub fn Mobile.cut(edit self, id: Id) {
   spec before = old @root
   claim succeeds == (branch_at(before, id) is :sandbag(_, _))
   claim if fails { @root == before } else { copies(@root, id) == 0 }
+  claim if succeeds { piece_count(@root) == piece_count(before) - 1 }
   claim if branch_at(before, id) is :sandbag(_, weight) {
     total_weight(@root) == total_weight(before) - weight
   }
@@ -109,7 +142,11 @@ pub fn Mobile.add_sandbag(edit self, weight: SandWeight, hook: Hook) -> Id {
   spec before = old @root
   spec new_count = piece_count(before) + 1 + Int(is_in_use(before, :balloon, hook, none))
   claim succeeds == ((hook == :balloon or has_hook(before, hook)) and new_count <= 48)
-  claim if succeeds { piece_count(@root) == new_count }
+  claim if succeeds {
+    piece_count(@root) == new_count and copies(before, result) == 0
+  }
+
+  claim if succeeds { is_tied(before, @root, hook, :sandbag(result, weight)) }
   claim if fails { @root == before } else { total_weight(@root) == total_weight(before) + weight }
   claim every id: Int { copies(@root, id) >= copies(before, id) }
   claim keeps_pivots(before, @root)
@@ -117,8 +154,13 @@ pub fn Mobile.add_sandbag(edit self, weight: SandWeight, hook: Hook) -> Id {
   if hook != :balloon and not offers(@root, hook) { fail Refusal.no_such_hook }
   proof each_piece_uses_one_id(@root)
   id = unused_id(@root) else fail Refusal.full
-  @root = tied(copy @root, :balloon, hook, :sandbag(id, weight), unused_id(@root, from: id + 1))
-    else fail Refusal.full
+  spare = unused_id(@root, from: id + 1)
+  @root = tied(copy @root, :balloon, hook, :sandbag(id, weight), spare) else fail Refusal.full
+  prove if is_in_use(before, :balloon, hook, none) and spare is some(arm) {
+    shares_a_new_arm(before, @root, hook, :sandbag(id, weight), arm)
+  }
+
+  proof an_absent_piece_is_no_exception(before, :balloon, hook, id)
   id
 }
 
@@ -133,6 +175,21 @@ pub fn Mobile.remove_arm(edit self, id: Id) {
   claim every other: Int {
     every pivot: Pivot {
       other == id or has_pivot(@root, other, pivot) == has_pivot(before, other, pivot)
+    }
+  }
+
+  // What hung from it takes its hook, and no other piece changes hooks.
+  claim every piece: Piece {
+    if hangs(before, :balloon, piece) and piece.id != id and piece.hook.owner() != id {
+      hangs(@root, :balloon, piece)
+    }
+  }
+
+  claim if succeeds and branch_at(before, id) is :arm(_, _, left, right) {
+    every hook: Hook {
+      if hangs(before, :balloon, Piece { id, kind: :arm, hook }) {
+        carries(@root, :balloon, hook, left) and carries(@root, :balloon, hook, right)
+      }
     }
   }
 

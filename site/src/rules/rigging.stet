@@ -2,8 +2,8 @@
 import ./branch { Branch, Hook, Id, Piece }
 import ./lever { Pivot, middle }
 import ./specs {
-  branch_at, copies, hangs, has_hook, has_pivot, has_no_repeats, is_in_use, is_tied, piece_count,
-  total_weight,
+  branch_at, carries, carries_on_arm, copies, hangs, has_hook, has_no_repeats, has_pivot, is_in_use,
+  making_room, piece_count, total_weight,
 }
 
 // Whether the hook is on one of this branch's pieces.
@@ -20,7 +20,7 @@ pub fn offers(tree: Branch, hook: Hook) -> Bool {
 
 // Returns the tree with `new` in place of the branch that has `top` at its top.
 pub fn replaced(take tree: Branch, top: Id, take new: Branch) -> Branch {
-  proved require copies(tree, top) > 0
+  proved require copies(tree, top) == 1
   claim total_weight(result)
     == total_weight(tree) - total_weight(branch_at(tree, top)) + total_weight(new)
   claim piece_count(result)
@@ -39,6 +39,22 @@ pub fn replaced(take tree: Branch, top: Id, take new: Branch) -> Branch {
     every piece: Piece {
       if hangs(tree, here, piece) and piece.id != top {
         hangs(result, here, piece) or hangs(branch_at(tree, top), :balloon, piece)
+      }
+    }
+  }
+
+  // The new branch takes the old one's hook.
+  claim every here: Hook {
+    every piece: Piece {
+      if hangs(tree, here, piece) and piece.id == top { carries(result, here, piece.hook, new) }
+    }
+  }
+
+  // What hangs below its top is there too.
+  claim every here: Hook {
+    every from: Hook {
+      every piece: Piece {
+        if hangs(new, from, piece) and piece.hook != from { hangs(result, here, piece) }
       }
     }
   }
@@ -95,13 +111,19 @@ pub fn tied(take tree: Branch, here: Hook, hook: Hook, take new: Branch, spare: 
     }
   }
 
-  claim if result is some(after) {
-    every piece: Piece {
-      if hangs(tree, here, piece) and piece.hook != hook { hangs(after, here, piece) }
-    }
+  claim if result is some(after) and not needs_arm {
+    carries(after, here, hook, new) and carries(after, here, here, tree)
   }
 
-  claim if result is some(after) { is_tied(after, here, hook, new, spare) }
+  claim if result is some(after) and needs_arm and spare is some(arm) {
+    carries_on_arm(after, here, hook, new, arm)
+  }
+
+  claim if result is some(after) and spare is some(arm) {
+    every piece: Piece {
+      if hangs(tree, here, piece) { hangs(after, here, making_room(piece, hook, arm)) }
+    }
+  }
 
   // No pivot slides, and the spare arm hangs from its middle.
   claim if result is some(after) {

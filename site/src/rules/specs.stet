@@ -63,6 +63,8 @@ pub spec fn is_balanced(branch: Branch) -> Bool {
 // Whether a branch that hangs from `here` has this piece, on the hook that the piece names.
 pub spec fn hangs(branch: Branch, here: Hook, piece: Piece) -> Bool {
   claim result == listed(branch, here).has(piece)
+  claim if result { copies(branch, piece.id) > 0 }
+  claim if result { piece.hook == here or has_hook(branch, piece.hook) }
 
   match branch {
     :bare => false
@@ -122,12 +124,15 @@ pub spec fn carries(tree: Branch, here: Hook, hook: Hook, branch: Branch) -> Boo
   }
 }
 
-// The whole of `branch` hangs from `hook`, or else from the spare arm, which hangs from `hook`.
-pub spec fn is_tied(tree: Branch, here: Hook, hook: Hook, branch: Branch, spare: Id?) -> Bool {
-  carries(tree, here, hook, branch)
-    or (spare is some(id)
-      and hangs(tree, here, Piece { id, kind: :arm, hook })
-      and carries(tree, here, :right_end(id), branch))
+// This arm hangs from `hook`, with the whole of `branch` on its right end.
+pub spec fn carries_on_arm(tree: Branch, here: Hook, hook: Hook, branch: Branch, arm: Id) -> Bool {
+  hangs(tree, here, Piece { id: arm, kind: :arm, hook })
+    and carries(tree, here, :right_end(arm), branch)
+}
+
+// Where a piece hangs once this new arm has taken `hook`.
+pub spec fn making_room(piece: Piece, hook: Hook, arm: Id) -> Piece {
+  if piece.hook == hook { Piece { ..piece, hook: :left_end(arm) } } else { piece }
 }
 
 // Whether the tree has this arm, with its pivot here.
