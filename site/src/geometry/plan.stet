@@ -1,9 +1,10 @@
 // The shape that a mobile settles into in still air: how long each string and arm is, and how far
 // each arm tilts. Lengths are in the picture's units, and angles are in radians.
 import vectors
-import ../rules/branch { Branch, Hook, Id, Kind, Tower }
+import ../rules/branch { Branch, Hook, Id, Kind, Piece, Tower }
 import ../rules/lever { Lever, Pivot }
 import ../rules/mobile { Mobile }
+import ../rules/specs { branch_at, listed, total_weight }
 
 pub type Point = vectors.Vec2<F64>
 
@@ -35,6 +36,13 @@ pub data Part { key id: Id, kind: Kind, hook: Hook, load: Int, lever: Lever?, re
 
 // A part always comes after the one that it hangs from.
 pub fn parts_of(mobile: Mobile) -> List<Part> {
+  claim result.map(part => Piece { id: part.id, kind: part.kind, hook: part.hook })
+    == listed(mobile.root, :balloon)
+  claim every part in result {
+    part.load == total_weight(branch_at(mobile.root, part.id))
+      and part.lever == mobile.root.find(part.id).lever()
+  }
+
   mobile.pieces().map(piece => {
     branch = mobile.root.find(piece.id)
     rest = Pose { ..arm_at_rest(branch), string: string_length(piece.kind, piece.hook) }

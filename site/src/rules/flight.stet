@@ -1,6 +1,8 @@
 // How high the castle floats, whether it floats level, and where it can moor.
+import ./branch { Branch, Piece }
 import ./lever { Load }
 import ./mobile { Mobile }
+import ./specs { branch_at, is_marked, listed, tilts, total_weight }
 
 // The balloon lifts this many stone at the ground, and less as the air thins.
 const lift = 70
@@ -8,6 +10,7 @@ pub const meters_per_stone = 100
 
 pub fn altitude(load: Load) -> Int {
   claim result >= 0
+  claim result == if load >= 70 { 0 } else { 100 * (70 - load) }
 
   max(lift - load, 0) * meters_per_stone
 }
@@ -38,17 +41,41 @@ pub data Trim { arms: Int, tilted: Int, stuck: Int }
 
 pub fn Trim.is_level(self) -> Bool { @tilted == 0 }
 
+// Whether these are the counts for these pieces of the tree.
+spec fn is_trim_of(counts: Trim, tree: Branch, pieces: [Piece]) -> Bool {
+  counts.arms == pieces.count(piece => branch_at(tree, piece.id) is :arm(_, _, _, _))
+    and counts.tilted == pieces.count(piece => tilts(branch_at(tree, piece.id)))
+    and counts.stuck == pieces.count(piece => is_marked(branch_at(tree, piece.id)))
+}
+
 pub fn trim(mobile: Mobile) -> Trim {
-  levers = mobile.pieces().filter_map(piece => mobile.root.find(piece.id).lever())
-  Trim {
-    arms: levers.size,
-    tilted: levers.count(lever => not lever.is_level()),
-    stuck: levers.count(lever => lever.is_stuck()),
+  claim is_trim_of(result, mobile.root, listed(mobile.root, :balloon))
+
+  pieces = mobile.pieces()
+  var counts = Trim { arms: 0, tilted: 0, stuck: 0 }
+  for at, piece in pieces {
+    invariant is_trim_of(counts, mobile.root, pieces[..at])
+
+    lever = mobile.root.find(piece.id).lever() else continue
+    counts.arms += 1
+    if not lever.is_level() { counts.tilted += 1 }
+    if lever.is_stuck() { counts.stuck += 1 }
   }
+
+  counts
 }
 
 // The castle moors at a place by floating level at exactly its height.
 pub fn mooring(mobile: Mobile) -> Place? {
+  spec is_level = every piece in listed(mobile.root, :balloon) {
+    not tilts(branch_at(mobile.root, piece.id))
+  }
+
+  claim every place: Place {
+    (result == place)
+      == (is_level and place.altitude == max(70 - total_weight(mobile.root), 0) * 100)
+  }
+
   if not trim(mobile).is_level() { return none }
   height = altitude(mobile.root.load())
   Place.all.first_where(place => place.altitude == height)

@@ -32,6 +32,10 @@ pub fn Lever.is_level(self) -> Bool {
 // The mark that balancing leaves: the pivot is against a bead, and that end still sinks. It's
 // worked out and not stored, so it can't outlive the loads that caused it.
 pub fn Lever.is_stuck(self) -> Bool {
+  claim result
+    == ((@left_load > 5 * @right_load and @pivot.right == 5 * @pivot.left)
+      or (@right_load > 5 * @left_load and @pivot.left == 5 * @pivot.right))
+
   (@torque() > 0 and @pivot.left == @pivot.right * most_leverage)
     or (@torque() < 0 and @pivot.right == @pivot.left * most_leverage)
 }

@@ -1,11 +1,12 @@
 // The whole mobile, and every change that can be made to it.
 import ./branch { Branch, Hook, Id, Piece, SandWeight, max_pieces }
+import ./flight { trim }
 import ./ids { each_piece_uses_one_id, unused_id }
 import ./lever { Pivot }
 import ./rigging { offers, replaced, tied }
 import ./specs {
   branch_at, carries, carries_on_arm, copies, hangs, has_hook, has_pivot, is_balanced, is_in_use,
-  keeps_pivots, listed, making_room, piece_count, total_weight,
+  is_lopsided, is_marked, keeps_pivots, listed, making_room, piece_count, tilts, total_weight,
 }
 
 pub type Refusal =
@@ -204,10 +205,44 @@ pub fn Mobile.balance(edit self) {
   claim is_balanced(@root)
   claim listed(@root, :balloon) == listed(old @root, :balloon)
 
+  // An arm is marked if no pivot could level it, and is level otherwise.
+  claim every id: Id {
+    if @root.find(id).lever() is some(lever) {
+      lever.is_stuck() == is_lopsided(branch_at(@root, id)) and lever.is_level() != lever.is_stuck()
+    }
+  }
+
+  // The headline counts those same arms.
+  claim if trim(self) returns counts {
+    lopsided = listed(@root, :balloon).count(piece => is_lopsided(branch_at(@root, piece.id)))
+    counts.stuck == lopsided and counts.tilted == lopsided
+  }
+
   @root = @root.balanced()
+  proof only_lopsided_arms_tilt(@root)
+  proof the_counts_agree(@root, listed(@root, :balloon))
+}
+
+proof fn only_lopsided_arms_tilt(tree: Branch) {
+  require is_balanced(tree)
+  claim every id: Int {
+    arm = branch_at(tree, id)
+    tilts(arm) == is_lopsided(arm) and is_marked(arm) == is_lopsided(arm)
+  }
 }
 
 proof fn an_absent_piece_is_no_exception(tree: Branch, here: Hook, hook: Hook, absent: Id) {
   require copies(tree, absent) == 0
   claim is_in_use(tree, here, hook, absent) == is_in_use(tree, here, hook, none)
+}
+
+proof fn the_counts_agree(tree: Branch, pieces: [Piece]) {
+  require is_balanced(tree)
+
+  spec lopsided = pieces.count(piece => is_lopsided(branch_at(tree, piece.id)))
+  claim pieces.count(piece => is_marked(branch_at(tree, piece.id))) == lopsided
+  claim pieces.count(piece => tilts(branch_at(tree, piece.id))) == lopsided
+
+  only_lopsided_arms_tilt(tree)
+  if pieces.size > 0 { the_counts_agree(tree, pieces[1..]) }
 }

@@ -194,3 +194,27 @@ pub spec fn is_in_use(tree: Branch, here: Hook, hook: Hook, except: Id?) -> Bool
       or is_in_use(right, :right_end(id), hook, except)
   }
 }
+
+// Whether the top piece is an arm, and one end of it sinks.
+pub spec fn tilts(branch: Branch) -> Bool {
+  branch is :arm(_, pivot, left, right)
+    and total_weight(left) * pivot.left != total_weight(right) * pivot.right
+}
+
+// Whether the top piece is an arm, and one end carries more than five times the other.
+pub spec fn is_lopsided(branch: Branch) -> Bool {
+  branch is :arm(_, _, left, right)
+    and (total_weight(left) > 5 * total_weight(right)
+      or total_weight(right) > 5 * total_weight(left))
+}
+
+// Whether the top piece is such an arm, with its pivot at the bead by the heavy end.
+pub spec fn is_marked(branch: Branch) -> Bool {
+  is_lopsided(branch)
+    and branch is :arm(_, pivot, left, right)
+    and if total_weight(left) > total_weight(right) {
+      pivot.right == 5 * pivot.left
+    } else {
+      pivot.left == 5 * pivot.right
+    }
+}
