@@ -5,8 +5,9 @@ import ./ids { each_piece_uses_one_id, unused_id }
 import ./lever { Pivot }
 import ./rigging { offers, replaced, tied }
 import ./specs {
-  branch_at, carries, carries_on_arm, copies, hangs, has_hook, has_pivot, is_balanced, is_in_use,
-  is_lopsided, is_marked, keeps_pivots, listed, making_room, piece_count, tilts, total_weight,
+  branch_at, carries, carries_on_arm, copies, hangs, has_hook, has_no_repeats, has_pivot,
+  is_balanced, is_in_use, is_lopsided, is_marked, keeps_pivots, keeps_towers, listed, making_room,
+  piece_count, tilts, total_weight,
 }
 
 pub type Refusal =
@@ -23,12 +24,14 @@ pub type Mobile { pub readonly root: Branch }
 
 // This is none if the tree has a piece twice.
 pub fn Mobile.of(root: Branch) -> Mobile? {
+  claim (result is not none) == has_no_repeats(root)
   claim if result is some(mobile) { mobile.root == root }
 
   pieces = root.pieces(:balloon)
   for id in 0..max_pieces {
     invariant every earlier in 0..id { copies(root, earlier) <= 1 }
 
+    prove pieces.count(piece => piece.id == id) == copies(root, id)
     if pieces.count(piece => piece.id == id) > 1 { return none }
   }
 
@@ -90,7 +93,7 @@ pub fn Mobile.move(edit self, top: Id, hook: Hook) {
   claim succeeds == (is_allowed and new_count <= 48)
   claim if fails { @root == before } else { piece_count(@root) == new_count }
   claim if succeeds { is_tied(before, @root, hook, moved) }
-  claim keeps_pivots(before, @root)
+  claim keeps_pivots(before, @root) and keeps_towers(before, @root)
 
   // Nothing is lost on the way.
   claim total_weight(@root) == total_weight(before)
@@ -127,7 +130,7 @@ pub fn Mobile.cut(edit self, id: Id) {
     total_weight(@root) == total_weight(before) - weight
   }
 
-  claim keeps_pivots(before, @root)
+  claim keeps_pivots(before, @root) and keeps_towers(before, @root)
 
   // Nothing else falls.
   claim every piece: Piece {
@@ -150,7 +153,7 @@ pub fn Mobile.add_sandbag(edit self, weight: SandWeight, hook: Hook) -> Id {
   claim if succeeds { is_tied(before, @root, hook, :sandbag(result, weight)) }
   claim if fails { @root == before } else { total_weight(@root) == total_weight(before) + weight }
   claim every id: Int { copies(@root, id) >= copies(before, id) }
-  claim keeps_pivots(before, @root)
+  claim keeps_pivots(before, @root) and keeps_towers(before, @root)
 
   if hook != :balloon and not offers(@root, hook) { fail Refusal.no_such_hook }
   proof each_piece_uses_one_id(@root)
@@ -171,7 +174,7 @@ pub fn Mobile.remove_arm(edit self, id: Id) {
   claim succeeds
     == (branch_at(before, id) is :arm(_, _, left, right) and (left is :bare or right is :bare))
   claim if fails { @root == before } else { copies(@root, id) == 0 }
-  claim total_weight(@root) == total_weight(before)
+  claim total_weight(@root) == total_weight(before) and keeps_towers(before, @root)
   claim every other: Int { other == id or copies(@root, other) == copies(before, other) }
   claim every other: Int {
     every pivot: Pivot {
@@ -204,6 +207,7 @@ pub fn Mobile.remove_arm(edit self, id: Id) {
 pub fn Mobile.balance(edit self) {
   claim is_balanced(@root)
   claim listed(@root, :balloon) == listed(old @root, :balloon)
+  claim keeps_towers(old @root, @root)
 
   // An arm is marked if no pivot could level it, and is level otherwise.
   claim every id: Id {

@@ -1,9 +1,9 @@
 // Taking a branch off a tree, and tying one on. mobile.stet decides when that's allowed.
-import ./branch { Branch, Hook, Id, Piece }
+import ./branch { Branch, Hook, Id, Piece, Tower }
 import ./lever { Pivot, middle }
 import ./specs {
   branch_at, carries, carries_on_arm, copies, hangs, has_hook, has_no_repeats, has_pivot, is_in_use,
-  making_room, piece_count, total_weight,
+  making_room, piece_count, total_weight, tower_count,
 }
 
 // Whether the hook is on one of this branch's pieces.
@@ -25,6 +25,13 @@ pub fn replaced(take tree: Branch, top: Id, take new: Branch) -> Branch {
     == total_weight(tree) - total_weight(branch_at(tree, top)) + total_weight(new)
   claim piece_count(result)
     == piece_count(tree) - piece_count(branch_at(tree, top)) + piece_count(new)
+  claim every tower: Tower {
+    tower_count(result, tower)
+      == tower_count(tree, tower)
+        - tower_count(branch_at(tree, top), tower)
+        + tower_count(new, tower)
+  }
+
   claim every id: Int {
     copies(result, id) == copies(tree, id) - copies(branch_at(tree, top), id) + copies(new, id)
   }
@@ -103,6 +110,12 @@ pub fn tied(take tree: Branch, here: Hook, hook: Hook, take new: Branch, spare: 
 
   claim if result is some(after) {
     total_weight(after) == total_weight(tree) + total_weight(new)
+  }
+
+  claim if result is some(after) {
+    every tower: Tower {
+      tower_count(after, tower) == tower_count(tree, tower) + tower_count(new, tower)
+    }
   }
 
   claim if result is some(after) {

@@ -1,6 +1,6 @@
 // The words that the claims are written in. None of this runs, and it's kept apart from the code
 // that it judges, so that one slip can't change both.
-import ./branch { Branch, Hook, Id, Piece }
+import ./branch { Branch, Hook, Id, Piece, Tower }
 import ./lever { Pivot }
 
 // Every piece of a branch that hangs from `hook`, each with its own hook.
@@ -217,4 +217,22 @@ pub spec fn is_marked(branch: Branch) -> Bool {
     } else {
       pivot.left == 5 * pivot.right
     }
+}
+
+// How many of this tower the tree has.
+pub spec fn tower_count(tree: Branch, wanted: Tower) -> Int {
+  claim every hook: Hook {
+    result == listed(tree, hook).count(piece => piece.kind == :tower(wanted))
+  }
+
+  match tree {
+    :bare | :sandbag(_, _) => 0
+    :tower(_, tower, below) => Int(tower == wanted) + tower_count(below, wanted)
+    :arm(_, _, left, right) => tower_count(left, wanted) + tower_count(right, wanted)
+  }
+}
+
+// A saved castle is only taken back if it has each tower once, so every change has to keep them.
+pub spec fn keeps_towers(before: Branch, after: Branch) -> Bool {
+  every tower: Tower { tower_count(after, tower) == tower_count(before, tower) }
 }

@@ -13,3 +13,12 @@ test "a tree that lacks a tower, or has a piece twice, gives way to a new castle
   tree = each(twice, Branch.tower(0, :keep, :bare))
   expect Voyage { tree }.mobile() == Castle.chandelier.mobile()
 }
+
+test "any voyage is read back as it was saved" (voyage: Voyage) {
+  expect json.try_decode<Voyage>(to_text(voyage)) == voyage
+}
+
+test "a new castle is one that would be taken back" {
+  mobile = each(Castle.all).mobile()
+  expect is_whole(mobile) and Voyage { tree: mobile.root }.mobile() == mobile
+}
