@@ -26,8 +26,14 @@ pub live altitude = flight.altitude(@load)
 pub live trim = flight.trim(@current)
 pub live mooring = flight.mooring(@current)
 
+// A reload would bring back just what's on the screen. Every page test checks this at each step.
+tested claim @saved.value.mobile() == @current
+tested claim @saved.value.places() == @visited.sorted_by(place => Int(place))
+
 // Every change goes through here. If the rules refuse it, the person is told why.
 fn change(attempt: fn(edit Mobile) fails Refusal) {
+  claim after History.change returned _ { after_change called }
+
   @history.change(edit @current, attempt) catch refusal {
     toasts.show(words.reason_for(refusal), kind: :warning)
     return
@@ -74,11 +80,15 @@ pub fn start_over(castle: Castle) {
 }
 
 pub fn step_back() {
+  claim after History.undo returned true { after_change called }
+
   @chosen = none
   if @history.undo(edit @current) { after_change() }
 }
 
 pub fn step_forward() {
+  claim after History.redo returned true { after_change called }
+
   @chosen = none
   if @history.redo(edit @current) { after_change() }
 }

@@ -1,5 +1,5 @@
-import test_tabs { css }
-import ../helpers { gauges, headline, loads, open_castle, piece }
+import test_tabs { BrowserTab, css }
+import ../helpers { gauges, hang, headline, loads, open_castle, piece }
 
 with test_tabs
 
@@ -38,6 +38,84 @@ test "the castle, its pivots and the logbook outlast a reload" {
   tab.reload()
   expect loads(tab) == ["52", "21", "16", "31", "14", "17"]
   expect headline(tab) == "3 arms tilt." and tab.is_visible("1 of 6 visited")
+}
+
+// Enough of the page to tell these castles apart: the loads, the tilts, the marks and the logbook.
+fn summary(tab: BrowserTab) -> List<Text> {
+  loads(tab) + tab.texts(css("#status strong, .tag, aside h2 small"))
+}
+
+test "each kind of change reaches the other tab, and outlasts a reload there" {
+  set_time_limit(120s)
+  (tab, other) = (open_castle(), open_castle())
+  for step in ["cut", "Balance", "Undo", "Redo", "add", "move", "Balance", "Remove", "start over"] {
+    before = summary(tab)
+    match step {
+      "cut" => tab.click(piece("Sandbag of 3"))
+      "add" => helpers.add_sandbag(tab, 9)
+      "move" => hang(tab, "Turret", "Under the observatory")
+      "start over" => {
+        tab.click("Start over")
+        tab.click(css("b", text: "Cascade"))
+      }
+      else => tab.click(step)
+    }
+
+    after = summary(tab)
+    expect after != before and summary(other) == after
+    other.reload()
+    expect summary(other) == after
+  }
+}
+
+test "what was undone stays undone after a reload, and the logbook keeps its stamp" {
+  tab = open_castle()
+  tab.click(piece("Sandbag of 3"))
+  tab.click("Balance")
+  tab.click("Undo")
+  tab.click("Undo")
+  tab.reload()
+  expect gauges(tab)[0] == "61 stone" and tab.is_visible("1 of 6 visited")
+}
+
+test "a change that's refused leaves Undo and Redo as they were" {
+  tab = open_castle()
+  tab.click(piece("Sandbag of 3"))
+  tab.click("Undo")
+  tab.press("delete")
+  expect tab.is_visible("Only sandbags can be cut loose.")
+  expect tab.is_disabled("Undo") and tab.is_enabled("Redo")
+}
+
+test "a change that can't be saved stays on the screen, and is saved with the next" {
+  tab = open_castle()
+  tab.set_storage_full(true)
+  tab.click(piece("Sandbag of 3"))
+  expect gauges(tab)[0] == "58 stone"
+  tab.set_storage_full(false)
+  tab.click(piece("Sandbag of 6"))
+  tab.reload()
+  expect gauges(tab)[0] == "52 stone"
+}
+
+test "the deepest castle is drawn, balanced and saved in the browser too" {
+  set_time_limit(120s)
+  var tree = `"bare"`
+  for id, tower in ["keep", "gatehouse", "hall", "chapel", "observatory", "belfry", "turret"] {
+    tree = `{"tower":` + "[{id},\"{tower}\",{tree}]" + `}`
+  }
+
+  for id in 7..48 {
+    tree = `{"arm":` + "[{id}," + `{"left":1,"right":1},` + tree + `,"bare"]}`
+  }
+
+  tab = open_castle()
+  tab.store(:local, "voyage", `{"tree":` + tree + `,"visited":["moon"]}`)
+  tab.reload()
+  expect headline(tab) == "41 arms tilt."
+  tab.click("Balance")
+  tab.reload()
+  expect headline(tab) == "41 arms can’t be leveled." and tab.count(css(".tag")) == 41
 }
 
 test "two tabs share one castle, and neither can undo the other's work" {
