@@ -1,10 +1,15 @@
 // Where a new sandbag goes.
 import ./branch { Hook, Id, Piece }
 import ./mobile { Mobile }
+import ./specs { a_hook_is_on_a_listed_piece, hangs, has_hook }
 
 // It goes by the chosen piece. If there's none, it takes a bare hook, and an arm's before a
 // tower's.
 pub fn hook_for_sandbag(mobile: Mobile, chosen: Id?) -> Hook {
+  claim result == :balloon or has_hook(mobile.root, result) by {
+    a_hook_is_on_a_listed_piece(mobile.root, :balloon, result)
+  }
+
   pieces = mobile.pieces()
   if pieces.first_where(piece => piece.id == chosen) is some(piece) {
     return hook_by(mobile, piece)
@@ -16,6 +21,9 @@ pub fn hook_for_sandbag(mobile: Mobile, chosen: Id?) -> Hook {
 }
 
 fn hook_by(mobile: Mobile, piece: Piece) -> Hook {
+  proved require hangs(mobile.root, :balloon, piece)
+  claim result == :balloon or has_hook(mobile.root, result)
+
   match mobile.root.find(piece.id) {
     :arm(id, _, left, right) => if left.load() < right.load() {
       :left_end(id)

@@ -2,7 +2,7 @@
 // can't have a loop, and nothing in it can have two parents.
 import json { Json }
 import ./lever { Lever, Pivot, best_pivot }
-import ./specs { branch_at, copies, is_balanced, listed, total_weight }
+import ./specs { branch_at, copies, is_balanced, is_hook_of, listed, total_weight }
 
 // More pieces than this would be too small to pick up.
 pub const max_pieces = 48
@@ -47,6 +47,8 @@ pub data Piece { key id: Id, kind: Kind, hook: Hook }
 
 // The hooks on the piece itself.
 pub fn Piece.hooks(self) -> List<Hook> {
+  claim every hook: Hook { result.has(hook) == is_hook_of(hook, self) }
+
   match @kind {
     :sandbag(_) => []
     :tower(_) => [:under(@id)]

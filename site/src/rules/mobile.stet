@@ -5,9 +5,9 @@ import ./ids { each_piece_uses_one_id, unused_id }
 import ./lever { Pivot }
 import ./rigging { offers, replaced, tied }
 import ./specs {
-  branch_at, carries, carries_on_arm, copies, hangs, has_hook, has_no_repeats, has_pivot,
-  is_balanced, is_in_use, is_lopsided, is_marked, keeps_pivots, keeps_towers, listed, making_room,
-  piece_count, tilts, total_weight,
+  a_hook_is_on_a_listed_piece, branch_at, carries, carries_on_arm, copies, hangs, has_hook,
+  has_no_repeats, has_pivot, is_balanced, is_hook_of, is_in_use, is_lopsided, is_marked,
+  keeps_pivots, keeps_towers, listed, making_room, piece_count, tilts, total_weight,
 }
 
 pub type Refusal =
@@ -46,9 +46,31 @@ pub fn Mobile.pieces(self) -> List<Piece> {
 
 // The hooks that a piece can be moved to, which are all but those in its own branch.
 pub fn Mobile.hooks_for(self, id: Id) -> List<Hook> {
+  claim every hook: Hook {
+    result.has(hook)
+      == (hook == :balloon or (has_hook(@root, hook) and not has_hook(branch_at(@root, id), hook)))
+  } by {
+    a_hook_is_on_a_listed_piece(@root, :balloon, hook)
+    a_hook_goes_with_its_piece(@root, id, hook)
+  }
+
   branch = @root.find(id)
-  [Hook.balloon]
-    + @pieces().filter(piece => not branch.has(piece.id)).flat_map(piece => piece.hooks())
+  pieces = @pieces()
+  var hooks: List<Hook> = [:balloon]
+  for at, piece in pieces {
+    invariant every hook: Hook {
+      hooks.has(hook)
+        == if hook.owner() is some(owner) {
+          copies(branch, owner) == 0 and pieces[..at].any(earlier => is_hook_of(hook, earlier))
+        } else {
+          true
+        }
+    }
+
+    if not branch.has(piece.id) { hooks += piece.hooks() }
+  }
+
+  hooks
 }
 
 // The whole of `branch` has come to `hook`, and the other pieces are where they were. If one of
@@ -249,4 +271,14 @@ proof fn the_counts_agree(tree: Branch, pieces: [Piece]) {
 
   only_lopsided_arms_tilt(tree)
   if pieces.size > 0 { the_counts_agree(tree, pieces[1..]) }
+}
+
+proof fn a_hook_goes_with_its_piece(tree: Branch, top: Id, hook: Hook) {
+  require has_no_repeats(tree)
+
+  spec branch = branch_at(tree, top)
+  claim every id: Int { copies(branch, id) <= copies(tree, id) }
+  claim if has_hook(tree, hook) and hook.owner() is some(owner) {
+    has_hook(branch, hook) == (copies(branch, owner) > 0)
+  }
 }

@@ -1,7 +1,9 @@
 // The brief's rules about hanging, stated of any mobile at all, whatever was done to make it.
-import ./branch { Branch, Hook, Piece, max_pieces }
+import ./branch { Branch, Hook, Id, Piece, max_pieces }
+import ./ids { each_piece_uses_one_id }
+import ./lever { Load }
 import ./mobile { Mobile }
-import ./specs { branch_at, copies, hangs, has_hook }
+import ./specs { branch_at, copies, hangs, has_hook, piece_count, total_weight }
 
 // A piece's hook is really there, and the piece is on no other.
 pub proof fn every_piece_has_exactly_one_parent(mobile: Mobile, piece: Piece, other: Piece) {
@@ -18,6 +20,20 @@ pub proof fn no_branch_hangs_from_itself(mobile: Mobile, piece: Piece) {
   claim not has_hook(branch_at(mobile.root, piece.id), piece.hook)
 
   hook_is_above(mobile.root, :balloon, piece)
+}
+
+// No mobile can be loaded so heavily that working out a lever or an altitude would panic.
+pub proof fn every_load_is_in_range(mobile: Mobile, id: Id) {
+  claim piece_count(mobile.root) <= 48
+  claim total_weight(branch_at(mobile.root, id)) <= total_weight(mobile.root) <= 480
+  claim Load.of(480) is not none
+
+  each_piece_uses_one_id(mobile.root)
+  no_piece_is_over_ten_stone(mobile.root, id)
+}
+
+proof fn no_piece_is_over_ten_stone(tree: Branch, id: Id) {
+  claim total_weight(branch_at(tree, id)) <= total_weight(tree) <= 10 * piece_count(tree)
 }
 
 proof fn hook_is_there(tree: Branch, here: Hook, piece: Piece) {

@@ -97,6 +97,7 @@ pub spec fn has_hook(branch: Branch, hook: Hook) -> Bool {
 // A piece and all that hangs below it.
 pub spec fn branch_at(tree: Branch, top: Int) -> Branch {
   claim if copies(tree, top) == 0 { result is :bare } else { result.id() == top }
+  claim every hook: Hook { not has_hook(result, hook) or has_hook(tree, hook) }
   claim every arm: Int {
     every pivot: Pivot {
       not has_pivot(result, arm, pivot) or has_pivot(tree, arm, pivot)
@@ -235,4 +236,17 @@ pub spec fn tower_count(tree: Branch, wanted: Tower) -> Int {
 // A saved castle is only taken back if it has each tower once, so every change has to keep them.
 pub spec fn keeps_towers(before: Branch, after: Branch) -> Bool {
   every tower: Tower { tower_count(after, tower) == tower_count(before, tower) }
+}
+
+// Whether the hook is one of this piece's own.
+pub spec fn is_hook_of(hook: Hook, piece: Piece) -> Bool {
+  match hook {
+    :balloon => false
+    :under(id) => id == piece.id and piece.kind is :tower(_)
+    :left_end(id) | :right_end(id) => id == piece.id and piece.kind is :arm
+  }
+}
+
+pub proof fn a_hook_is_on_a_listed_piece(tree: Branch, here: Hook, hook: Hook) {
+  claim has_hook(tree, hook) == listed(tree, here).any(piece => is_hook_of(hook, piece))
 }
