@@ -106,6 +106,7 @@ spec fn shares_a_new_arm(
 
 // Hangs a piece, and all that's below it, from another hook.
 pub fn Mobile.move(edit self, top: Id, hook: Hook) {
+  claim never panics except ["deep recursion"]
   spec before = old @root
   spec moved = branch_at(before, top)
   spec is_allowed = moved is not :bare
@@ -144,6 +145,7 @@ pub fn Mobile.move(edit self, top: Id, hook: Hook) {
 
 // Cuts a sandbag loose.
 pub fn Mobile.cut(edit self, id: Id) {
+  claim never panics except ["deep recursion"]
   spec before = old @root
   claim succeeds == (branch_at(before, id) is :sandbag(_, _))
   claim if fails { @root == before } else { copies(@root, id) == 0 }
@@ -165,6 +167,7 @@ pub fn Mobile.cut(edit self, id: Id) {
 
 // Ties on a new sandbag, and returns its id.
 pub fn Mobile.add_sandbag(edit self, weight: SandWeight, hook: Hook) -> Id {
+  claim never panics except ["deep recursion"]
   spec before = old @root
   spec new_count = piece_count(before) + 1 + Int(is_in_use(before, :balloon, hook, none))
   claim succeeds == ((hook == :balloon or has_hook(before, hook)) and new_count <= 48)
@@ -192,6 +195,7 @@ pub fn Mobile.add_sandbag(edit self, weight: SandWeight, hook: Hook) -> Id {
 
 // Takes away an arm that has a bare end. What hung from its other end takes its place.
 pub fn Mobile.remove_arm(edit self, id: Id) {
+  claim never panics except ["deep recursion"]
   spec before = old @root
   claim succeeds
     == (branch_at(before, id) is :arm(_, _, left, right) and (left is :bare or right is :bare))
