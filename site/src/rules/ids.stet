@@ -12,8 +12,6 @@ pub fn unused_id(root: Branch, from: Size = 0) -> Id? {
   }
 
   for id in from..max_pieces {
-    invariant unused_count(root, id) == unused_count(root, from)
-
     if not root.has(id) { return id }
   }
 

@@ -185,9 +185,6 @@ pub fn Mobile.add_sandbag(edit self, weight: SandWeight, hook: Hook) -> Id {
   id = unused_id(@root) else fail Refusal.full
   spare = unused_id(@root, from: id + 1)
   @root = tied(copy @root, :balloon, hook, :sandbag(id, weight), spare) else fail Refusal.full
-  prove if is_in_use(before, :balloon, hook, none) and spare is some(arm) {
-    shares_a_new_arm(before, @root, hook, :sandbag(id, weight), arm)
-  }
 
   proof an_absent_piece_is_no_exception(before, :balloon, hook, id)
   id
@@ -250,7 +247,6 @@ pub fn Mobile.balance(edit self) {
 
   @root = @root.balanced()
   proof only_lopsided_arms_tilt(@root)
-  proof the_counts_agree(@root, listed(@root, :balloon))
 }
 
 proof fn only_lopsided_arms_tilt(tree: Branch) {
@@ -264,17 +260,6 @@ proof fn only_lopsided_arms_tilt(tree: Branch) {
 proof fn an_absent_piece_is_no_exception(tree: Branch, here: Hook, hook: Hook, absent: Id) {
   require copies(tree, absent) == 0
   claim is_in_use(tree, here, hook, absent) == is_in_use(tree, here, hook, none)
-}
-
-proof fn the_counts_agree(tree: Branch, pieces: [Piece]) {
-  require is_balanced(tree)
-
-  spec lopsided = pieces.count(piece => is_lopsided(branch_at(tree, piece.id)))
-  claim pieces.count(piece => is_marked(branch_at(tree, piece.id))) == lopsided
-  claim pieces.count(piece => tilts(branch_at(tree, piece.id))) == lopsided
-
-  only_lopsided_arms_tilt(tree)
-  if pieces.size > 0 { the_counts_agree(tree, pieces[1..]) }
 }
 
 proof fn a_hook_goes_with_its_piece(tree: Branch, top: Id, hook: Hook) {

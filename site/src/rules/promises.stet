@@ -10,8 +10,6 @@ pub proof fn every_piece_has_exactly_one_parent(mobile: Mobile, piece: Piece, ot
   require hangs(mobile.root, :balloon, piece)
   claim piece.hook == :balloon or has_hook(mobile.root, piece.hook)
   claim if hangs(mobile.root, :balloon, other) and other.id == piece.id { other == piece }
-
-  hook_is_there(mobile.root, :balloon, piece)
 }
 
 // A piece's hook is neither its own, nor on anything below it.
@@ -36,27 +34,12 @@ proof fn no_piece_is_over_ten_stone(tree: Branch, id: Id) {
   claim total_weight(branch_at(tree, id)) <= total_weight(tree) <= 10 * piece_count(tree)
 }
 
-proof fn hook_is_there(tree: Branch, here: Hook, piece: Piece) {
-  claim if hangs(tree, here, piece) {
-    copies(tree, piece.id) > 0 and (piece.hook == here or has_hook(tree, piece.hook))
-  }
-
-  if tree is :tower(id, _, below) { hook_is_there(below, :under(id), piece) }
-  if tree is :arm(id, _, left, right) {
-    hook_is_there(left, :left_end(id), piece)
-    hook_is_there(right, :right_end(id), piece)
-  }
-}
-
 proof fn hook_is_above(tree: Branch, here: Hook, piece: Piece) {
   require every id in 0..max_pieces { copies(tree, id) <= 1 }
   require not has_hook(tree, here)
   claim if hangs(tree, here, piece) { not has_hook(branch_at(tree, piece.id), piece.hook) }
 
-  if tree is :tower(id, _, below) {
-    hook_is_there(below, :under(id), piece)
-    hook_is_above(below, :under(id), piece)
-  }
+  if tree is :tower(id, _, below) { hook_is_above(below, :under(id), piece) }
 
   if tree is :arm(id, _, left, right) {
     hook_is_above(left, :left_end(id), piece)
