@@ -1,5 +1,5 @@
 import test_tabs { css, wait }
-import ./helpers { gauges, headline, loads, open_castle, piece, pivot_share, slope }
+import ./helpers { choose, gauges, headline, loads, open_castle, piece, pivot_share, slope }
 
 with test_tabs
 
@@ -55,6 +55,24 @@ test "Balance marks the arm that it can't level, until that can be leveled" {
   expect tab.texts(css(".stuck .load")) == ["14"]
   tab.click(piece("Sandbag of 5"))
   expect tab.count(css(".tag")) == 0
+}
+
+test "marks on either side are all tagged and counted, stop a mooring, and go with an Undo" {
+  tab = open_castle()
+  tab.click("Start over")
+  tab.click(css("b", text: "Counterweights"))
+  for weight in [4, 5] {
+    choose(tab, "Sandbag of {weight}")
+    tab.click("Cut")
+  }
+
+  expect tab.count(css(".tag, .stuck")) == 0
+  tab.click("Balance")
+  expect headline(tab) == "2 arms can’t be leveled." and tab.count(css(".tag")) == 2
+  for arm in ["Arm 2", "Arm 6"] { expect tab.count(css(".tag[data-on='{arm}']")) == 1 }
+  expect tab.texts(css(".here .way")) == ["not level"] and tab.is_visible("0 of 6 visited")
+  tab.click("Undo")
+  expect tab.count(css(".tag, .stuck")) == 0
 }
 
 test "on a phone, the castle and its buttons fit on the first screen" {

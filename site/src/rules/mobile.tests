@@ -40,6 +40,11 @@ test "a branch can't hang from itself, however far down" {
   expect mobile == sample()
 }
 
+test "a piece that has gone can't be moved" {
+  var mobile = sample()
+  expect mobile.move(9, :balloon) fails Refusal.no_such_piece
+}
+
 test "nothing hangs from a sandbag" {
   var mobile = sample()
   expect mobile.move(4, :under(2)) fails Refusal.no_such_hook

@@ -1,5 +1,5 @@
 import test_tabs { BrowserTab, css, wait }
-import ../helpers { add_sandbag, headline, loads, numbers, open_castle, position }
+import ../helpers { add_sandbag, headline, loads, numbers, open_castle, piece, position }
 
 with test_tabs
 
@@ -70,6 +70,18 @@ test "a second finger neither cuts a sandbag nor drops what the first is carryin
   expect loads(tab) == first_loads
   tab.finger_up()
   expect loads(tab) == ["61", "21", "16", "40", "17", "23"]
+}
+
+test "a touch that's interrupted moves nothing, and the next one is heard" {
+  tab = open_castle()
+  (from, to) = (position(tab, "Sandbag of 3"), under_the_keep(tab))
+  tab.finger_down(picture, from.0, from.1 + 20.0)
+  tab.finger_move(picture, to.0, to.1)
+  expect headline(tab) == "Under the keep."
+  tab.cancel_touch()
+  expect loads(tab) == first_loads and headline(tab) == "Floating level."
+  tab.tap(piece("Sandbag of 4"))
+  expect loads(tab)[0] == "57"
 }
 
 test "an Undo that takes away the piece in hand ends the drag" {
