@@ -126,6 +126,46 @@ test "two tabs share one castle, and neither can undo the other's work" {
   expect first.is_disabled("Undo") and second.is_enabled("Undo")
 }
 
+// What another tab might have saved.
+fn cascade_at_the_moon() -> Text {
+  to_text(Voyage { tree: Castle.cascade.mobile().root, visited: [:moon] })
+}
+
+const cascade_loads: List<Text> = ["61", "45", "32", "21", "14", "6"]
+
+test "a tab that slept through another's work doesn't erase it" {
+  tab = open_castle()
+  tab.store(:local, "voyage", cascade_at_the_moon(), is_heard: false)
+  tab.click("Balance")
+  tab.reload()
+  expect loads(tab) == cascade_loads and tab.is_visible("1 of 6 visited")
+}
+
+test "a tab that couldn't save doesn't erase what another has saved since" {
+  set_time_limit(120s)
+  (first, second) = (open_castle(), open_castle())
+  first.set_storage_full(true)
+  first.click(piece("Sandbag of 1"))
+  first.set_storage_full(false)
+  second.click(piece("Sandbag of 3"))
+  second.click("Balance")
+  first.click(piece("Sandbag of 6"))
+  second.reload()
+  expect headline(second) == "Moored at the monastery." and second.is_visible("1 of 6 visited")
+  expect first.has_text(css("body"), "Your changes couldn't be saved on this device.")
+}
+
+test "a Balance that changes nothing in one tab leaves the other's Undo" {
+  set_time_limit(120s)
+  (first, second) = (open_castle(), open_castle())
+  first.click(piece("Sandbag of 3"))
+  first.click("Balance")
+  helpers.add_sandbag(first, 6)
+  first.click("Balance")
+  second.click("Balance")
+  expect first.is_visible("2 of 6 visited") and first.is_enabled("Undo")
+}
+
 test "saved text that can't be read gives a new castle" {
   tab = open_castle()
   tab.click(piece("Sandbag of 3"))
