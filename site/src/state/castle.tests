@@ -45,22 +45,25 @@ fn summary(tab: BrowserTab) -> List<Text> {
   loads(tab) + tab.texts(css("#status strong, .tag, aside h2 small"))
 }
 
+fn take_step(tab: BrowserTab, step: Str) {
+  match step {
+    "cut" => tab.click(piece("Sandbag of 3"))
+    "add" => helpers.add_sandbag(tab, 9)
+    "move" => hang(tab, "Turret", "Under the observatory")
+    "start over" => {
+      tab.click("Start over")
+      tab.click(css("b", text: "Cascade"))
+    }
+    else => tab.click(step)
+  }
+}
+
 test "each kind of change reaches the other tab, and outlasts a reload there" {
   set_time_limit(120s)
   (tab, other) = (open_castle(), open_castle())
   for step in ["cut", "Balance", "Undo", "Redo", "add", "move", "Balance", "Remove", "start over"] {
     before = summary(tab)
-    match step {
-      "cut" => tab.click(piece("Sandbag of 3"))
-      "add" => helpers.add_sandbag(tab, 9)
-      "move" => hang(tab, "Turret", "Under the observatory")
-      "start over" => {
-        tab.click("Start over")
-        tab.click(css("b", text: "Cascade"))
-      }
-      else => tab.click(step)
-    }
-
+    take_step(tab, step)
     after = summary(tab)
     expect after != before and summary(other) == after
     other.reload()
@@ -139,6 +142,20 @@ test "a tab that slept through another's work doesn't erase it" {
   tab.click("Balance")
   tab.reload()
   expect loads(tab) == cascade_loads and tab.is_visible("1 of 6 visited")
+}
+
+test "whatever is done in a tab that has fallen behind, it catches up instead, and says so" {
+  set_time_limit(120s)
+  step = each("cut", "add", "move", "Remove", "Balance", "Undo", "Redo", "start over")
+  tab = open_castle()
+  take_step(tab, "move")
+  tab.click(if step == "Redo" { "Undo" } else { "Balance" })
+  tab.store(:local, "voyage", cascade_at_the_moon(), is_heard: false)
+  take_step(tab, step)
+  expect tab.stored(:local, "voyage") == cascade_at_the_moon()
+  expect loads(tab) == cascade_loads and tab.is_visible("1 of 6 visited")
+  expect tab.is_disabled("Undo") and tab.is_disabled("Redo")
+  expect tab.is_visible("Another tab had changed the castle. This is how it hangs now.")
 }
 
 test "a tab that couldn't save doesn't erase what another has saved since" {
