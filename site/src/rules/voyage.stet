@@ -2,7 +2,7 @@
 import json { Json }
 import ./branch { Branch, Tower }
 import ./castles { Castle }
-import ./flight { Place }
+import ./flight { Place, mooring }
 import ./mobile { Mobile }
 import ./specs { has_no_repeats, tower_count }
 
@@ -32,6 +32,27 @@ pub fn Voyage.places(self) -> List<Place> {
   }
 
   Place.all.filter(place => @visited.has(place))
+}
+
+// Puts `mobile` in place of the castle that a tab last saw here, and logs its mooring. Returns
+// false if there's another castle here by now. If there's none, as when the browser has emptied its
+// storage, the tab's own logbook comes back too.
+pub fn Voyage.record(edit self, seen: Voyage, mobile: Mobile) -> Bool {
+  claim result == (old @tree == seen.tree or old @tree == :bare)
+  claim if result { @tree == mobile.root } else { self == old self }
+
+  // No stamp is ever lost, and only a mooring earns one.
+  claim if result and mooring(mobile) returns moored {
+    every place: Place {
+      @visited.has(place) == (old @visited.has(place) or seen.visited.has(place) or moored == place)
+    }
+  }
+
+  if @tree != seen.tree and @tree != :bare { return false }
+  @tree = mobile.root
+  @visited += seen.visited.filter(place => not @visited.has(place))
+  if mooring(mobile) is some(place) and not @visited.has(place) { @visited.push(place) }
+  true
 }
 
 spec fn has_each_tower_once(tree: Branch) -> Bool {

@@ -6,7 +6,7 @@ import ../geometry/plan { parts_of }
 import ../rules/ballast { hook_for_sandbag }
 import ../rules/branch { Hook, Id, SandWeight }
 import ../rules/castles { Castle }
-import ../rules/flight { Place }
+import ../rules/flight
 import ../rules/mobile { Mobile, Refusal }
 import ../rules/voyage { Voyage, to_text }
 import ../words
@@ -14,10 +14,10 @@ import ../words
 live saved = storage.slot("voyage", Voyage {}, to_text: to_text, on.outside_change: take_saved())
 
 pub var current: Mobile = @saved.value.mobile()
-pub var visited: List<Place> = @saved.value.places()
 pub var chosen: Id? = none
 pub var history = History<Mobile>.new()
 
+pub live visited = @saved.value.places()
 pub live parts = parts_of(@current)
 pub live selected = @parts.first_where(part => part.id == @chosen) else @parts[0]
 pub live sandbag_hook = hook_for_sandbag(@current, @chosen)
@@ -26,13 +26,12 @@ pub live altitude = flight.altitude(@load)
 pub live trim = flight.trim(@current)
 pub live mooring = flight.mooring(@current)
 
-// A reload would bring back just what's on the screen. Every page test checks this at each step.
+// The slot has the castle that's on the screen. Every page test checks this at each step.
 tested claim @saved.value.mobile() == @current
-tested claim @saved.value.places() == @visited.sorted_by(place => Int(place))
 
 // Every change goes through here. If the rules refuse it, the person is told why.
 fn change(attempt: fn(edit Mobile) fails Refusal) {
-  claim after History.change returned _ { after_change called }
+  claim after_change called or words.reason_for called
 
   @history.change(edit @current, attempt) catch refusal {
     toasts.show(words.reason_for(refusal), kind: :warning)
@@ -43,15 +42,20 @@ fn change(attempt: fn(edit Mobile) fails Refusal) {
 }
 
 fn after_change() {
-  if @mooring is some(place) and not @visited.has(place) { @visited.push(place) }
   if @chosen is some(id) and not @current.root.has(id) { @chosen = none }
-  @saved.set(Voyage { tree: @current.root, visited: @visited })
+
+  // A tab that was frozen hasn't heard of other tabs' saves. The slot then runs `take_saved` first.
+  (seen, changed) = (@saved.value, @current)
+  if @saved.change(it => it.record(seen, changed)) {
+    @current = changed
+  } else {
+    toasts.show("Another tab had changed the castle. This is how it hangs now.", kind: :warning)
+  }
 }
 
 // Another tab has changed the castle, and an Undo here would erase its work.
 fn take_saved() {
   @current = @saved.value.mobile()
-  @visited = @saved.value.places()
   @chosen = none
   @history.clear()
 }
@@ -80,14 +84,14 @@ pub fn start_over(castle: Castle) {
 }
 
 pub fn step_back() {
-  claim after History.undo returned true { after_change called }
+  claim @current == old @current or after_change called
 
   @chosen = none
   if @history.undo(edit @current) { after_change() }
 }
 
 pub fn step_forward() {
-  claim after History.redo returned true { after_change called }
+  claim @current == old @current or after_change called
 
   @chosen = none
   if @history.redo(edit @current) { after_change() }

@@ -101,6 +101,16 @@ test "a change that can't be saved stays on the screen, and is saved with the ne
   expect gauges(tab)[0] == "52 stone"
 }
 
+test "if the browser empties its storage, the next change saves the castle and logbook again" {
+  tab = open_castle()
+  tab.click(piece("Sandbag of 3"))
+  tab.click("Balance")
+  tab.store(:local, "voyage", none, is_heard: false)
+  tab.click(piece("Sandbag of 6"))
+  tab.reload()
+  expect gauges(tab)[0] == "52 stone" and tab.is_visible("1 of 6 visited")
+}
+
 test "the deepest castle is drawn, balanced and saved in the browser too" {
   set_time_limit(120s)
   var tree = `"bare"`
