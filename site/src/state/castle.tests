@@ -200,3 +200,19 @@ test "saved text that can't be read gives a new castle" {
   tab.reload()
   expect gauges(tab) == ["61 stone", "900 m"]
 }
+
+test "a saved castle that lacks a tower isn't erased by the next change" {
+  damaged = cascade_at_the_moon().replace("keep", "turret")
+  tab = open_castle()
+  tab.store(:local, "voyage", damaged)
+  tab.reload()
+  tab.click(piece("Sandbag of 3"))
+  expect tab.stored(:local, "voyage.unread") == damaged
+}
+
+test "a saved castle that can't be read doesn't take the logbook with it" {
+  tab = open_castle()
+  tab.store(:local, "voyage", cascade_at_the_moon().replace("keep", "dungeon"))
+  tab.reload()
+  expect tab.is_visible("1 of 6 visited")
+}
