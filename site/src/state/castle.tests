@@ -216,3 +216,28 @@ test "a saved castle that can't be read doesn't take the logbook with it" {
   tab.reload()
   expect tab.is_visible("1 of 6 visited")
 }
+
+test "however a save is damaged, the person is told, and its text and its stamps are kept" {
+  set_time_limit(120s)
+  (sound, unsound) = each(
+    ("keep", "turret"),
+    ("keep", "dungeon"),
+    ("[2,6]", "[1,6]"),
+    ("[2,6]", "[2,10]"),
+    (`"left":45`, `"left":0`),
+    (`"moon"`, `"mars","moon"`),
+  )
+  damaged = cascade_at_the_moon().replace(sound, unsound)
+  tab = open_castle()
+  tab.store(:local, "voyage", damaged)
+  for _ in ["as it's heard of", "after a reload"] {
+    expect tab.is_visible("Your saved castle couldn’t be read, so this is a new one.")
+    expect loads(tab)[1] == "24" and tab.is_visible("1 of 6 visited")
+    tab.reload()
+  }
+
+  tab.click(piece("Sandbag of 3"))
+  tab.reload()
+  expect gauges(tab)[0] == "58 stone" and tab.is_visible("1 of 6 visited")
+  expect tab.stored(:local, "voyage.unread") == damaged and tab.count(css(".toast")) == 0
+}
