@@ -13,7 +13,31 @@ pub fn to_text(voyage: Voyage) -> Text {
   json.encode_deep(voyage) catch _ { panic("a mobile has too few pieces to be too deep") }
 }
 
-// Saved text may have been edited, so anything but a whole castle gives way to a new one.
+// Saved text may have been edited, or written by another version. It counts as unreadable unless it
+// has a whole castle, since the slot then keeps a copy before it saves over it.
+pub fn from_text(text: Str) -> Voyage? {
+  claim if json.try_decode<Voyage>(text) is some(saved)
+      and has_no_repeats(saved.tree)
+      and has_each_tower_once(saved.tree) {
+    result == saved
+  } else {
+    result is none
+  }
+
+  voyage = try json.try_decode<Voyage>(text)
+  if is_whole(try Mobile.of(voyage.tree)) { voyage } else { none }
+}
+
+data Logbook { visited: List<Text> }
+Logbook is Json
+
+// A new castle, with whatever stamps can still be read from this text.
+pub fn rescued_from(text: Str) -> Voyage {
+  logbook = json.try_decode<Logbook>(text) else return Voyage {}
+  Voyage { visited: logbook.visited.filter_map(name => Place.from_name(name)) }
+}
+
+// Anything but a whole castle gives way to a new one.
 pub fn Voyage.mobile(self) -> Mobile {
   claim if has_no_repeats(@tree) and has_each_tower_once(@tree) {
     result.root == @tree

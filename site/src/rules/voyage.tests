@@ -22,3 +22,8 @@ test "a new castle is one that would be taken back" {
   mobile = each(Castle.all).mobile()
   expect is_whole(mobile) and Voyage { tree: mobile.root }.mobile() == mobile
 }
+
+test "text that isn't a voyage at all gives a new castle and an empty logbook" {
+  text = each("", "[]", "null", `{"tree":`, `{"visited":7}`)
+  expect from_text(text) is none and rescued_from(text) == Voyage {}
+}

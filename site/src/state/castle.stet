@@ -8,10 +8,13 @@ import ../rules/branch { Hook, Id, SandWeight }
 import ../rules/castles { Castle }
 import ../rules/flight
 import ../rules/mobile { Mobile, Refusal }
-import ../rules/voyage { Voyage, to_text }
+import ../rules/voyage { Voyage, from_text, rescued_from, to_text }
 import ../words
 
-live saved = storage.slot("voyage", Voyage {}, to_text: to_text, on.outside_change: take_saved())
+// This stands in while nothing that can be read is saved.
+var rescued = Voyage {}
+
+live saved = storage.slot("voyage", @rescued, from_text, to_text, on.outside_change: take_saved())
 
 pub var current: Mobile = @saved.value.mobile()
 pub var chosen: Id? = none
@@ -58,6 +61,15 @@ fn take_saved() {
   @current = @saved.value.mobile()
   @chosen = none
   @history.clear()
+}
+
+task rescue_the_logbook {
+  restart on @saved.is_unreadable
+
+  @rescued = Voyage {}
+  if not @saved.is_unreadable { return }
+  @rescued = rescued_from(Storage.get(:local, "voyage") else "")
+  toasts.show("Your saved castle couldn’t be read, so this is a new one.", kind: :warning)
 }
 
 pub fn cut(id: Id) { change(it => it.cut(id)) }
