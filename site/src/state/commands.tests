@@ -1,5 +1,5 @@
 import test_tabs { css, role, wait }
-import ../helpers { choose, gauges, hang, headline, open_castle }
+import ../helpers { choose, gauges, hang, headline, open_castle, piece }
 
 with test_tabs
 
@@ -53,6 +53,15 @@ test "the other letters still find a piece in the list" {
   tab.press_in(rigging, "k")
   tab.press("enter")
   expect tab.texts(css("h3")) == ["Keep"]
+}
+
+test "typing OB for the observatory doesn't balance the castle" {
+  tab = open_castle()
+  tab.click(piece("Sandbag of 3"))
+  for key in ["o", "b", "enter"] { tab.press_in(rigging, key) }
+  expect tab.texts(css("h3")) == ["Observatory"] and headline(tab) == "2 arms tilt."
+  tab.press("b")
+  expect headline(tab) == "Moored at the monastery."
 }
 
 test "a tower can't be cut loose" {
