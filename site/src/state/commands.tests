@@ -1,5 +1,6 @@
 import test_tabs { css, role, wait }
 import ../helpers { choose, gauges, hang, headline, open_castle, piece }
+import ../rules/branch { Tower }
 
 with test_tabs
 
@@ -62,6 +63,38 @@ test "typing OB for the observatory doesn't balance the castle" {
   expect tab.texts(css("h3")) == ["Observatory"] and headline(tab) == "2 arms tilt."
   tab.press("b")
   expect headline(tab) == "Moored at the monastery."
+}
+
+test "typing a name that doesn't start with a shortcut finds that piece, and does nothing else" {
+  set_time_limit(120s)
+  tab = open_castle()
+  tab.click(piece("Sandbag of 3"))
+  for name in Tower.all.map(tower => "{tower.title}") + ["Arm 5", "Sandbag of 6"] {
+    keys = name.lower_ascii()
+    if list.any(command => keys.starts_with(command.keys)) { continue }
+    for key in keys.chars {
+      tab.press_in(rigging, if key == ' ' { "space" } else { "{key}" })
+    }
+
+    tab.press("enter")
+    expect tab.texts(css("h3")) == [name] and headline(tab) == "2 arms tilt."
+    expect tab.count(css(".effect > path")) == 0
+    wait(1100ms)
+  }
+}
+
+test "a shortcut works straight after another, or after a letter and a pause" {
+  set_time_limit(120s)
+  tab = open_castle()
+  tab.click(piece("Sandbag of 1"))
+  for key in ["g", "b"] { tab.press_in(rigging, key) }
+  expect headline(tab) == "Floating level." and tab.count(css(".effect > path")) > 0
+  for key in ["k", "ctrl+z", "k"] { tab.press(key) }
+  expect headline(tab) == "3 arms tilt."
+  wait(1100ms)
+  for key in ["b", "k", "?"] { tab.press(key) }
+  tab.click("Back to the sky")
+  expect headline(tab) == "Floating level."
 }
 
 test "a tower can't be cut loose" {
