@@ -1,4 +1,5 @@
 // The keyboard shortcuts.
+import widgets/list_keys { Typeahead }
 import widgets/menus
 import widgets/shortcuts { Command, Listener }
 import ./castle
@@ -17,6 +18,7 @@ pub const list = [
 
 pub var shows_help = false
 var listener = Listener()
+var typed_name = Typeahead()
 
 pub fn show_help(is_shown: Bool) { @shows_help = is_shown }
 
@@ -25,6 +27,7 @@ pub fn show_help(is_shown: Bool) { @shows_help = is_shown }
 pub fn press(event: KeyEvent) {
   pressed = @listener.press(event, list) else return
   event.stop_propagation()
+  @typed_name = Typeahead()
 
   // The same letter may have opened the list of hooks.
   menus.close_menu()
@@ -36,4 +39,13 @@ pub fn press(event: KeyEvent) {
     :redo => castle.step_forward()
     :help => show_help(true)
   }
+}
+
+// The Rigging list calls this instead, since a letter in the middle of a name isn't a shortcut.
+pub fn press_in_list(event: KeyEvent) {
+  is_in_name = @typed_name.is_going_on(event.time_stamp)
+  is_typed = not (event.ctrl or event.meta or event.key == "?")
+    and @typed_name.add(event.key, event.time_stamp)
+  if not is_typed { @typed_name = Typeahead() }
+  if not (is_typed and is_in_name) { press(event) }
 }

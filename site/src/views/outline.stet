@@ -16,7 +16,7 @@ pub view Outline() {
       selected="{castle.selected.id}"
       selects_branches={true}
       on.select={castle.select(value.to_int() else panic("a row's id is its piece's"))}
-      on.keydown={commands.press(event)}
+      on.keydown={commands.press_in_list(event)}
     />
   </section>
 }
