@@ -90,3 +90,14 @@ test "the 48th piece can be a sandbag on a bare hook, or the arm that a move nee
   mobile.move(4, :balloon)
   expect mobile.pieces().size == 48
 }
+
+test "balancing changes nothing if sand was added in proportion" {
+  pair = Branch.arm(0, middle, :tower(1, :keep, :bare), :tower(2, :chapel, :bare))
+  var mobile = Mobile.of(pair.balanced()) else panic("its ids differ")
+  _ = mobile.add_sandbag(2, :under(1))
+  _ = mobile.add_sandbag(1, :under(2))
+  expect trim(mobile).is_level()
+  before = copy mobile
+  mobile.balance()
+  expect mobile == before
+}

@@ -97,6 +97,13 @@ test "a shortcut works straight after another, or after a letter and a pause" {
   expect headline(tab) == "Floating level."
 }
 
+test "with nothing to undo or redo, those keys leave the same piece chosen" {
+  tab = open_castle()
+  choose(tab, "Keep")
+  for key in ["ctrl+z", "ctrl+shift+z"] { tab.press(key) }
+  expect tab.texts(css("h3")) == ["Keep"]
+}
+
 test "a tower can't be cut loose" {
   tab = open_castle()
   choose(tab, "Keep")
