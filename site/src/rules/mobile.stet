@@ -7,7 +7,7 @@ import ./rigging { offers, replaced, tied }
 import ./specs {
   a_hook_is_on_a_listed_piece, branch_at, carries, carries_on_arm, copies, hangs, has_hook,
   has_no_repeats, has_pivot, is_balanced, is_hook_of, is_in_use, is_lopsided, is_marked,
-  keeps_pivots, keeps_towers, listed, making_room, piece_count, tilts, total_weight,
+  keeps_pivots, keeps_towers, listed, making_room, no_pivot_slid, piece_count, tilts, total_weight,
 }
 
 pub type Refusal =
@@ -231,6 +231,9 @@ pub fn Mobile.balance(edit self) {
   claim is_balanced(@root)
   claim listed(@root, :balloon) == listed(old @root, :balloon)
   claim keeps_towers(old @root, @root)
+
+  // If there's nothing to see, there's nothing to undo.
+  claim if no_pivot_slid(old @root, @root) { @root == old @root }
 
   // An arm is marked if no pivot could level it, and is level otherwise.
   claim every id: Id {

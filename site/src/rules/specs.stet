@@ -161,6 +161,18 @@ pub spec fn keeps_pivots(before: Branch, after: Branch) -> Bool {
   }
 }
 
+// Each arm of a tree has its pivot at the same point as in another tree of the same shape.
+pub spec fn no_pivot_slid(before: Branch, after: Branch) -> Bool {
+  match before {
+    :bare | :sandbag(_, _) => true
+    :tower(_, _, below) => after is :tower(_, _, new_below) and no_pivot_slid(below, new_below)
+    :arm(_, pivot, left, right) => after is :arm(_, new_pivot, new_left, new_right)
+      and pivot.left * new_pivot.right == pivot.right * new_pivot.left
+      and no_pivot_slid(left, new_left)
+      and no_pivot_slid(right, new_right)
+  }
+}
+
 // No piece is in the tree twice.
 pub spec fn has_no_repeats(tree: Branch) -> Bool {
   every id: Int { copies(tree, id) <= 1 }
