@@ -2,7 +2,7 @@
 // can't have a loop, and nothing in it can have two parents.
 import json { Json }
 import ./lever { Lever, Pivot, best_pivot }
-import ./specs { branch_at, copies, is_balanced, is_hook_of, listed, total_weight }
+import ./specs { branch_at, copies, is_balanced, is_hook_of, listed, no_pivot_slid, total_weight }
 
 // More pieces than this would be too small to pick up.
 pub const max_pieces = 48
@@ -135,13 +135,16 @@ pub fn Branch.lever(self) -> Lever? {
 // Returns the same branch with the best pivot on every arm.
 pub fn Branch.balanced(self) -> Branch {
   claim is_balanced(result)
+  claim if no_pivot_slid(self, result) { result == self }
   claim total_weight(result) == total_weight(self)
   claim every hook: Hook { listed(result, hook) == listed(self, hook) }
 
   match self {
     :bare | :sandbag(_, _) => self
     :tower(id, tower, below) => :tower(id, tower, below.balanced())
-    :arm(id, _, left, right) =>
-      :arm(id, best_pivot(left.load(), right.load()), left.balanced(), right.balanced())
+    :arm(id, pivot, left, right) => {
+      lever = Lever { pivot, left_load: left.load(), right_load: right.load() }
+      :arm(id, lever.balanced_pivot(), left.balanced(), right.balanced())
+    }
   }
 }

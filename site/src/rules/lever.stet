@@ -53,6 +53,19 @@ pub fn best_pivot(left_load: Load, right_load: Load) -> Pivot {
   Pivot { left: right_load, right: left_load }
 }
 
+// The best pivot for this arm. One that's there already keeps its numbers, as 1:2 does for 2:4.
+pub fn Lever.balanced_pivot(self) -> Pivot {
+  claim {
+    lever = Lever { ..self, pivot: result }
+    lever.is_level() != lever.is_stuck()
+  }
+
+  claim if @pivot.left * result.right == @pivot.right * result.left { result == @pivot }
+
+  best = best_pivot(@left_load, @right_load)
+  if @pivot.left * best.right == @pivot.right * best.left { @pivot } else { best }
+}
+
 // Nobody is told to give up on an arm that some pivot would level.
 pub proof fn a_stuck_arm_has_no_level_pivot(lever: Lever, other: Pivot) {
   claim if lever.is_stuck() {

@@ -98,15 +98,17 @@ pub fn start_over(castle: Castle) {
 pub fn step_back() {
   claim @current == old @current or after_change called
 
+  if not @history.undo(edit @current) { return }
   @chosen = none
-  if @history.undo(edit @current) { after_change() }
+  after_change()
 }
 
 pub fn step_forward() {
   claim @current == old @current or after_change called
 
+  if not @history.redo(edit @current) { return }
   @chosen = none
-  if @history.redo(edit @current) { after_change() }
+  after_change()
 }
 
 pub fn select(id: Id?) { @chosen = id }
