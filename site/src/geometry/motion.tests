@@ -1,4 +1,6 @@
+import ../rules/branch { Branch, Tower }
 import ../rules/castles { Castle }
+import ../rules/mobile { Mobile }
 import ./plan { parts_of }
 
 // In the chandelier, the sandbag of 5 hangs under the hall, which is below these three arms.
@@ -57,4 +59,22 @@ test "after any moves, nothing jumps, and all comes to rest even on a slow scree
 
 fn are_within(distance: F64, figures: [Figure], motion: Motion) -> Bool {
   figures.all(it => motion.figure(it.id) is some(now) and (now.top - it.top).length() < distance)
+}
+
+test "the heaviest castle can be balanced, and comes to rest after a gale" {
+  set_time_limit(120s)
+  var tree = Branch.bare
+  for id, tower in Tower.all { tree = :tower(id, tower, tree) }
+  var mobile = Mobile.of(tree) else panic("its ids differ")
+  var motion = Motion(parts_of(mobile))
+  for _ in 0..21 { _ = mobile.add_sandbag(9, :under(0)) }
+  mobile.balance()
+  expect mobile.pieces().size == 48 and mobile.root.load() == 229
+
+  // The arms carry from 1 to 20 sandbags against one, and five to one is the most that levels.
+  expect flight.trim(mobile) == flight.Trim { arms: 20, tilted: 15, stuck: 15 }
+  motion.follow(parts_of(mobile))
+  for figure in copy motion.figures { motion.blow(figure.top, 1.4) }
+  run(edit motion, 60.0, step: 0.05)
+  expect are_within(1.0, Motion(parts_of(mobile)).figures, motion) and motion.altitude < 0.1
 }
