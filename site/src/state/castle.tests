@@ -101,6 +101,28 @@ test "a change that can't be saved stays on the screen, and is saved with the ne
   expect gauges(tab)[0] == "52 stone"
 }
 
+test "with no room to save, even over a damaged save, the logbook and Undo go on working" {
+  set_time_limit(120s)
+  tab = open_castle()
+  tab.store(:local, "voyage", cascade_at_the_moon().replace("keep", each("keep", "turret")))
+  tab.set_storage_full(true)
+  for step in ["cut", "Balance", "Undo"] { take_step(tab, step) }
+  expect gauges(tab)[0] == "58 stone" and tab.is_visible("2 of 6 visited")
+  tab.set_storage_full(false)
+  take_step(tab, "add")
+  tab.reload()
+  expect gauges(tab)[0] == "67 stone" and tab.is_visible("2 of 6 visited")
+}
+
+test "a save that has a field from a later version can still be changed" {
+  tab = open_castle()
+  tab.store(:local, "voyage", cascade_at_the_moon().replace(`"visited"`, `"wind":3,"visited"`))
+  tab.reload()
+  take_step(tab, "cut")
+  tab.reload()
+  expect loads(tab) == ["58", "42", "29", "18", "11", "6"] and tab.is_visible("1 of 6 visited")
+}
+
 test "if the browser empties its storage, the next change saves the castle and logbook again" {
   tab = open_castle()
   tab.click(piece("Sandbag of 3"))
