@@ -12,6 +12,13 @@ pub fn piece(name: Str) -> Text { css("[data-name='{name}'] .body") }
 
 pub fn choose(tab: BrowserTab, name: Str) { tab.click(css("[role=treeitem] span", text: name)) }
 
+pub fn card(tab: BrowserTab) -> Text { tab.texts(css("#inspector h3"))[0] }
+
+// The whole text of each row that the Rigging list marks as chosen.
+pub fn chosen_rows(tab: BrowserTab) -> List<Text> {
+  tab.texts(css("[role=treeitem][aria-selected=true]"))
+}
+
 pub fn hang(tab: BrowserTab, name: Str, hook: Str) {
   choose(tab, name)
   tab.click(css("#hook"))

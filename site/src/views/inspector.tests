@@ -1,5 +1,5 @@
-import test_tabs { css, role }
-import ../helpers { choose, gauges, hang, headline, loads, open_castle, piece }
+import test_tabs { BrowserTab, css, role }
+import ../helpers { card, choose, chosen_rows, gauges, hang, headline, loads, open_castle, piece }
 
 with test_tabs
 
@@ -62,4 +62,21 @@ test "a move leaves a bare end, whose arm can't be leveled but can be removed" {
   expect headline(tab) == "1 arm can’t be leveled." and tab.texts(css("h3")) == ["Arm 4"]
   tab.click("Remove")
   expect loads(tab) == ["61", "24", "7", "37", "14", "23"] and headline(tab) == "Floating level."
+}
+
+fn sandbag_hint(tab: BrowserTab) -> Text {
+  tab.click("Sandbag")
+  hint = tab.texts(css(".where"))[0]
+  tab.press("escape")
+  hint
+}
+
+test "Arm 1 doesn't look chosen until it is" {
+  tab = open_castle()
+  expect chosen_rows(tab).is_empty() and card(tab) == "At the top: Arm 1"
+  expect tab.texts(summary) == ["Carries 24 + 37 = 61 stone, and is level."]
+  expect sandbag_hint(tab) == "It will hang: under the keep"
+  choose(tab, "Arm 1")
+  expect chosen_rows(tab) == ["Arm 1 carries 61"] and card(tab) == "Arm 1"
+  expect sandbag_hint(tab) == "It will hang: arm 1, left end"
 }
