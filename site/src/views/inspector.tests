@@ -80,3 +80,36 @@ test "Arm 1 doesn't look chosen until it is" {
   expect chosen_rows(tab) == ["Arm 1 carries 61"] and card(tab) == "Arm 1"
   expect sandbag_hint(tab) == "It will hang: arm 1, left end"
 }
+
+test "however the choice is lost, nothing looks chosen, and the card has the top piece" {
+  set_time_limit(120s)
+  tab = open_castle()
+  top = each("Arm 1", "Keep")
+  if top == "Keep" { put_the_keep_on_top(tab) }
+  for way in ["sky", "Cut", "Undo", "Redo", "reload", "other tab"] {
+    choose(tab, if way == "Cut" { "Sandbag of 3" } else { top })
+    expect chosen_rows(tab).size == 1 and chosen_rows(tab)[0].starts_with(card(tab))
+    expect tab.attribute(css(".piece.chosen"), "data-name") == card(tab)
+    match way {
+      "sky" => {
+        tab.point_at(css(".mobile"), -200.0, -100.0)
+        tab.pointer_down()
+        tab.pointer_up()
+      }
+      "reload" => tab.reload()
+      "other tab" => open_castle().click("Balance")
+      else => tab.click(way)
+    }
+
+    expect chosen_rows(tab).is_empty() and tab.count(css(".piece.chosen")) == 0
+    expect card(tab) == "At the top: {top}"
+    expect tab.is_visible(if top == "Keep" { "Puff" } else { sums })
+  }
+}
+
+fn put_the_keep_on_top(tab: BrowserTab) {
+  hang(tab, "Keep", "Under the balloon")
+  hang(tab, "Arm 2", "Under the keep")
+  choose(tab, "Arm 1")
+  tab.click("Remove")
+}
