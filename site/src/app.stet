@@ -33,7 +33,7 @@ view Page() {
     <aside>
       <Logbook/>
       <Outline/>
-      <Inspector part={castle.selected}/>
+      <Inspector part={castle.on_card}/>
     </aside>
     if commands.shows_help { <Help on.close={commands.show_help(false)}/> }
     <toasts.ToastList/>

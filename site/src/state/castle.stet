@@ -22,7 +22,7 @@ pub var history = History<Mobile>.new()
 
 pub live visited = @saved.value.places()
 pub live parts = parts_of(@current)
-pub live selected = @parts.first_where(part => part.id == @chosen) else @parts[0]
+pub live on_card = @parts.first_where(part => part.id == @chosen) else @parts[0]
 pub live sandbag_hook = hook_for_sandbag(@current, @chosen)
 pub live load = @current.root.load()
 pub live altitude = flight.altitude(@load)

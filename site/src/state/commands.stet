@@ -34,7 +34,7 @@ pub fn press(event: KeyEvent) {
   match pressed {
     :balance => castle.balance()
     :blow => scene.gust()
-    :cut => castle.cut(castle.selected.id)
+    :cut => castle.cut(castle.on_card.id)
     :undo => castle.step_back()
     :redo => castle.step_forward()
     :help => show_help(true)

@@ -1,4 +1,5 @@
-// The chosen piece: its sums, and buttons for all that the pointer can do to it.
+// The card of the chosen piece, or else the top one: its sums, and buttons for all that the pointer
+// can do to it.
 import icons { Icon }
 import widgets/menus
 import ../geometry/plan { Part }
@@ -10,7 +11,9 @@ import ../words { name_of, place_of, state_of }
 
 pub view Inspector(part: Part) {
   <section id="inspector" aria-label="Chosen piece" tabindex="-1">
-    <h3>{name_of(castle.parts, part.id)}</h3>
+    <h3>
+      if castle.chosen is none { "At the top: " } {name_of(castle.parts, part.id)}
+    </h3>
     if part.lever is some(lever) {
       <LeverSums lever={lever}/>
     } else {

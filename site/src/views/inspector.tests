@@ -32,7 +32,7 @@ test "cutting the chosen sandbag goes back to the top arm" {
   tab = open_castle()
   choose(tab, "Sandbag of 3")
   tab.click("Cut")
-  expect gauges(tab) == ["58 stone", "1,200 m"] and tab.texts(css("h3")) == ["Arm 1"]
+  expect gauges(tab) == ["58 stone", "1,200 m"] and card(tab) == "At the top: Arm 1"
 }
 
 test "a branch is offered every hook but its own" {

@@ -7,13 +7,15 @@ import ../state/commands
 import ../words { name_of, state_of }
 
 pub view Outline() {
+  live chosen_row = castle.chosen.map(id => "{id}")
+
   <section aria-label="Rigging">
     <h2>"Rigging " <small>"in stone"</small></h2>
     <tree_view.Tree
       class="rows"
       label="Pieces"
       items={items_under(castle.parts, none)}
-      selected="{castle.selected.id}"
+      selected={@chosen_row}
       selects_branches={true}
       on.select={castle.select(value.to_int() else panic("a row's id is its piece's"))}
       on.keydown={commands.press_in_list(event)}
