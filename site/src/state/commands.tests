@@ -1,5 +1,5 @@
 import test_tabs { css, role, wait }
-import ../helpers { choose, gauges, hang, headline, open_castle, piece }
+import ../helpers { card, choose, gauges, hang, headline, open_castle, piece }
 import ../rules/branch { Tower }
 
 with test_tabs
@@ -117,4 +117,17 @@ test "the help opens and closes" {
   expect tab.count(role(:dialog)) == 1
   tab.click("Back to the sky")
   expect tab.count(role(:dialog)) == 0
+}
+
+test "B and G don't lose my place in the list" {
+  tab = open_castle()
+  tab.click(piece("Sandbag of 1"))
+  choose(tab, "Sandbag of 3")
+  tab.press("b")
+  expect headline(tab) == "Floating level." and gauges(tab)[0] == "60 stone"
+  expect card(tab) == "Sandbag of 3"
+  tab.press("g")
+  expect tab.count(css(".effect > path")) > 0 and card(tab) == "Sandbag of 3"
+  for key in ["down", "enter"] { tab.press(key) }
+  expect card(tab) == "Arm 3"
 }
