@@ -1,6 +1,8 @@
 // Ways for the page tests to find things in the picture, and to read them back.
 import test_tabs { BrowserTab, css, open_tab, role }
 
+pub const rigging = css("[role=tree]")
+
 // The springs' longest step is a twentieth of a second, so more frames would only be slower.
 pub fn open_castle() -> BrowserTab {
   tab = open_tab("/")
@@ -17,6 +19,12 @@ pub fn card(tab: BrowserTab) -> Text { tab.texts(css("#inspector h3"))[0] }
 // The whole text of each row that the Rigging list marks as chosen.
 pub fn chosen_rows(tab: BrowserTab) -> List<Text> {
   tab.texts(css("[role=treeitem][aria-selected=true]"))
+}
+
+// The whole text of the row that the list's keys are on.
+pub fn highlighted_row(tab: BrowserTab) -> Text {
+  id = tab.attribute(rigging, "aria-activedescendant") else panic("no row is highlighted")
+  tab.texts(css("#{id}"))[0]
 }
 
 pub fn hang(tab: BrowserTab, name: Str, hook: Str) {

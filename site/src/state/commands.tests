@@ -1,10 +1,10 @@
 import test_tabs { css, role, wait }
-import ../helpers { card, choose, gauges, hang, headline, open_castle, piece }
+import ../helpers {
+  card, choose, gauges, hang, headline, highlighted_row, open_castle, piece, rigging,
+}
 import ../rules/branch { Tower }
 
 with test_tabs
-
-const rigging = css("[role=tree]")
 
 test "the keys cut, balance, undo and redo" {
   tab = open_castle()
@@ -65,17 +65,18 @@ test "typing OB for the observatory doesn't balance the castle" {
   expect headline(tab) == "Moored at the monastery."
 }
 
-test "typing a name that doesn't start with a shortcut finds that piece, and does nothing else" {
+test "typing a name finds that piece, and does nothing else" {
   set_time_limit(120s)
   tab = open_castle()
   tab.click(piece("Sandbag of 3"))
   for name in Tower.all.map(tower => "{tower.title}") + ["Arm 5", "Sandbag of 6"] {
-    keys = name.lower_ascii()
-    if list.any(command => keys.starts_with(command.keys)) { continue }
-    for key in keys.chars {
-      tab.press_in(rigging, if key == ' ' { "space" } else { "{key}" })
+    var keys = List<Text>()
+    for key in name.lower_ascii().chars {
+      keys.push(if key == ' ' { "space" } else { "{key}" })
     }
 
+    if list.any(command => command.keys == keys[0]) { keys[0] = "shift+{keys[0]}" }
+    for key in keys { tab.press_in(rigging, key) }
     tab.press("enter")
     expect tab.texts(css("h3")) == [name] and headline(tab) == "2 arms tilt."
     expect tab.count(css(".effect > path")) == 0
@@ -130,4 +131,50 @@ test "B and G don't lose my place in the list" {
   expect tab.count(css(".effect > path")) > 0 and card(tab) == "Sandbag of 3"
   for key in ["down", "enter"] { tab.press(key) }
   expect card(tab) == "Arm 3"
+}
+
+test "no shortcut moves the highlight, or counts toward the name that's typed next" {
+  set_time_limit(120s)
+  tab = open_castle()
+  for command in list {
+    choose(tab, "Turret")
+    tab.press(command.keys.replace("mod", "ctrl"))
+    if command.id == :help { tab.click("Back to the sky") }
+    expect highlighted_row(tab) == "Turret 2" and card(tab) == "Turret"
+    tab.press_in(rigging, "k")
+    expect highlighted_row(tab) == "Keep 10"
+  }
+}
+
+test "when B chooses an arm that it can't level, the highlight is there too" {
+  tab = open_castle()
+  tab.click(piece("Sandbag of 2"))
+  choose(tab, "Arm 2")
+
+  // Left folds the arm away, and the second B finds it already chosen.
+  tab.press("left")
+  for _ in 0..2 {
+    tab.press("b")
+    expect card(tab) == "Arm 3" and highlighted_row(tab) == "Arm 3 14, can’t level"
+  }
+}
+
+test "with Shift, B and G only begin a name" {
+  set_time_limit(120s)
+  tab = open_castle()
+  tab.click(piece("Sandbag of 3"))
+  names = [
+    ("shift+b e l", "Belfry"),
+    ("shift+g a", "Gatehouse"),
+    ("o b", "Observatory"),
+    ("shift+o shift+b", "Observatory"),
+  ]
+
+  for (keys, name) in names {
+    for key in keys.words() { tab.press_in(rigging, key) }
+    expect highlighted_row(tab).starts_with(name) and tab.count(css(".effect > path")) == 0
+    wait(1100ms)
+  }
+
+  expect headline(tab) == "2 arms tilt." and tab.is_visible("0 of 6 visited")
 }
