@@ -16,7 +16,7 @@ import ./views/places { Cliffs }
 const lamps_lit_above = 1650.0
 
 view Page() {
-  <div class="page" on.keydown={commands.press(event)} on.keydown.escape={hand.let_go()}>
+  <div class="page" on.keydown={_ = commands.press(event)} on.keydown.escape={hand.let_go()}>
     <main class.dusk={scene.altitude > lamps_lit_above}>
       <Backdrop altitude={scene.altitude}/>
       <Cliffs altitude={scene.altitude} visited={castle.visited}/>

@@ -116,6 +116,10 @@ test "the help opens and closes" {
   tab = open_castle()
   tab.click("How it works")
   expect tab.count(role(:dialog)) == 1
+  expect tab.has_text(
+    role(:dialog),
+    "Belfry, the Gatehouse and the Great hall are found with a capital",
+  )
   tab.click("Back to the sky")
   expect tab.count(role(:dialog)) == 0
 }

@@ -23,6 +23,10 @@ pub view Help(on.close) {
         "the same on both sides. A pivot can’t pass the beads, so an arm is marked if one end "
         "carries over {most_leverage} times the other."
       </p>
+      <p>
+        <b>"Find. "</b>"Type a piece’s name in the Rigging list. B and G are shortcuts there too, "
+        "so the Belfry, the Gatehouse and the Great hall are found with a capital: hold Shift."
+      </p>
     </div>
     <shortcuts.Sheet commands={commands.list}/>
     <footer><button class="primary" on.click={on.close()}>"Back to the sky"</button></footer>

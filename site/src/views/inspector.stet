@@ -27,7 +27,7 @@ pub view Inspector(part: Part) {
         id="hook"
         aria-label="Hangs from"
         popup_label="Hooks"
-        on.keydown={commands.press(event)}
+        on.keydown={_ = commands.press(event)}
       >
         view label() { {place_of(castle.parts, part.hook)} }
         for i, hook in castle.current.hooks_for(part.id) key i {

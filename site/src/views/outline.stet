@@ -1,5 +1,7 @@
 // The mobile as a nested list, which is also the way to reach a piece by the keyboard.
 import extra/tree_view
+import extra/viewers/trees
+import widgets/list_keys { Typeahead }
 import ../geometry/plan { Part }
 import ../rules/branch { Id }
 import ../state/castle
@@ -7,20 +9,63 @@ import ../state/commands
 import ../words { name_of, state_of }
 
 pub view Outline() {
+  var typed_name = Typeahead()
+  live content = trees.from_items(items_under(castle.parts, none))
   live chosen_row = castle.chosen.map(id => "{id}")
+  live tree = tree_view.tree(
+    @content,
+    selected: @chosen_row,
+    selects_branches: true,
+    on.select: castle.select(value.to_int() else panic("a row's id is its piece's")),
+  )
+
+  // A key is a shortcut, or a letter of a name, or one of the tree's own, and never two of those.
+  fn press(event: KeyEvent) {
+    is_in_name = can_be_in_name(event) and @typed_name.is_going_on(event.time_stamp)
+    if not is_in_name and commands.press(event) {
+      @typed_name = Typeahead()
+    } else if can_be_in_name(event) and @typed_name.add(event.key, event.time_stamp) {
+      event.prevent_default()
+      event.stop_propagation()
+      go_to_typed_name()
+    } else if event.key != "Shift" {
+      @typed_name = Typeahead()
+      _ = @tree.press(event)
+    }
+  }
+
+  fn go_to_typed_name() {
+    rows = @tree.shown.rows
+    found =
+      @typed_name.item_named(@tree.shown.current_row(), rows.size, i => @tree.row(rows[i]).label)
+    if found is some(i) { @tree.go_to(rows[i]) }
+  }
 
   <section aria-label="Rigging">
     <h2>"Rigging " <small>"in stone"</small></h2>
-    <tree_view.Tree
+    // tree_view.Rows would give the tree every key, before it could be taken for a shortcut.
+    <div
+      id={@tree.id}
       class="rows"
-      label="Pieces"
-      items={items_under(castle.parts, none)}
-      selected={@chosen_row}
-      selects_branches={true}
-      on.select={castle.select(value.to_int() else panic("a row's id is its piece's"))}
-      on.keydown={commands.press_in_list(event)}
-    />
+      role="tree"
+      tabindex="0"
+      aria-label="Pieces"
+      aria-activedescendant={@tree.row_id(@tree.shown.current)}
+      on.keydown={press(event)}
+    >
+      // The tree scrolls to its highlight only in a loop that has a `row_height`.
+      for position in @tree.shown.rows row_height 28 {
+        row = @tree.row(position)
+        <tree_view.TreeRow tree={@tree} row={row} on.mousedown={@typed_name = Typeahead()}>
+          <tree_view.Label row={row}/>
+        </tree_view.TreeRow>
+      }
+    </div>
   </section>
+}
+
+fn can_be_in_name(event: KeyEvent) -> Bool {
+  event.key.char_count() == 1 and event.key != "?" and not (event.ctrl or event.meta or event.alt)
 }
 
 fn items_under(parts: [Part], parent: Id?) -> List<tree_view.Item> {
