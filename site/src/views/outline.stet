@@ -19,6 +19,11 @@ pub view Outline() {
     on.select: castle.select(value.to_int() else panic("a row's id is its piece's")),
   )
 
+  live highlighted_row = @tree.row(@tree.shown.current).id
+
+  // So Delete can't cut one row while the keys are on another. Every page test checks this.
+  tested claim @chosen_row is none or @chosen_row == @highlighted_row
+
   // A key is a shortcut, or a letter of a name, or one of the tree's own, and never two of those.
   fn press(event: KeyEvent) {
     is_in_name = can_be_in_name(event) and @typed_name.is_going_on(event.time_stamp)

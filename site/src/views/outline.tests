@@ -1,5 +1,7 @@
-import test_tabs { css, wait }
-import ../helpers { card, choose, chosen_rows, gauges, headline, open_castle, piece, rigging }
+import test_tabs { BrowserTab, css, wait }
+import ../helpers {
+  card, choose, chosen_rows, gauges, hang, headline, highlighted_row, open_castle, piece, rigging,
+}
 
 with test_tabs
 
@@ -50,4 +52,105 @@ test "tabbing into the list chooses nothing, and End chooses the last row" {
   tab.press("b")
   expect headline(tab) == "Floating level."
   expect chosen_rows(tab).is_empty() and card(tab) == "At the top: Arm 1"
+}
+
+// The card, the picture and both of the list's marks agree on this piece.
+fn expect_chosen(tab: BrowserTab, name: Str) {
+  expect card(tab) == name and tab.attribute(css(".piece.chosen"), "data-name") == name
+  expect highlighted_row(tab).starts_with(name) and chosen_rows(tab) == [highlighted_row(tab)]
+}
+
+test "each key that moves about the list chooses its row, and changes nothing else" {
+  set_time_limit(120s)
+  tab = open_castle()
+
+  // There's a step to undo and one to redo, and a stray Balance would earn a stamp.
+  for name in ["Sandbag of 3", "Sandbag of 1"] { tab.click(piece(name)) }
+  tab.click("Undo")
+  saved = tab.stored(:local, "voyage") else panic("the cut was saved")
+  tour = [
+    ("down", "Arm 2"),
+    ("right", "Observatory"),
+    ("pagedown", "Sandbag of 1"),
+    ("left", "Belfry"),
+    ("left", "Belfry"),
+    ("down", "Arm 6"),
+    ("end", "Sandbag of 4"),
+    ("up", "Chapel"),
+    ("pageup", "Sandbag of 5"),
+    ("shift+g", "Gatehouse"),
+    ("r", "Great hall"),
+    ("home", "Arm 1"),
+    ("o", "Observatory"),
+    ("b", "Observatory"),
+  ]
+
+  for (key, name) in tour {
+    tab.press_in(rigging, key)
+    expect_chosen(tab, name)
+    expect tab.stored(:local, "voyage") == saved
+  }
+
+  tab.click("Redo")
+  expect gauges(tab)[0] == "57 stone"
+  for _ in 0..2 { tab.click("Undo") }
+  expect gauges(tab)[0] == "61 stone" and tab.is_disabled("Undo")
+}
+
+test "with nothing chosen, a key that ends on the highlighted row chooses it, and no other does" {
+  set_time_limit(120s)
+  tab = open_castle()
+  for key in ["shift", "escape", "g", "z"] {
+    tab.press_in(rigging, key)
+    expect chosen_rows(tab).is_empty()
+  }
+
+  for key in ["enter", "space", "end", "down", "c"] {
+    for step in ["end", "delete"] { tab.press(step) }
+    expect chosen_rows(tab).is_empty() and highlighted_row(tab) == "Chapel 5"
+    tab.press(key)
+    expect_chosen(tab, "Chapel")
+    tab.press("ctrl+z")
+  }
+}
+
+test "a click or a tap on a row's arrow folds it and chooses it, so Delete cuts nothing unseen" {
+  set_time_limit(120s)
+  tab = open_castle()
+  arrow = css("[aria-level='2'][aria-posinset='1'] .tree-arrow")
+  if each(true, false) { choose(tab, "Sandbag of 3") }
+  if each(true, false) { tab.click(arrow) } else { tab.tap(arrow) }
+  expect_chosen(tab, "Arm 2")
+  tab.press("delete")
+  expect tab.count(css("[role=treeitem]")) == 12 and gauges(tab)[0] == "61 stone"
+}
+
+test "the highlight follows the chosen piece into a folded branch" {
+  set_time_limit(120s)
+  tab = open_castle()
+  choose(tab, "Arm 4")
+  tab.press("left")
+  way = each("click", "move", "drag its tower")
+  if way == "click" {
+    tab.click(piece("Keep"))
+    return expect_chosen(tab, "Keep")
+  }
+
+  choose(tab, "Sandbag of 3")
+  if way == "move" {
+    hang(tab, "Sandbag of 3", "Under the keep")
+  } else {
+    tab.drag(piece("Observatory"), piece("Arm 5"))
+  }
+
+  expect tab.is_enabled("Undo")
+  expect_chosen(tab, "Sandbag of 3")
+}
+
+test "a new sandbag goes by the piece that the keys have reached" {
+  tab = open_castle()
+  tab.press_in(rigging, "t")
+  helpers.add_sandbag(tab, 7)
+  expect helpers.loads(tab) == ["68", "31", "23", "9", "37", "14", "23"]
+  expect_chosen(tab, "Turret")
 }
