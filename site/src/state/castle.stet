@@ -74,6 +74,14 @@ task rescue_the_logbook {
 
 pub fn cut(id: Id) { change(it => it.cut(id)) }
 
+pub fn cut_chosen() {
+  if @chosen is some(id) {
+    cut(id)
+  } else {
+    toasts.show("Choose a sandbag to cut.", kind: :warning)
+  }
+}
+
 pub fn add_sandbag(weight: SandWeight) {
   hook = @sandbag_hook
   change(it => { _ = it.add_sandbag(weight, hook) })

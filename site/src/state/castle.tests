@@ -1,5 +1,5 @@
 import test_tabs { BrowserTab, css }
-import ../helpers { gauges, hang, headline, loads, open_castle, piece }
+import ../helpers { choose, gauges, hang, headline, loads, open_castle, piece }
 
 with test_tabs
 
@@ -85,6 +85,9 @@ test "a change that's refused leaves Undo and Redo as they were" {
   tab = open_castle()
   tab.click(piece("Sandbag of 3"))
   tab.click("Undo")
+  tab.press("delete")
+  expect tab.is_visible("Choose a sandbag to cut.")
+  choose(tab, "Arm 1")
   tab.press("delete")
   expect tab.is_visible("Only sandbags can be cut loose.")
   expect tab.is_disabled("Undo") and tab.is_enabled("Redo")

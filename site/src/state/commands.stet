@@ -31,7 +31,7 @@ pub fn press(event: KeyEvent) -> Bool {
   match pressed {
     :balance => castle.balance()
     :blow => scene.gust()
-    :cut => castle.cut(castle.on_card.id)
+    :cut => castle.cut_chosen()
     :undo => castle.step_back()
     :redo => castle.step_forward()
     :help => show_help(true)

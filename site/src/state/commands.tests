@@ -28,7 +28,7 @@ test "each key acts once, wherever the focus is" {
   expect tab.count(css(".effect")) == 7
   choose(tab, "Sandbag of 1")
   tab.press_in(place, "delete")
-  expect headline(tab) == "3 arms tilt." and not tab.is_visible("Only sandbags can be cut loose.")
+  expect headline(tab) == "3 arms tilt." and not tab.is_visible("Choose a sandbag to cut.")
   tab.press_in(place, "b")
   expect headline(tab) == "Floating level."
   tab.press_in(place, "ctrl+z")
@@ -133,7 +133,7 @@ test "B and G don't lose my place in the list" {
   expect card(tab) == "Sandbag of 3"
   tab.press("g")
   expect tab.count(css(".effect > path")) > 0 and card(tab) == "Sandbag of 3"
-  for key in ["down", "enter"] { tab.press(key) }
+  tab.press("down")
   expect card(tab) == "Arm 3"
 }
 
@@ -176,7 +176,7 @@ test "with Shift, B and G only begin a name" {
 
   for (keys, name) in names {
     for key in keys.words() { tab.press_in(rigging, key) }
-    expect highlighted_row(tab).starts_with(name) and tab.count(css(".effect > path")) == 0
+    expect card(tab) == name and tab.count(css(".effect > path")) == 0
     wait(1100ms)
   }
 

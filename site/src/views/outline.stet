@@ -16,7 +16,7 @@ pub view Outline() {
     @content,
     selected: @chosen_row,
     selects_branches: true,
-    on.select: castle.select(value.to_int() else panic("a row's id is its piece's")),
+    on.select: choose_row(value),
   )
 
   live highlighted_row = @tree.row(@tree.shown.current).id
@@ -32,18 +32,24 @@ pub view Outline() {
     } else if can_be_in_name(event) and @typed_name.add(event.key, event.time_stamp) {
       event.prevent_default()
       event.stop_propagation()
-      go_to_typed_name()
+      choose_typed_name()
     } else if event.key != "Shift" {
       @typed_name = Typeahead()
-      _ = @tree.press(event)
+      if @tree.press(event) { choose_row(@highlighted_row) }
     }
   }
 
-  fn go_to_typed_name() {
+  fn choose_typed_name() {
     rows = @tree.shown.rows
     found =
       @typed_name.item_named(@tree.shown.current_row(), rows.size, i => @tree.row(rows[i]).label)
-    if found is some(i) { @tree.go_to(rows[i]) }
+    if found is some(i) { choose_row(@tree.row(rows[i]).id) }
+  }
+
+  // A click on a row's arrow moves the highlight too, and the tree doesn't report it.
+  fn press_row(id: Str) {
+    @typed_name = Typeahead()
+    choose_row(id)
   }
 
   <section aria-label="Rigging">
@@ -61,12 +67,16 @@ pub view Outline() {
       // The tree scrolls to its highlight only in a loop that has a `row_height`.
       for position in @tree.shown.rows row_height 28 {
         row = @tree.row(position)
-        <tree_view.TreeRow tree={@tree} row={row} on.mousedown={@typed_name = Typeahead()}>
+        <tree_view.TreeRow tree={@tree} row={row} on.mousedown={press_row(row.id)}>
           <tree_view.Label row={row}/>
         </tree_view.TreeRow>
       }
     </div>
   </section>
+}
+
+fn choose_row(id: Str) {
+  castle.select(id.to_int() else panic("a row's id is its piece's"))
 }
 
 fn can_be_in_name(event: KeyEvent) -> Bool {
