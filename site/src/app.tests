@@ -1,5 +1,7 @@
 import test_tabs { css, wait }
-import ./helpers { choose, gauges, headline, loads, open_castle, piece, pivot_share, slope }
+import ./helpers {
+  choose, gauges, headline, loads, numbers, open_castle, piece, pivot_share, position, slope,
+}
 
 with test_tabs
 
@@ -55,6 +57,24 @@ test "Balance marks the arm that it can't level, until that can be leveled" {
   expect tab.texts(css(".stuck .load")) == ["14"]
   tab.click(piece("Sandbag of 5"))
   expect tab.count(css(".tag")) == 0
+}
+
+test "a marked arm is drawn with its heavy end lower, and its pivot at that end's bead" {
+  set_time_limit(120s)
+  tab = open_castle()
+  tab.click(piece("Sandbag of 2"))
+  expect pivot_share(tab, "Arm 3").is_near(1.0 / 4.0, 0.002)
+  tab.click("Balance")
+  wait(8s)
+  expect tab.texts(css(".sums b")) == ["12 × 1", ">", "2 × 5"]
+  expect tab.attribute(css(".tag"), "data-on") == "Arm 3" and slope(tab, "Arm 3") < -10.0
+  for number in [1, 2, 4, 5, 6] { expect slope(tab, "Arm {number}").abs() < 0.5 }
+
+  // The wire is arched, so its tilt moves the ends a little to one side.
+  expect pivot_share(tab, "Arm 3").is_near(1.0 / 6.0, 0.02)
+  bead = numbers(tab, "[data-name='Arm 3'] .wire + .bead", "transform")
+  (x, y) = position(tab, "Arm 3")
+  expect x.is_near(bead[0], 0.1) and y.is_near(bead[1], 0.1)
 }
 
 test "marks on either side are all tagged and counted, stop a mooring, and go with an Undo" {

@@ -1,4 +1,4 @@
-import ../rules/branch { Branch }
+import ../rules/branch { Branch, SandWeight }
 import ../rules/castles { Castle }
 import ../rules/lever { Pivot }
 import ../rules/mobile { Mobile }
@@ -32,5 +32,56 @@ test "no two towers or sandbags overlap at rest" {
       is_beside = (a.top.x - b.top.x).abs() > size_of(a.part.kind).0 + size_of(b.part.kind).0
       expect is_beside or a.top.y > b.down(1.0).y
     }
+  }
+}
+
+// With the arms that they need, this many sandbags still fit on a starting castle.
+type Sandbags = List<(SandWeight, u8)> where it.size <= 14
+
+test "any arm is drawn as its sums say, before and after Balance" (
+  castle: Castle,
+  cuts: List<u8>,
+  sandbags: Sandbags,
+) {
+  var mobile = castle.mobile()
+  for (weight, place) in sandbags {
+    pieces = mobile.pieces()
+    _ = mobile.add_sandbag(weight, pieces[place % pieces.size].hook)
+  }
+
+  for place in cuts {
+    hanging = mobile.pieces().filter(piece => piece.kind is :sandbag(_))
+    if not hanging.is_empty() { mobile.cut(hanging[place % hanging.size].id) }
+  }
+
+  expect_true_arms(mobile)
+  mobile.balance()
+  expect_true_arms(mobile)
+}
+
+test "so is an arm at or near either bead, with a bare end, or very nearly level" {
+  (left, right) = each((1, 5), (5, 1), (2, 9), (9, 2), (1, 1), (9999, 10_000), (10_000, 9999))
+  for left_load in 0..=9 {
+    for right_load in 0..=9 {
+      arm = Branch.arm(0, Pivot { left, right }, sand(1, left_load), sand(2, right_load))
+      expect_true_arms(Mobile.of(arm) else panic("its ids differ"))
+    }
+  }
+}
+
+fn sand(id: Id, weight: Int) -> Branch {
+  if weight == 0 { :bare } else { :sandbag(id, weight) }
+}
+
+// The end with the larger load × length is lower, and the pivot divides the wire in its own ratio.
+fn expect_true_arms(mobile: Mobile) {
+  for figure in arrange(parts_of(mobile), (part, _) => part.rest) {
+    :arm(_, pivot, left, right) = mobile.root.find(figure.id) else continue
+    (left_sum, right_sum) = (left.load() * pivot.left, right.load() * pivot.right)
+    wire = figure.wire()
+    expect (wire.left.y > wire.right.y) == (left_sum > right_sum)
+    expect (wire.left.y == wire.right.y) == (left_sum == right_sum)
+    expect (wire.point(F64(pivot.left) / F64(pivot.left + pivot.right)) - figure.top).length()
+      < 0.001
   }
 }

@@ -1,5 +1,7 @@
 import test_tabs { BrowserTab, css, wait }
-import ../helpers { headline, loads, numbers, open_castle, piece, position }
+import ../geometry/plan { size_of }
+import ../helpers { choose, gauges, headline, loads, numbers, open_castle, piece, position }
+import ../rules/branch { Tower }
 
 with test_tabs
 
@@ -31,6 +33,22 @@ test "a click on a tower blows on it, and not on the far side of the castle" {
   tab.click(piece("Observatory"))
   wait(300ms)
   expect swing(tab, "Observatory") > 5.0 and swing(tab, "Chapel").abs() < 2.0
+}
+
+test "Puff blows once on the card's tower, whichever that is, and changes nothing" {
+  set_time_limit(120s)
+  tower = each(Tower.all)
+  tab = open_castle()
+  choose(tab, tower.title)
+  (x, top) = position(tab, tower.title)
+  (half_width, height) = size_of(:tower(tower))
+  tab.click("Puff")
+  expect tab.count(css(".effect > path")) == 1
+  at = numbers(tab, ".effect", "transform")
+  expect (at[0] - x).abs() < half_width and top < at[1] < top + height
+  wait(300ms)
+  expect swing(tab, tower.title) > 5.0
+  expect gauges(tab)[0] == "61 stone" and tab.is_disabled("Undo")
 }
 
 test "a sweep through the air blows the way that it goes" {
