@@ -1,7 +1,12 @@
+import random
 import test_tabs { BrowserTab, css, wait }
 import ../helpers {
-  card, choose, chosen_rows, gauges, hang, headline, highlighted_row, open_castle, piece, rigging,
+  add_sandbag, card, choose, chosen_rows, gauges, hang, headline, highlighted_row, loads,
+  open_castle, piece, rigging,
 }
+import ../rules/ballast { hook_for_sandbag }
+import ../rules/castles { Castle }
+import ../rules/voyage { Voyage, to_text }
 
 with test_tabs
 
@@ -150,7 +155,41 @@ test "the highlight follows the chosen piece into a folded branch" {
 test "a new sandbag goes by the piece that the keys have reached" {
   tab = open_castle()
   tab.press_in(rigging, "t")
-  helpers.add_sandbag(tab, 7)
-  expect helpers.loads(tab) == ["68", "31", "23", "9", "37", "14", "23"]
+  add_sandbag(tab, 7)
+  expect loads(tab) == ["68", "31", "23", "9", "37", "14", "23"]
   expect_chosen(tab, "Turret")
+}
+
+test "in a random run of keys on a full castle, Delete cuts just the sandbag on the card" {
+  set_time_limit(120s)
+  var mobile = Castle.cascade.mobile()
+  for i in 0..14 {
+    _ = mobile.add_sandbag(i % 9 + 1, mobile.pieces()[2 * i].hook)
+  }
+
+  _ = mobile.add_sandbag(9, hook_for_sandbag(mobile, none))
+  tab = open_castle()
+  tab.store(:local, "voyage", to_text(Voyage { tree: mobile.root }))
+  expect tab.count(css(".piece")) == 48
+  keys =
+    "up down left right home end pageup pagedown enter s s a b delete delete ctrl+z".words().list()
+  var rng = random.new(1), cuts = 0
+  for _ in 0..120 {
+    key = keys[rng.below(keys.size)]
+    var load = load_of(tab)
+    if key == "delete" and card(tab).strip_prefix("Sandbag of ") is some(weight) {
+      expect highlighted_row(tab) == "Sandbag of {weight} {weight}"
+      load -= weight.to_int() else panic("a sandbag is named for its weight")
+      cuts += 1
+    }
+
+    tab.press_in(rigging, key)
+    if key != "ctrl+z" { expect load_of(tab) == load }
+  }
+
+  expect cuts >= 2
+}
+
+fn load_of(tab: BrowserTab) -> Int {
+  gauges(tab)[0].cut(' ').0.to_int() else panic("the gauge begins with a number")
 }
