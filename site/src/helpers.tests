@@ -38,6 +38,11 @@ pub fn add_sandbag(tab: BrowserTab, weight: Int) {
   tab.click(role(:menuitem, "{weight} stone"))
 }
 
+pub fn start_over(tab: BrowserTab, castle: Str) {
+  tab.click("Start over")
+  tab.click(css("b", text: castle))
+}
+
 pub fn loads(tab: BrowserTab) -> List<Text> {
   List.filled_by(tab.count(css(".arm")), i => tab.texts(css("[data-name='Arm {i + 1}'] .load"))[0])
 }

@@ -3,7 +3,7 @@ import ./geometry/plan { Part }
 import ./rules/branch { Hook, Id }
 import ./rules/flight { Place, Trim, altitude }
 import ./rules/lever { Lever, Load, most_leverage }
-import ./rules/mobile { Refusal }
+import ./rules/mobile { Mobile, Refusal }
 
 // Arms are numbered in the order that they're listed, from the top.
 pub fn name_of(parts: [Part], id: Id) -> Text {
@@ -31,15 +31,29 @@ pub fn place_of(parts: [Part], hook: Hook) -> Text {
 }
 
 // Returns a headline for a branch that's being carried, and what letting go would do.
-pub fn status_in_hand(parts: [Part], id: Id, target: Hook?) -> (Text, Text) {
+pub fn status_in_hand(mobile: Mobile, parts: [Part], id: Id, target: Hook?) -> (Text, Text) {
   hook = target else return ("Carry it to a ring.", "Let go anywhere else to put it back.")
-  outcome = match parts.first_where(part => part.hook == hook) {
-    none => "Let go to hang it here."
-    some(part) if part.id == id => "This is where it was."
-    some(part) => "Let go, and it shares a new arm with {name_of(parts, part.id)}."
+  ("{place_of(parts, hook)}.", outcome_of_move(mobile, parts, id, hook))
+}
+
+// This tries the move, since the piece that's on the hook now may be an arm that would go.
+fn outcome_of_move(mobile: Mobile, parts: [Part], id: Id, hook: Hook) -> Text {
+  var after = copy mobile
+  after.move(id, hook) catch refusal { return reason_for(refusal) }
+  if after == mobile { return "This is where it was." }
+  if hook.arm() is some(arm) and parts.any(part => part.id == id and part.hook.arm() == arm) {
+    return "Let go, and the two ends of its arm change places."
   }
 
-  ("{place_of(parts, hook)}.", outcome)
+  for piece in after.pieces() {
+    :arm(arm, _, left, right) = after.root.find(piece.id) else continue
+    is_new = not mobile.root.has(arm) or mobile.arm_left_by(id, hook) == arm
+    if is_new and right.id() == id and left.id() is some(other) {
+      return "Let go, and it shares a new arm with {name_of(parts, other)}."
+    }
+  }
+
+  "Let go to hang it here."
 }
 
 pub table reason_for(refusal: Refusal) -> Str {

@@ -47,7 +47,8 @@ test "after any moves, nothing jumps, and all comes to rest even on a slow scree
       continue
     }
 
-    before = copy motion.figures
+    // The arms that the move took away are no longer drawn.
+    before = motion.figures.filter(it => it.part.kind != :arm or mobile.root.has(it.id))
     motion.follow(parts_of(mobile))
     expect are_within(0.001, before, motion)
     run(edit motion, 0.2, step: 0.05)

@@ -40,6 +40,14 @@ pub fn Hook.owner(self) -> Id? {
   }
 }
 
+// The arm that the hook is an end of.
+pub fn Hook.arm(self) -> Id? {
+  match self {
+    :balloon | :under(_) => none
+    :left_end(id) | :right_end(id) => id
+  }
+}
+
 pub type Kind = sandbag(SandWeight) | tower(Tower) | arm
 
 // One piece by itself, and where it hangs.

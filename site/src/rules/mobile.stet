@@ -3,11 +3,12 @@ import ./branch { Branch, Hook, Id, Piece, SandWeight, max_pieces }
 import ./flight { trim }
 import ./ids { each_piece_uses_one_id, unused_id }
 import ./lever { Pivot }
-import ./rigging { offers, replaced, tied }
+import ./rigging { closed, hook_of, offers, replaced, tied }
 import ./specs {
-  a_hook_is_on_a_listed_piece, branch_at, carries, carries_on_arm, copies, hangs, has_hook,
-  has_no_repeats, has_pivot, is_balanced, is_hook_of, is_in_use, is_lopsided, is_marked,
-  keeps_pivots, keeps_towers, listed, making_room, no_pivot_slid, piece_count, tilts, total_weight,
+  a_hook_is_on_a_listed_piece, after_move, bare_ends, hook_at, keeps_weights, with_branch,
+  branch_at, carries, carries_on_arm, copies, hangs, has_hook, has_no_repeats, has_pivot,
+  is_balanced, is_hook_of, is_in_use, is_lopsided, is_marked, keeps_pivots, keeps_towers, listed,
+  making_room, no_pivot_slid, piece_count, tilts, total_weight,
 }
 
 pub type Refusal =
@@ -104,7 +105,7 @@ spec fn shares_a_new_arm(
     }
 }
 
-// Hangs a piece, and all that's below it, from another hook.
+// Hangs a piece, and all that's below it, from another hook. If it leaves an arm, that arm goes.
 pub fn Mobile.move(edit self, top: Id, hook: Hook) {
   claim never panics except ["deep recursion"]
   spec before = old @root
@@ -112,27 +113,41 @@ pub fn Mobile.move(edit self, top: Id, hook: Hook) {
   spec is_allowed = moved is not :bare
     and (hook == :balloon or has_hook(before, hook))
     and not has_hook(moved, hook)
-  spec new_count = piece_count(before) + Int(is_in_use(before, :balloon, hook, top))
-  claim succeeds == (is_allowed and new_count <= 48)
-  claim if fails { @root == before } else { piece_count(@root) == new_count }
-  claim if succeeds { is_tied(before, @root, hook, moved) }
-  claim keeps_pivots(before, @root) and keeps_towers(before, @root)
+  spec left_arm = hook_at(before, :balloon, top).arm()
+  spec adds_a_piece = left_arm is none and is_in_use(before, :balloon, hook, top)
+  claim succeeds == (is_allowed and piece_count(before) + Int(adds_a_piece) <= 48)
+  claim if fails { @root == before }
 
-  // Nothing is lost on the way.
-  claim total_weight(@root) == total_weight(before)
-  claim every id: Int { copies(@root, id) >= copies(before, id) }
+  // A branch that isn't on an arm's end leaves no gap to close.
+  claim if succeeds and left_arm is none {
+    is_tied(before, @root, hook, moved)
+      and keeps_pivots(before, @root)
+      and piece_count(@root) == piece_count(before) + Int(adds_a_piece)
+  }
 
-  // No other piece changes hooks, but for one that has to make room.
-  claim every piece: Piece {
-    if hangs(before, :balloon, piece) and piece.id != top and piece.hook != hook {
-      hangs(@root, :balloon, piece)
+  claim if succeeds and left_arm is some(arm) {
+    if hook.arm() != arm {
+      @root == after_move(before, :balloon, top, moved, hook, arm)
+    } else if hook == hook_at(before, :balloon, top) {
+      @root == before
+    } else {
+      branch_at(before, arm) is :arm(_, pivot, left, right)
+        and @root == with_branch(before, arm, :arm(arm, pivot, right, left))
     }
   }
+
+  // Nothing is lost on the way, and no end is left bare.
+  claim keeps_weights(before, @root) and keeps_towers(before, @root)
+  claim total_weight(@root) == total_weight(before)
+  claim bare_ends(@root) <= bare_ends(before)
 
   branch = @root.find(top)
   if branch is :bare { fail Refusal.no_such_piece }
   if hook != :balloon and not offers(@root, hook) { fail Refusal.no_such_hook }
   if offers(branch, hook) { fail Refusal.from_itself }
+  from = hook_of(@root, :balloon, top)
+  if hook == from { return }
+  if from.arm() is some(arm) { return @move_off_arm(arm, top, hook) }
   rest = replaced(@root, top, :bare)
   proof each_piece_uses_one_id(@root)
   proof an_absent_piece_is_no_exception(rest, :balloon, hook, top)
@@ -141,6 +156,28 @@ pub fn Mobile.move(edit self, top: Id, hook: Hook) {
   prove if is_in_use(before, :balloon, hook, top) and spare is some(arm) {
     shares_a_new_arm(before, @root, hook, moved, arm)
   }
+}
+
+fn Mobile.move_off_arm(edit self, arm: Id, top: Id, hook: Hook) {
+  :arm(_, pivot, left, right) = @root.find(arm) else panic("the piece hangs from this arm")
+  if hook.arm() == arm {
+    @root = replaced(@root, arm, :arm(arm, pivot, right, left))
+    return
+  }
+
+  // The arm goes first, so that even a full mobile has an id for a new one.
+  (branch, other) = if left.id() == top { (left, right) } else { (right, left) }
+  gap = hook_of(@root, :balloon, arm)
+  rest = replaced(@root, arm, other)
+  hung = tied(rest, :balloon, hook, branch, arm) else panic("it has a spare id")
+  @root = closed(hung, gap)
+}
+
+// The arm that's taken away first if this piece moves to `hook`. A new arm would have its id.
+pub fn Mobile.arm_left_by(self, top: Id, hook: Hook) -> Id? {
+  if not @root.has(top) { return none }
+  arm = hook_of(@root, :balloon, top).arm()
+  if arm == hook.arm() { none } else { arm }
 }
 
 // Cuts a sandbag loose.

@@ -13,17 +13,65 @@ test "a tree that has a piece twice isn't a mobile" {
   expect Mobile.of(:arm(0, middle, turret, turret)) is none
 }
 
-test "a branch moves to a bare hook, and leaves its own hook bare" {
+test "a branch moves to a bare hook, and the other end of its arm takes that arm's hook" {
   var mobile = sample()
   mobile.move(1, :under(5))
   expect mobile.root.find(5) == :tower(5, :belfry, :tower(1, :keep, :sandbag(2, 4)))
-  expect mobile.root is :arm(0, _, :bare, _)
+  expect mobile.root is :arm(3, _, _, _) and not mobile.root.has(0)
+}
+
+test "a branch that leaves a tower leaves its hook bare" {
+  var mobile = sample()
+  mobile.move(2, :under(4))
+  expect mobile.root.find(1) == :tower(1, :keep, :bare) and mobile.pieces().size == 6
+}
+
+const one_to_two = Pivot { left: 1, right: 2 }
+
+test "a move to the other end of its own arm exchanges the ends, even if that one is bare" {
+  other = each(belfry, Branch.bare)
+  var mobile = Mobile.of(:arm(0, one_to_two, turret, other)) else panic("its ids differ")
+  mobile.move(4, :right_end(0))
+  expect mobile.root == :arm(0, one_to_two, other, turret)
+  mobile.move(4, :left_end(0))
+  expect mobile.root == :arm(0, one_to_two, turret, other)
+}
+
+// Moves the turret off two arms that carry nothing else. Returns what's left on arm 7, which has
+// had a bare end all along, and so stays.
+fn after_leaving_a_chain(hook: Hook) -> Branch {
+  chain = Branch.arm(1, one_to_two, :bare, :arm(2, one_to_two, turret, :bare))
+  var mobile = Mobile.of(:arm(7, middle, :arm(0, one_to_two, chain, belfry), :bare))
+    else panic("its ids differ")
+  mobile.move(4, hook) catch _ { panic("the move is allowed") }
+  :arm(7, _, rest, :bare) = mobile.root else panic("arm 7 stays")
+  rest
+}
+
+test "a gap closes up through each arm that it leaves bare, even the one that was moved to" {
+  expect after_leaving_a_chain(:under(5)) == :tower(5, :belfry, turret)
+  for hook in [Hook.left_end(1), Hook.left_end(0)] {
+    expect after_leaving_a_chain(hook) == :arm(0, one_to_two, turret, belfry)
+  }
+
+  expect after_leaving_a_chain(:right_end(1))
+    == :arm(0, one_to_two, :arm(1, one_to_two, :bare, turret), belfry)
+  for hook in [Hook.right_end(0), Hook.left_end(7)] {
+    expect after_leaving_a_chain(hook) == :arm(2, middle, belfry, turret)
+  }
+}
+
+test "a gap closes no further up than a tower" {
+  hall = Branch.tower(1, :hall, :arm(2, middle, turret, :bare))
+  var mobile = Mobile.of(:arm(0, middle, hall, :bare)) else panic("its ids differ")
+  mobile.move(4, :right_end(0))
+  expect mobile.root == :arm(0, middle, :tower(1, :hall, :bare), turret)
 }
 
 test "a branch that's moved to a hook in use shares it by a new arm" {
   var mobile = sample()
   mobile.move(3, :under(1))
-  expect mobile.root.find(1) == :tower(1, :keep, :arm(6, middle, :sandbag(2, 4), towers))
+  expect mobile.root == :tower(1, :keep, :arm(0, middle, :sandbag(2, 4), towers))
 }
 
 test "a branch that's moved to its own hook stays as it was" {
@@ -62,22 +110,32 @@ test "only a sandbag can be cut, and only once" {
 test "an arm can be removed once it has a bare end" {
   var mobile = sample()
   expect mobile.remove_arm(3) fails Refusal.not_a_spare_arm
-  mobile.move(4, :under(5))
-  mobile.remove_arm(3)
-  expect mobile.root is :arm(0, _, _, right) and right == :tower(5, :belfry, turret)
+  mobile.move(2, :right_end(3))
+  mobile.cut(2)
+  mobile.remove_arm(6)
+  expect mobile.root.find(3) == towers
 }
 
-test "a full mobile takes no more, but its branches still move to bare hooks" {
+test "a full mobile takes no more, and refuses only a move that adds an arm and takes none away" {
   var mobile = sample()
   for _ in 0..21 { _ = mobile.add_sandbag(9, :balloon) }
   expect mobile.pieces().size == 48
   expect mobile.add_sandbag(1, :under(4)) fails Refusal.full
-  expect mobile.move(4, :under(1)) fails Refusal.full
-  mobile.move(4, :under(5))
-  expect mobile.root.load() == 19 + 21 * 9
+  expect mobile.move(2, :balloon) fails Refusal.full
+  mobile.move(4, :under(1))
+  mobile.move(5, :under(4))
+  expect mobile.pieces().size == 47 and mobile.root.load() == 19 + 21 * 9
 }
 
-test "the 48th piece can be a sandbag on a bare hook, or the arm that a move needs" {
+test "the 48th piece can be the arm that a move needs" {
+  var mobile = sample()
+  for _ in 0..21 { _ = mobile.add_sandbag(9, :balloon) }
+  mobile.cut(46)
+  mobile.move(2, :balloon)
+  expect mobile.pieces().size == 48
+}
+
+test "the 48th piece can be a sandbag on a bare hook" {
   var mobile = sample()
   for _ in 0..21 { _ = mobile.add_sandbag(9, :balloon) }
   last = each(2, 46)
@@ -85,9 +143,6 @@ test "the 48th piece can be a sandbag on a bare hook, or the arm that a move nee
   mobile.cut(last)
   expect mobile.add_sandbag(1, :balloon) fails Refusal.full
   expect mobile.add_sandbag(1, hook) == last
-  expect mobile.pieces().size == 48
-  mobile.cut(last)
-  mobile.move(4, :balloon)
   expect mobile.pieces().size == 48
 }
 

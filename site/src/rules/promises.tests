@@ -48,6 +48,58 @@ fn Model.hang(edit self, id: Id, kind: Kind, hook: Hook) {
   @pieces += [Piece { id: arm, kind: :arm, hook }, Piece { id, kind, hook: :right_end(arm) }]
 }
 
+// The ticket's words, in their order: the branch is hung first, and then its gap is closed.
+fn Model.move(edit self, piece: Piece, hook: Hook) {
+  if hook is not :under(_) and hook.owner() == piece.hook.owner() {
+    return @exchange(piece.hook, hook)
+  }
+
+  @pieces.retain(other => other != piece)
+  new_arm = @unused_id(piece.id)
+  @hang(piece.id, piece.kind, hook)
+  var gap = piece.hook
+  while gap is :left_end(arm) | :right_end(arm) and not @pieces.any(other => other.hook == gap) {
+    gap = @take_away(arm)
+  }
+
+  // The mobile gives a new arm the id of the first one that went.
+  if piece.hook is :left_end(arm) | :right_end(arm) { @rename(new_arm, arm) }
+}
+
+fn Model.exchange(edit self, first: Hook, second: Hook) {
+  for edit piece in @pieces {
+    if piece.hook == first {
+      piece.hook = second
+    } else if piece.hook == second {
+      piece.hook = first
+    }
+  }
+}
+
+// Whatever hung from the piece takes its hook, which is returned.
+fn Model.take_away(edit self, id: Id) -> Hook {
+  hook = @pieces.first_where(piece => piece.id == id)?.hook else panic("it's there")
+  @pieces.retain(piece => piece.id != id)
+  for edit piece in @pieces {
+    if piece.hook.owner() == id { piece.hook = hook }
+  }
+
+  hook
+}
+
+fn Model.rename(edit self, arm: Id, id: Id) {
+  at = @pieces.find_where(piece => piece.id == arm) else return
+  @pieces[at].id = id
+  @pivots[id] = @pivots[arm]
+  @exchange(:left_end(arm), :left_end(id))
+  @exchange(:right_end(arm), :right_end(id))
+}
+
+fn Model.bare_ends(self) -> Int {
+  @hooks()
+    .count(hook => hook is :left_end(_) | :right_end(_) and not @pieces.any(it => it.hook == hook))
+}
+
 // Each side is as long as the other side is heavy, as far as the beads allow.
 fn Model.balance(edit self) {
   for arm in @pivots.keys() {
@@ -69,9 +121,10 @@ fn move_in_both(edit mobile: Mobile, edit model: Model, piece: Piece, hook: Hook
     return
   }
 
+  bare_ends = model.bare_ends()
   mobile.move(piece.id, hook)
-  model.pieces.retain(other => other != piece)
-  model.hang(piece.id, piece.kind, hook)
+  model.move(piece, hook)
+  expect model.bare_ends() <= bare_ends
 }
 
 fn remove_from_both(edit mobile: Mobile, edit model: Model, piece: Piece) {
@@ -82,10 +135,7 @@ fn remove_from_both(edit mobile: Mobile, edit model: Model, piece: Piece) {
     else => return
   }
 
-  model.pieces.retain(other => other != piece)
-  for edit other in model.pieces {
-    if ends.has(other.hook) { other.hook = piece.hook }
-  }
+  _ = model.take_away(piece.id)
 }
 
 fn expect_same(mobile: Mobile, model: Model, is_just_balanced: Bool) {

@@ -166,3 +166,33 @@ pub fn tied(take tree: Branch, here: Hook, hook: Hook, take new: Branch, spare: 
       Branch.arm(id, pivot, left, try tied(right, :right_end(id), hook, new, spare))
   }
 }
+
+// The hook that a piece is on, in a tree that hangs from `here`.
+pub fn hook_of(tree: Branch, here: Hook, wanted: Id) -> Hook {
+  proved require copies(tree, wanted) > 0
+
+  if tree.id() == wanted { return here }
+  match tree {
+    :bare | :sandbag(_, _) => here
+    :tower(id, _, below) => hook_of(below, :under(id), wanted)
+    :arm(id, _, left, _) if left.has(wanted) => hook_of(left, :left_end(id), wanted)
+    :arm(id, _, _, right) => hook_of(right, :right_end(id), wanted)
+  }
+}
+
+// If `gap` is an arm's bare end, that arm goes, and what hangs from its other end takes its hook.
+// That may leave an end of the arm above bare, and so on up.
+pub fn closed(take tree: Branch, gap: Hook) -> Branch {
+  match tree {
+    :tower(id, tower, below) => :tower(id, tower, closed(below, gap))
+    :arm(id, pivot, left, right) if gap == :left_end(id) or offers(left, gap) => {
+      rest = closed(left, gap)
+      if rest is :bare { right } else { :arm(id, pivot, rest, right) }
+    }
+    :arm(id, pivot, left, right) if gap == :right_end(id) or offers(right, gap) => {
+      rest = closed(right, gap)
+      if rest is :bare { left } else { :arm(id, pivot, left, rest) }
+    }
+    else => tree
+  }
+}

@@ -1,7 +1,7 @@
 // The words that the claims are written in. None of this runs, and it's kept apart from the code
 // that it judges, so that one slip can't change both.
-import ./branch { Branch, Hook, Id, Piece, Tower }
-import ./lever { Pivot }
+import ./branch { Branch, Hook, Id, Kind, Piece, Tower }
+import ./lever { Pivot, middle }
 
 // Every piece of a branch that hangs from `hook`, each with its own hook.
 pub spec fn listed(branch: Branch, hook: Hook) -> [Piece] {
@@ -114,6 +114,99 @@ pub spec fn branch_at(tree: Branch, top: Int) -> Branch {
       branch_at(left, top)
     } else {
       branch_at(right, top)
+    }
+  }
+}
+
+// The hook that a piece is on, in a tree that hangs from `here`.
+pub spec fn hook_at(tree: Branch, here: Hook, top: Int) -> Hook {
+  match tree {
+    :bare | :sandbag(_, _) => here
+    :tower(id, _, below) => if id == top { here } else { hook_at(below, :under(id), top) }
+    :arm(id, _, left, right) => if id == top {
+      here
+    } else if copies(left, top) > 0 {
+      hook_at(left, :left_end(id), top)
+    } else {
+      hook_at(right, :right_end(id), top)
+    }
+  }
+}
+
+// What hangs from `here` once the branch `moved`, which has `top` at its top, has gone to `hook`.
+// An arm goes if the end that had that branch below it is left bare.
+pub spec fn after_move(
+  tree: Branch,
+  here: Hook,
+  top: Id,
+  moved: Branch,
+  hook: Hook,
+  new_arm: Id,
+) -> Branch {
+  kept: Branch = match tree {
+    _ if tree.id() == top => :bare
+    :bare | :sandbag(_, _) => tree
+    :tower(id, tower, below) =>
+      :tower(id, tower, after_move(below, :under(id), top, moved, hook, new_arm))
+    :arm(id, pivot, left, right) => {
+      new_left = after_move(left, :left_end(id), top, moved, hook, new_arm)
+      new_right = after_move(right, :right_end(id), top, moved, hook, new_arm)
+      if copies(left, top) > 0 and new_left is :bare {
+        new_right
+      } else if copies(right, top) > 0 and new_right is :bare {
+        new_left
+      } else {
+        :arm(id, pivot, new_left, new_right)
+      }
+    }
+  }
+
+  if here != hook {
+    kept
+  } else if kept is :bare {
+    moved
+  } else {
+    :arm(new_arm, middle, kept, moved)
+  }
+}
+
+// The tree with `new` in place of the branch that has `top` at its top.
+pub spec fn with_branch(tree: Branch, top: Id, new: Branch) -> Branch {
+  match tree {
+    _ if tree.id() == top => new
+    :bare | :sandbag(_, _) => tree
+    :tower(id, tower, below) => :tower(id, tower, with_branch(below, top, new))
+    :arm(id, pivot, left, right) =>
+      :arm(id, pivot, with_branch(left, top, new), with_branch(right, top, new))
+  }
+}
+
+// How many arm ends have nothing on them.
+pub spec fn bare_ends(tree: Branch) -> Int {
+  match tree {
+    :bare | :sandbag(_, _) => 0
+    :tower(_, _, below) => bare_ends(below)
+    :arm(_, _, left, right) =>
+      Int(left is :bare) + Int(right is :bare) + bare_ends(left) + bare_ends(right)
+  }
+}
+
+// In how many places this tower or sandbag hangs. It's 0 for an arm.
+pub spec fn weight_count(tree: Branch, wanted: Id, kind: Kind) -> Int {
+  match tree {
+    :bare => 0
+    :sandbag(id, weight) => Int(id == wanted and kind == :sandbag(weight))
+    :tower(id, tower, below) =>
+      Int(id == wanted and kind == :tower(tower)) + weight_count(below, wanted, kind)
+    :arm(_, _, left, right) => weight_count(left, wanted, kind) + weight_count(right, wanted, kind)
+  }
+}
+
+// No tower or sandbag is lost, doubled or changed.
+pub spec fn keeps_weights(before: Branch, after: Branch) -> Bool {
+  every id: Id {
+    every kind: Kind {
+      weight_count(after, id, kind) == weight_count(before, id, kind)
     }
   }
 }

@@ -87,7 +87,13 @@ pub fn add_sandbag(weight: SandWeight) {
   change(it => { _ = it.add_sandbag(weight, hook) })
 }
 
-pub fn move(id: Id, hook: Hook) { change(it => it.move(id, hook)) }
+pub fn move(id: Id, hook: Hook) {
+  before = @current
+  change(it => it.move(id, hook))
+
+  // A new arm may have the id of the one that went, and isn't the piece that was chosen.
+  if @current != before and @chosen == before.arm_left_by(id, hook) { @chosen = none }
+}
 
 pub fn remove_arm(id: Id) { change(it => it.remove_arm(id)) }
 

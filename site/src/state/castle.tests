@@ -50,6 +50,10 @@ fn take_step(tab: BrowserTab, step: Str) {
     "cut" => tab.click(piece("Sandbag of 3"))
     "add" => helpers.add_sandbag(tab, 9)
     "move" => hang(tab, "Turret", "Under the observatory")
+    "leave an end bare" => {
+      hang(tab, "Sandbag of 1", "Under the balloon")
+      tab.click("Cut")
+    }
     "start over" => {
       tab.click("Start over")
       tab.click(css("b", text: "Cascade"))
@@ -61,7 +65,8 @@ fn take_step(tab: BrowserTab, step: Str) {
 test "each kind of change reaches the other tab, and outlasts a reload there" {
   set_time_limit(120s)
   (tab, other) = (open_castle(), open_castle())
-  for step in ["cut", "Balance", "Undo", "Redo", "add", "move", "Balance", "Remove", "start over"] {
+  first_steps = ["cut", "Balance", "Undo", "Redo", "add", "move", "Balance"]
+  for step in first_steps[..] + ["leave an end bare", "Remove", "start over"] {
     before = summary(tab)
     take_step(tab, step)
     after = summary(tab)
@@ -183,7 +188,7 @@ test "whatever is done in a tab that has fallen behind, it catches up instead, a
   set_time_limit(120s)
   step = each("cut", "add", "move", "Remove", "Balance", "Undo", "Redo", "start over")
   tab = open_castle()
-  take_step(tab, "move")
+  take_step(tab, "leave an end bare")
   tab.click(if step == "Redo" { "Undo" } else { "Balance" })
   tab.store(:local, "voyage", cascade_at_the_moon(), is_heard: false)
   take_step(tab, step)

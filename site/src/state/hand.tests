@@ -1,5 +1,7 @@
 import test_tabs { BrowserTab, css, wait }
-import ../helpers { add_sandbag, headline, loads, numbers, open_castle, piece, position }
+import ../helpers {
+  add_sandbag, card, choose, headline, loads, numbers, open_castle, piece, position,
+}
 
 with test_tabs
 
@@ -32,7 +34,7 @@ test "a whole branch follows the pointer, and hangs from the hook where it's let
   expect position(tab, "Arm 3").0.is_near(to.0, 2.0) and position(tab, "Turret").1 > to.1
   expect tab.texts(css("#status")) == ["Under the keep. Let go to hang it here."]
   tab.pointer_up()
-  expect loads(tab) == ["61", "8", "53", "30", "16", "23"]
+  expect loads(tab) == ["61", "53", "30", "16", "23"]
 }
 
 test "a sandbag that's dragged isn't cut, and shares a hook that's in use" {
@@ -41,6 +43,34 @@ test "a sandbag that's dragged isn't cut, and shares a hook that's in use" {
   expect tab.is_visible("Let go, and it shares a new arm with Sandbag of 4.")
   tab.pointer_up()
   expect loads(tab) == ["61", "21", "16", "40", "14", "26", "7"]
+}
+
+test "the status allows for the arm that a move takes away" {
+  set_time_limit(120s)
+  tab = open_castle()
+  outcomes = [
+    ("Turret", "Arm 3, right end. This is where it was."),
+    ("Great hall", "Arm 3, left end. Let go, and the two ends of its arm change places."),
+    ("Arm 3", "Arm 2, right end. Let go, and it shares a new arm with Great hall."),
+    ("Arm 2", "Arm 1, left end. Let go, and it shares a new arm with Arm 2."),
+  ]
+
+  for (name, status) in outcomes {
+    carry_to(tab, "Turret", hook_of(tab, name))
+    expect tab.texts(css("#status")) == [status]
+    tab.press("escape")
+    tab.pointer_up()
+    wait(1500ms)
+  }
+}
+
+test "an arm that goes is no longer chosen, though a new one comes, and any other arm still is" {
+  (chosen, heading) = each(("Arm 3", "At the top: Arm 1"), ("Arm 5", "Arm 4"))
+  tab = open_castle()
+  choose(tab, chosen)
+  carry_to(tab, "Turret", hook_of(tab, "Sandbag of 4"))
+  tab.pointer_up()
+  expect loads(tab) == ["61", "20", "41", "14", "27", "8"] and card(tab) == heading
 }
 
 test "a branch's own hooks aren't offered to it" {

@@ -12,7 +12,7 @@ import ./balloon { Sandbag }
 
 pub view Controls() {
   live status = if scene.held is some(held) {
-    status_in_hand(castle.parts, held.id, hand.target)
+    status_in_hand(castle.current, castle.parts, held.id, hand.target)
   } else {
     status_of(castle.trim, castle.mooring)
   }

@@ -1,5 +1,7 @@
 import test_tabs { BrowserTab, css, role }
-import ../helpers { card, choose, chosen_rows, gauges, hang, headline, loads, open_castle, piece }
+import ../helpers {
+  card, choose, chosen_rows, gauges, hang, headline, loads, open_castle, piece, start_over,
+}
 
 with test_tabs
 
@@ -53,15 +55,64 @@ test "a branch is offered every hook but its own" {
   ]
 }
 
-test "a move leaves a bare end, whose arm can't be leveled but can be removed" {
+test "a cut leaves a bare end, whose arm can't be leveled but can be removed" {
   tab = open_castle()
+  start_over(tab, "Counterweights")
   expect not tab.is_visible("Remove")
-  hang(tab, "Turret", "Under the observatory")
+  tab.click(piece("Sandbag of 5"))
   tab.click("Balance")
-  expect loads(tab) == ["61", "24", "7", "12", "37", "14", "23"]
-  expect headline(tab) == "1 arm can’t be leveled." and tab.texts(css("h3")) == ["Arm 4"]
+  expect loads(tab) == ["56", "14", "14", "42", "27", "15", "11"]
+  expect headline(tab) == "1 arm can’t be leveled." and tab.texts(css("h3")) == ["Arm 2"]
   tab.click("Remove")
-  expect loads(tab) == ["61", "24", "7", "37", "14", "23"] and headline(tab) == "Floating level."
+  expect loads(tab) == ["56", "14", "42", "27", "15", "11"] and headline(tab) == "Floating level."
+}
+
+test "a move takes away the arm that it leaves, slides no pivot, and is one step of Undo" {
+  tab = open_castle()
+  hang(tab, "Observatory", "Under the keep")
+  expect loads(tab) == ["61", "16", "45", "22", "23"] and headline(tab) == "3 arms tilt."
+  expect card(tab) == "Observatory"
+  choose(tab, "Arm 2")
+  expect tab.texts(sums) == ["12 × 1", "=", "4 × 3"]
+  tab.click("Balance")
+  expect headline(tab) == "Floating level."
+  for _ in 0..2 { tab.click("Undo") }
+  expect loads(tab) == ["61", "24", "16", "37", "14", "23"] and headline(tab) == "Floating level."
+  expect tab.is_disabled("Undo")
+}
+
+test "a move to the other end of its own arm exchanges the two ends" {
+  tab = open_castle()
+  hang(tab, "Keep", "Arm 5, right end")
+  expect tab.texts(css("#hook")) == ["Arm 5, right end"]
+  choose(tab, "Belfry")
+  expect tab.texts(css("#hook")) == ["Arm 5, left end"]
+  choose(tab, "Arm 5")
+  expect tab.texts(sums) == ["4 × 2", "<", "10 × 5"]
+  expect loads(tab) == ["61", "24", "16", "37", "14", "23"] and headline(tab) == "1 arm tilts."
+}
+
+test "a move that leaves the arm above bare takes that away too" {
+  tab = open_castle()
+  start_over(tab, "Counterweights")
+  tab.click(piece("Sandbag of 5"))
+  choose(tab, "Arm 2")
+  expect tab.texts(summary) == ["Carries 0 + 14 = 14 stone, and sinks right."]
+  hang(tab, "Arm 3", "Under the gatehouse")
+  expect tab.count(css(".piece")) == 17
+  expect loads(tab) == ["56", "27", "29", "25", "14"] and headline(tab) == "3 arms tilt."
+}
+
+test "a move that changes nothing leaves nothing to undo" {
+  tab = open_castle()
+  hang(tab, "Turret", "Under the observatory")
+  moved = loads(tab)
+
+  // On its own arm's hook, it gets a new arm that's just like the one that goes.
+  for hook in ["Arm 3, right end", "Under the observatory"] { hang(tab, "Turret", hook) }
+  expect loads(tab) == moved
+  tab.click("Undo")
+  expect tab.is_disabled("Undo")
 }
 
 fn sandbag_hint(tab: BrowserTab) -> Text {
@@ -110,6 +161,4 @@ test "however the choice is lost, nothing looks chosen, and the card has the top
 fn put_the_keep_on_top(tab: BrowserTab) {
   hang(tab, "Keep", "Under the balloon")
   hang(tab, "Arm 2", "Under the keep")
-  choose(tab, "Arm 1")
-  tab.click("Remove")
 }
