@@ -33,6 +33,13 @@ pub fn hang(tab: BrowserTab, name: Str, hook: Str) {
   tab.click(role(:option, hook))
 }
 
+// Swaps the card's piece with this one.
+pub fn swap_with(tab: BrowserTab, name: Str) {
+  tab.click("Swap with")
+  item = tab.texts(role(:menuitem)).first_where(text => text.starts_with("{name} "))
+  tab.click(role(:menuitem, item else panic("{name} isn't offered")))
+}
+
 pub fn add_sandbag(tab: BrowserTab, weight: Int) {
   tab.click("Sandbag")
   tab.click(role(:menuitem, "{weight} stone"))

@@ -60,6 +60,7 @@ pub table reason_for(refusal: Refusal) -> Str {
   :no_such_piece   => "That piece has gone."
   :no_such_hook    => "That hook has gone."
   :from_itself     => "A branch can’t hang from itself."
+  :not_apart       => "A piece can’t swap with one that’s above or below it."
   :full            => "There’s no wire left. Cut a sandbag or remove a spare arm first."
   :not_a_sandbag   => "Only sandbags can be cut loose."
   :not_a_spare_arm => "Both ends of that arm are in use."

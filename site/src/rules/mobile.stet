@@ -3,18 +3,19 @@ import ./branch { Branch, Hook, Id, Piece, SandWeight, max_pieces }
 import ./flight { trim }
 import ./ids { each_piece_uses_one_id, unused_id }
 import ./lever { Pivot }
-import ./rigging { closed, hook_of, offers, replaced, tied }
+import ./rigging { closed, hook_of, offers, replaced, swapped, tied }
 import ./specs {
-  a_hook_is_on_a_listed_piece, after_move, bare_ends, hook_at, keeps_weights, with_branch,
-  branch_at, carries, carries_on_arm, copies, hangs, has_hook, has_no_repeats, has_pivot,
-  is_balanced, is_hook_of, is_in_use, is_lopsided, is_marked, keeps_pivots, keeps_towers, listed,
-  making_room, no_pivot_slid, piece_count, tilts, total_weight,
+  a_hook_is_on_a_listed_piece, after_move, are_apart, bare_ends, hook_at, keeps_weights,
+  with_branch, branch_at, carries, carries_on_arm, copies, hangs, has_hook, has_no_repeats,
+  has_pivot, is_balanced, is_hook_of, is_in_use, is_lopsided, is_marked, keeps_pivots, keeps_towers,
+  listed, making_room, no_pivot_slid, piece_count, tilts, total_weight,
 }
 
 pub type Refusal =
   | no_such_piece
   | no_such_hook
   | from_itself
+  | not_apart
   | full
   | not_a_sandbag
   | not_a_spare_arm
@@ -178,6 +179,51 @@ pub fn Mobile.arm_left_by(self, top: Id, hook: Hook) -> Id? {
   if not @root.has(top) { return none }
   arm = hook_of(@root, :balloon, top).arm()
   if arm == hook.arm() { none } else { arm }
+}
+
+// The pieces that this one can swap with, in their listed order.
+pub fn Mobile.swaps_for(self, id: Id) -> List<Piece> {
+  claim result == listed(@root, :balloon).filter(piece => are_apart(@root, id, piece.id))
+
+  @pieces().filter(piece => @can_swap(id, piece.id))
+}
+
+fn Mobile.can_swap(self, first: Id, second: Id) -> Bool {
+  claim result == are_apart(@root, first, second)
+
+  @root.has(first)
+    and @root.has(second)
+    and not @root.find(first).has(second)
+    and not @root.find(second).has(first)
+}
+
+// Two pieces exchange hooks, each with all that's below it.
+pub fn Mobile.swap(edit self, first: Id, second: Id) {
+  claim never panics except ["deep recursion"]
+  spec before = old @root
+  claim succeeds == are_apart(before, first, second)
+  claim if fails { @root == before }
+  claim keeps_weights(before, @root) and keeps_towers(before, @root)
+  claim keeps_pivots(before, @root) and piece_count(@root) == piece_count(before)
+
+  // Those two change hooks, and no other piece does.
+  claim every piece: Piece {
+    if succeeds and hangs(before, :balloon, piece) {
+      hook = if piece.id == first {
+        hook_at(before, :balloon, second)
+      } else if piece.id == second {
+        hook_at(before, :balloon, first)
+      } else {
+        piece.hook
+      }
+
+      hangs(@root, :balloon, Piece { ..piece, hook })
+    }
+  }
+
+  if not @root.has(first) or not @root.has(second) { fail Refusal.no_such_piece }
+  if not @can_swap(first, second) { fail Refusal.not_apart }
+  @root = swapped(copy @root, @root.find(first), @root.find(second))
 }
 
 // Cuts a sandbag loose.

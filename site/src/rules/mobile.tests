@@ -93,6 +93,24 @@ test "a piece that has gone can't be moved" {
   expect mobile.move(9, :balloon) fails Refusal.no_such_piece
 }
 
+test "two branches swap whole, and swap back" {
+  var mobile = sample()
+  mobile.swap(2, 3)
+  expect mobile.root == :arm(0, middle, :tower(1, :keep, towers), :sandbag(2, 4))
+  mobile.swap(2, 3)
+  expect mobile == sample()
+}
+
+test "a piece can't swap with itself, with one above or below it, or with one that has gone" {
+  var mobile = sample()
+  for (first, second) in [(3, 3), (0, 5), (5, 0), (1, 2)] {
+    expect mobile.swap(first, second) fails Refusal.not_apart
+  }
+
+  expect mobile.swap(1, 9) fails Refusal.no_such_piece
+  expect mobile == sample()
+}
+
 test "nothing hangs from a sandbag" {
   var mobile = sample()
   expect mobile.move(4, :under(2)) fails Refusal.no_such_hook
@@ -122,6 +140,8 @@ test "a full mobile takes no more, and refuses only a move that adds an arm and 
   expect mobile.pieces().size == 48
   expect mobile.add_sandbag(1, :under(4)) fails Refusal.full
   expect mobile.move(2, :balloon) fails Refusal.full
+  mobile.swap(2, 5)
+  mobile.swap(2, 5)
   mobile.move(4, :under(1))
   mobile.move(5, :under(4))
   expect mobile.pieces().size == 47 and mobile.root.load() == 19 + 21 * 9

@@ -4,7 +4,12 @@ import ./branch { Id, Kind, SandWeight }
 import ./lever { Pivot }
 
 // The numbers pick from the pieces and the hooks that there are at the time.
-type Step = move(piece: u8, hook: u8) | add(SandWeight, hook: u8) | remove(piece: u8) | balance
+type Step =
+  | move(piece: u8, hook: u8)
+  | swap(first: u8, second: u8)
+  | add(SandWeight, hook: u8)
+  | remove(piece: u8)
+  | balance
 
 // A pivot is the lengths to its left and to its right.
 type Model { pieces: List<Piece>, pivots: Map<Id, (Int, Int)> }
@@ -127,6 +132,21 @@ fn move_in_both(edit mobile: Mobile, edit model: Model, piece: Piece, hook: Hook
   expect model.bare_ends() <= bare_ends
 }
 
+fn swap_in_both(edit mobile: Mobile, edit model: Model, first: Piece, second: Piece) {
+  is_in_line = model.leads_to(first.hook, second.hook) or model.leads_to(second.hook, first.hook)
+  expect mobile.swaps_for(first.id).has(second) != is_in_line
+  if is_in_line {
+    expect mobile.swap(first.id, second.id) fails :not_apart
+    return
+  }
+
+  before = copy mobile
+  for _ in 0..2 { mobile.swap(first.id, second.id) }
+  expect mobile == before
+  mobile.swap(first.id, second.id)
+  model.exchange(first.hook, second.hook)
+}
+
 fn remove_from_both(edit mobile: Mobile, edit model: Model, piece: Piece) {
   ends = [Hook.left_end(piece.id), Hook.right_end(piece.id)]
   match piece.kind {
@@ -170,6 +190,12 @@ test "any run of changes agrees with the plain model" (steps: List<Step>) {
     match step {
       :move(piece, hook) =>
         move_in_both(edit mobile, edit model, pieces[piece % pieces.size], hooks[hook % hooks.size])
+      :swap(first, second) => swap_in_both(
+        edit mobile,
+        edit model,
+        pieces[first % pieces.size],
+        pieces[second % pieces.size],
+      )
       :add(weight, hook) => {
         id = model.unused_id(-1)
         expect mobile.add_sandbag(weight, hooks[hook % hooks.size]) == id

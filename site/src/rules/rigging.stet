@@ -196,3 +196,15 @@ pub fn closed(take tree: Branch, gap: Hook) -> Branch {
     else => tree
   }
 }
+
+// Returns the tree with each of these two branches of it in the other's place.
+pub fn swapped(take tree: Branch, first: Branch, second: Branch) -> Branch {
+  if tree.id() == first.id() { return second }
+  if tree.id() == second.id() { return first }
+  match tree {
+    :bare | :sandbag(_, _) => tree
+    :tower(id, tower, below) => :tower(id, tower, swapped(below, first, second))
+    :arm(id, pivot, left, right) =>
+      :arm(id, pivot, swapped(left, first, second), swapped(right, first, second))
+  }
+}

@@ -181,6 +181,14 @@ pub spec fn with_branch(tree: Branch, top: Id, new: Branch) -> Branch {
   }
 }
 
+// Both pieces are in the tree, and neither is the other, or below it.
+pub spec fn are_apart(tree: Branch, first: Id, second: Id) -> Bool {
+  copies(tree, first) > 0
+    and copies(tree, second) > 0
+    and copies(branch_at(tree, first), second) == 0
+    and copies(branch_at(tree, second), first) == 0
+}
+
 // How many arm ends have nothing on them.
 pub spec fn bare_ends(tree: Branch) -> Int {
   match tree {

@@ -95,6 +95,8 @@ pub fn move(id: Id, hook: Hook) {
   if @current != before and @chosen == before.arm_left_by(id, hook) { @chosen = none }
 }
 
+pub fn swap(first: Id, second: Id) { change(it => it.swap(first, second)) }
+
 pub fn remove_arm(id: Id) { change(it => it.remove_arm(id)) }
 
 // An arm that can't be leveled is then chosen, so that its sums are in view.

@@ -1,6 +1,6 @@
 import test_tabs { css, role, wait }
 import ../helpers {
-  card, choose, gauges, hang, headline, highlighted_row, open_castle, piece, rigging,
+  card, choose, gauges, hang, headline, highlighted_row, open_castle, piece, rigging, swap_with,
 }
 import ../rules/branch { Tower }
 
@@ -47,6 +47,14 @@ test "B balances right after a move, and doesn't open the list of hooks again" {
   tab.press("b")
   expect headline(tab) == "Floating level." and tab.count(role(:option)) == 0
   expect tab.is_focused(css("#hook"))
+}
+
+test "and right after a swap" {
+  tab = open_castle()
+  choose(tab, "Arm 3")
+  swap_with(tab, "Keep")
+  tab.press("b")
+  expect headline(tab) == "Floating level." and tab.count(role(:menuitem)) == 0
 }
 
 test "the other letters still find a piece in the list" {

@@ -2,7 +2,7 @@ section {
   display: flex;
   flex: none;
   flex-direction: column;
-  min-height: 11rem;
+  min-height: 13.5rem;
   padding: 0.75rem;
   border: 1px solid var(--border);
   border-radius: 0.75rem;
@@ -24,5 +24,7 @@ h3 { margin: 0; font: 700 1.1rem var(--font-heading) }
 b { font: 700 1.2rem var(--font-heading) }
 small { display: block; color: var(--muted-foreground); font-size: 0.72rem }
 
-.actions { display: flex; gap: 0.4rem; margin-top: auto }
-.actions :global(#hook) { flex: 1; min-width: 0 }
+.actions { display: flex; gap: 0.4rem; margin-top: 0.4rem }
+.actions.first { margin-top: auto }
+.actions > :global(button) { flex: 1; min-width: 0 }
+.place { margin-inline-start: auto; padding-inline-start: 1rem; color: var(--muted-foreground); font-size: 0.8rem }

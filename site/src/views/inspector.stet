@@ -3,6 +3,7 @@
 import icons { Icon }
 import widgets/menus
 import ../geometry/plan { Part }
+import ../rules/branch { Id }
 import ../rules/lever { Lever }
 import ../state/castle
 import ../state/commands
@@ -22,7 +23,7 @@ pub view Inspector(part: Part) {
         "Weighs {part.kind.weight()} stone" if below > 0 { ", with {below} more below" } "."
       </p>
     }
-    <div class="actions">
+    <div class="actions first">
       <menus.Select
         id="hook"
         aria-label="Hangs from"
@@ -36,6 +37,9 @@ pub view Inspector(part: Part) {
           </menus.Option>
         }
       </menus.Select>
+    </div>
+    <div class="actions">
+      <SwapMenu id={part.id}/>
       match castle.current.root.find(part.id) {
         :sandbag(id, _) => <button on.click={castle.cut(id)}>
           <Icon name={icons.scissors}/>"Cut"
@@ -50,6 +54,20 @@ pub view Inspector(part: Part) {
       }
     </div>
   </section>
+}
+
+view SwapMenu(id: Id) {
+  live others = castle.current.swaps_for(id)
+
+  <menus.Menu disabled={@others.is_empty()}>
+    view label() { <Icon name={icons.arrow_left_right}/>"Swap with" }
+    for other in @others {
+      <menus.MenuItem on.click={castle.swap(id, other.id)}>
+        {name_of(castle.parts, other.id)}" "
+        <span class="place">{place_of(castle.parts, other.hook)}</span>
+      </menus.MenuItem>
+    }
+  </menus.Menu>
 }
 
 // Sets out the law of the lever for one arm, with its lengths in their lowest terms.

@@ -1,6 +1,7 @@
 import test_tabs { BrowserTab, css, role }
 import ../helpers {
   card, choose, chosen_rows, gauges, hang, headline, loads, open_castle, piece, start_over,
+  swap_with,
 }
 
 with test_tabs
@@ -111,6 +112,41 @@ test "a move that changes nothing leaves nothing to undo" {
   // On its own arm's hook, it gets a new arm that's just like the one that goes.
   for hook in ["Arm 3, right end", "Under the observatory"] { hang(tab, "Turret", hook) }
   expect loads(tab) == moved
+  tab.click("Undo")
+  expect tab.is_disabled("Undo")
+}
+
+test "a piece can swap with any that's neither above nor below it, and the top one with none" {
+  tab = open_castle()
+  expect tab.is_disabled("Swap with")
+  choose(tab, "Arm 3")
+  tab.click("Swap with")
+  expect tab.texts(role(:menuitem)) == [
+    "Observatory Arm 2, left end",
+    "Sandbag of 3 Under the observatory",
+    "Arm 4 Arm 1, right end",
+    "Arm 5 Arm 4, left end",
+    "Keep Arm 5, left end",
+    "Belfry Arm 5, right end",
+    "Sandbag of 1 Under the belfry",
+    "Arm 6 Arm 4, right end",
+    "Gatehouse Arm 6, left end",
+    "Sandbag of 6 Under the gatehouse",
+    "Chapel Arm 6, right end",
+    "Sandbag of 4 Under the chapel",
+  ]
+}
+
+test "a swap keeps the choice, a second one restores the castle, and each is a step of Undo" {
+  tab = open_castle()
+  choose(tab, "Arm 3")
+  swap_with(tab, "Keep")
+  expect loads(tab) == ["61", "18", "43", "20", "16", "23"] and headline(tab) == "4 arms tilt."
+  expect card(tab) == "Arm 5"
+  swap_with(tab, "Keep")
+  expect headline(tab) == "Floating level." and card(tab) == "Arm 3"
+  tab.click("Undo")
+  expect headline(tab) == "4 arms tilt."
   tab.click("Undo")
   expect tab.is_disabled("Undo")
 }
