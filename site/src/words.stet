@@ -1,5 +1,6 @@
 // What the page calls things.
 import ./geometry/plan { Part }
+import ./geometry/targets { Target }
 import ./rules/branch { Hook, Id }
 import ./rules/flight { Place, Trim, altitude }
 import ./rules/lever { Lever, Load, most_leverage }
@@ -31,9 +32,12 @@ pub fn place_of(parts: [Part], hook: Hook) -> Text {
 }
 
 // Returns a headline for a branch that's being carried, and what letting go would do.
-pub fn status_in_hand(mobile: Mobile, parts: [Part], id: Id, target: Hook?) -> (Text, Text) {
-  hook = target else return ("Carry it to a ring.", "Let go anywhere else to put it back.")
-  ("{place_of(parts, hook)}.", outcome_of_move(mobile, parts, id, hook))
+pub fn status_in_hand(mobile: Mobile, parts: [Part], id: Id, target: Target?) -> (Text, Text) {
+  match target {
+    some(:hook(hook)) => ("{place_of(parts, hook)}.", outcome_of_move(mobile, parts, id, hook))
+    some(:piece(other)) => ("Swap with {name_of(parts, other)}.", "Let go, and the two exchange hooks.")
+    none => ("Carry it to a ring.", "Or onto another piece, to swap. Let go anywhere else to put it back.")
+  }
 }
 
 // This tries the move, since the piece that's on the hook now may be an arm that would go.

@@ -3,7 +3,8 @@ import vectors { vec2 }
 import ../geometry/figures { Eye, balloon_eye }
 import ../geometry/motion { Held }
 import ../geometry/plan { Point }
-import ../rules/branch { Hook, Id }
+import ../geometry/targets { target_at }
+import ../rules/branch { Hook, Id, Piece }
 import ./castle
 import ./scene
 
@@ -12,9 +13,6 @@ const puff_spacing = 55.0
 
 // A press is still a tap until it has moved this many pixels.
 const tap_slack = 7.0
-
-// How near to a hook a branch has to be let go.
-const hook_reach = 80.0
 
 type Gesture = pressing(id: Id, pixel: Point) | carrying(Id) | fanning(last_puff: Point)
 
@@ -25,20 +23,24 @@ var grip: Grip? = none
 
 live carried = scene.held?.id
 live open_hooks = if @carried is some(id) { castle.current.hooks_for(id) } else { List<Hook>() }
+live swaps = if @carried is some(id) { castle.current.swaps_for(id) } else { List<Piece>() }
+
+live open_figures =
+  scene.motion.figures.filter(figure => @swaps.any(piece => piece.id == figure.id))
 
 // Where the branch that's being carried could go, and where it would go now.
 pub live open_eyes = eyes_of(@open_hooks)
-pub live target = if scene.held is some(held) { nearest_hook(@open_eyes, held.at) } else { none }
+
+pub live target = if scene.held is some(held) {
+  target_at(held.at, @open_eyes, @open_figures)
+} else {
+  none
+}
 
 fn eyes_of(hooks: [Hook]) -> List<Eye> {
   if hooks.is_empty() { return [] }
   eyes = [balloon_eye] + scene.motion.figures.flat_map(figure => figure.eyes())
   eyes.filter(eye => hooks.has(eye.hook))
-}
-
-fn nearest_hook(eyes: [Eye], point: Point) -> Hook? {
-  nearest = try eyes.min_by(eye => (eye.at - point).length().to_int_clamped())
-  if (nearest.at - point).length() <= hook_reach { nearest.hook } else { none }
 }
 
 fn pixel_of(event: PointerEvent) -> Point { vec2(event.client_x, event.client_y) }
@@ -94,7 +96,11 @@ pub fn release(event: PointerEvent) {
   gesture = gesture_of(event) else return
   match gesture {
     :pressing(id, _) => tap(id)
-    :carrying(id) => if @target is some(hook) { castle.move(id, hook) }
+    :carrying(id) => match @target {
+      some(:hook(hook)) => castle.move(id, hook)
+      some(:piece(other)) => castle.swap(id, other)
+      none => {}
+    }
     :fanning(_) => {}
   }
 

@@ -73,6 +73,34 @@ test "an arm that goes is no longer chosen, though a new one comes, and any othe
   expect loads(tab) == ["61", "20", "41", "14", "27", "8"] and card(tab) == heading
 }
 
+test "a branch that's let go on a piece swaps with it, as the picture and the status said" {
+  tab = open_castle()
+  choose(tab, "Arm 3")
+  (x, y) = under_the_keep(tab)
+  carry_to(tab, "Arm 3", (x, y))
+  expect tab.count(css(".hook.target")) == 1 and tab.count(css(".swap")) == 0
+  tab.point_at(picture, x, y - 70.0)
+  expect tab.count(css(".hook.target")) == 0 and tab.attribute(css(".swap"), "data-on") == "Keep"
+  expect tab.texts(css("#status")) == ["Swap with Keep. Let go, and the two exchange hooks."]
+  tab.pointer_up()
+  expect loads(tab) == ["61", "18", "43", "20", "16", "23"] and headline(tab) == "4 arms tilt."
+  expect card(tab) == "Arm 5" and tab.count(css(".swap")) == 0
+  tab.click("Undo")
+  expect loads(tab) == first_loads and tab.is_disabled("Undo")
+}
+
+test "a piece above the one in hand isn't offered, and Escape calls off a swap" {
+  tab = open_castle()
+  carry_to(tab, "Turret", position(tab, "Arm 2"))
+  expect tab.count(css(".swap")) == 0
+  (x, y) = position(tab, "Arm 4")
+  tab.point_at(picture, x, y)
+  expect headline(tab) == "Swap with Arm 4."
+  tab.press("escape")
+  tab.pointer_up()
+  expect loads(tab) == first_loads and tab.is_disabled("Undo")
+}
+
 test "a branch's own hooks aren't offered to it" {
   tab = open_castle()
   carry_to(tab, "Arm 1", under_the_keep(tab))

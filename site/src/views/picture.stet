@@ -6,7 +6,7 @@ import ../state/scene
 import ../words { name_of }
 import ./balloon { Balloon }
 import ./effects { PassingEffect }
-import ./pieces { HangingPiece, StuckTag, xy }
+import ./pieces { HangingPiece, StuckTag, SwapMark, xy }
 
 pub view Picture() {
   live frame = scene.motion.view()
@@ -47,10 +47,13 @@ pub view Picture() {
     for eye in hand.open_eyes {
       <circle
         class="hook"
-        class.target={hand.target == eye.hook}
+        class.target={hand.target == :hook(eye.hook)}
         r="13"
         transform="translate({xy(eye.at)})"
       />
+    }
+    if hand.target is some(:piece(id)) and scene.motion.figure(id) is some(figure) {
+      <SwapMark figure={figure} name={name_of(scene.motion.parts, id)}/>
     }
     for effect in scene.effects { <PassingEffect effect={effect}/> }
   </svg>

@@ -23,6 +23,11 @@
 .tag path { fill: #c22a2a; stroke: var(--cream); stroke-width: 1.4 }
 .tag text { fill: #fff; font-size: 14px }
 
+.swap { pointer-events: none; stroke-linecap: round; stroke-linejoin: round }
+.swap rect { fill: #ffe27a55; stroke: #fff; stroke-width: 3 }
+.swap circle { fill: #ffe27a; stroke: var(--ink); stroke-width: 1.4 }
+.swap path { fill: none; stroke: var(--ink); stroke-width: 2.4 }
+
 /* This makes a small piece easier to hit. */
 .reach { fill: transparent }
 

@@ -1,6 +1,6 @@
 // Draws one hanging piece, with its string.
 import ../geometry/figures { Figure }
-import ../geometry/plan { Point, tower_size }
+import ../geometry/plan { Point, size_of, tower_size }
 import ../rules/branch { Tower }
 import ../rules/lever { Lever, most_leverage }
 import ./balloon { Sandbag }
@@ -59,6 +59,21 @@ pub view StuckTag(at: Point, name: Str) {
   <g class="tag" data-on={name} transform="translate({xy(at)})">
     <path d="M0 -16 l-6 -7 h-34 q-5 0 -5 -5 v-13 q0 -5 5 -5 h80 q5 0 5 5 v13 q0 5 -5 5 h-34 Z"/>
     <text y="-34.5">"can’t level"</text>
+  </g>
+}
+
+// Frames the piece that a carried branch would swap with.
+pub view SwapMark(figure: Figure, name: Str) {
+  (half_width, height) = size_of(figure.part.kind)
+  side = half_width + 14.0
+  (top, bottom) = if figure.part.kind == :arm { (-side, side) } else { (-10.0, height + 10.0) }
+
+  <g class="swap" data-on={name} transform={placement(figure)}>
+    <rect x={-side} y={top} width={2.0 * side} height={bottom - top} rx="18"/>
+    <g transform="translate({side} {top})">
+      <circle r="17"/>
+      <path d="M9 -5 H-9 l5 -5 M-9 5 H9 l-5 5"/>
+    </g>
   </g>
 }
 
