@@ -50,6 +50,8 @@ pub fn start_over(tab: BrowserTab, castle: Str) {
   tab.click(css("b", text: castle))
 }
 
+pub fn card_sums(tab: BrowserTab) -> Text { tab.texts(css(".sums b")).join(" ") }
+
 pub fn loads(tab: BrowserTab) -> List<Text> {
   List.filled_by(tab.count(css(".arm")), i => tab.texts(css("[data-name='Arm {i + 1}'] .load"))[0])
 }

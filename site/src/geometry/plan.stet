@@ -4,6 +4,7 @@ import vectors
 import ../rules/branch { Branch, Hook, Id, Kind, Piece, Tower }
 import ../rules/lever { Lever, Pivot }
 import ../rules/mobile { Mobile }
+import ../rules/notches { Way }
 import ../rules/specs { branch_at, listed, total_weight }
 
 pub type Point = vectors.Vec2<F64>
@@ -33,6 +34,9 @@ pub Pose is vector
 
 // A piece, with all that's needed to draw it. Its load includes its own weight.
 pub data Part { key id: Id, kind: Kind, hook: Hook, load: Int, lever: Lever?, rest: Pose }
+
+// This is none at that bead, and for any piece but an arm.
+pub fn Part.next_notch(self, way: Way) -> Pivot? { notches.next_notch(try @lever?.pivot, @load, way) }
 
 // A part always comes after the one that it hangs from.
 pub fn parts_of(mobile: Mobile) -> List<Part> {

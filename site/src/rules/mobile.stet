@@ -18,6 +18,7 @@ pub type Refusal =
   | not_apart
   | full
   | not_a_sandbag
+  | not_an_arm
   | not_a_spare_arm
 
 pub type Mobile { pub readonly root: Branch }
@@ -307,6 +308,25 @@ pub fn Mobile.remove_arm(edit self, id: Id) {
     :arm(_, _, :bare, rest) | :arm(_, _, rest, :bare) => @root = replaced(@root, id, rest)
     else => fail Refusal.not_a_spare_arm
   }
+}
+
+// Slides one arm's pivot. One that's there already keeps its numbers, so there's nothing to undo.
+pub fn Mobile.slide(edit self, id: Id, to: Pivot) {
+  claim never panics except ["deep recursion"]
+  spec before = old @root
+  claim succeeds == (branch_at(before, id) is :arm(_, _, _, _))
+  claim if branch_at(before, id) is :arm(_, from, left, right) and from.left * to.right != from.right * to.left {
+    @root == with_branch(before, id, :arm(id, to, left, right))
+  } else {
+    @root == before
+  }
+
+  claim listed(@root, :balloon) == listed(before, :balloon)
+  claim keeps_weights(before, @root) and keeps_towers(before, @root)
+
+  :arm(_, from, left, right) = @root.find(id) else fail Refusal.not_an_arm
+  if from.left * to.right == from.right * to.left { return }
+  @root = replaced(@root, id, :arm(id, to, left, right))
 }
 
 // Slides every pivot to where it levels its arm, or as near to that as the beads allow.

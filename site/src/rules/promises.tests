@@ -2,6 +2,7 @@
 // of pieces, each of which names its hook, and the pivot of each arm.
 import ./branch { Id, Kind, SandWeight }
 import ./lever { Pivot }
+import ./notches { Way, next_notch }
 
 // The numbers pick from the pieces and the hooks that there are at the time.
 type Step =
@@ -9,6 +10,7 @@ type Step =
   | swap(first: u8, second: u8)
   | add(SandWeight, hook: u8)
   | remove(piece: u8)
+  | slide(piece: u8, Way)
   | balance
 
 // A pivot is the lengths to its left and to its right.
@@ -147,6 +149,25 @@ fn swap_in_both(edit mobile: Mobile, edit model: Model, first: Piece, second: Pi
   model.exchange(first.hook, second.hook)
 }
 
+// The model lists every notch, and takes the nearest one that's on that side.
+fn slide_in_both(edit mobile: Mobile, edit model: Model, piece: Piece, way: Way) {
+  lever = mobile.root.find(piece.id).lever() else return
+  (load, from) = (model.load(piece.hook), model.pivots[piece.id])
+  var stops: List<(Int, Int)> = [(1, 5)]
+  for nths in 1..load {
+    if load < 6 * nths < 5 * load { stops.push((nths, load - nths)) }
+  }
+
+  stops.push((5, 1))
+  next = match way {
+    :left => stops.last_where(stop => stop.0 * from.1 < stop.1 * from.0)
+    :right => stops.first_where(stop => stop.0 * from.1 > stop.1 * from.0)
+  }
+
+  if next is some(stop) { model.pivots[piece.id] = stop }
+  if next_notch(lever.pivot, load, way) is some(notch) { mobile.slide(piece.id, notch) }
+}
+
 fn remove_from_both(edit mobile: Mobile, edit model: Model, piece: Piece) {
   ends = [Hook.left_end(piece.id), Hook.right_end(piece.id)]
   match piece.kind {
@@ -202,6 +223,7 @@ test "any run of changes agrees with the plain model" (steps: List<Step>) {
         model.hang(id, :sandbag(weight), hooks[hook % hooks.size])
       }
       :remove(piece) => remove_from_both(edit mobile, edit model, pieces[piece % pieces.size])
+      :slide(piece, way) => slide_in_both(edit mobile, edit model, pieces[piece % pieces.size], way)
       :balance => {
         mobile.balance()
         model.balance()

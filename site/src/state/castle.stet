@@ -7,7 +7,9 @@ import ../rules/ballast { hook_for_sandbag }
 import ../rules/branch { Hook, Id, SandWeight }
 import ../rules/castles { Castle }
 import ../rules/flight
+import ../rules/lever { Pivot }
 import ../rules/mobile { Mobile, Refusal }
+import ../rules/notches { Way }
 import ../rules/voyage { Voyage, from_text, rescued_from, to_text }
 import ../words
 
@@ -96,6 +98,16 @@ pub fn move(id: Id, hook: Hook) {
 }
 
 pub fn swap(first: Id, second: Id) { change(it => it.swap(first, second)) }
+
+pub fn slide(id: Id, to: Pivot) { change(it => it.slide(id, to)) }
+
+pub fn slide_chosen(way: Way) {
+  if @chosen is none or @on_card.lever is none {
+    toasts.show(words.reason_for(:not_an_arm), kind: :warning)
+  } else if @on_card.next_notch(way) is some(notch) {
+    slide(@on_card.id, notch)
+  }
+}
 
 pub fn remove_arm(id: Id) { change(it => it.remove_arm(id)) }
 

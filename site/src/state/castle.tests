@@ -54,6 +54,10 @@ fn take_step(tab: BrowserTab, step: Str) {
       choose(tab, "Keep")
       helpers.swap_with(tab, "Chapel")
     }
+    "slide" => {
+      choose(tab, "Arm 1")
+      tab.click("Slide right")
+    }
     "leave an end bare" => {
       hang(tab, "Sandbag of 1", "Under the balloon")
       tab.click("Cut")
@@ -69,7 +73,7 @@ fn take_step(tab: BrowserTab, step: Str) {
 test "each kind of change reaches the other tab, and outlasts a reload there" {
   set_time_limit(120s)
   (tab, other) = (open_castle(), open_castle())
-  first_steps = ["cut", "Balance", "Undo", "Redo", "add", "move", "swap", "Balance"]
+  first_steps = ["cut", "Balance", "Undo", "Redo", "add", "move", "swap", "Balance", "slide"]
   for step in first_steps[..] + ["leave an end bare", "Remove", "start over"] {
     before = summary(tab)
     take_step(tab, step)
@@ -190,7 +194,8 @@ test "a tab that slept through another's work doesn't erase it" {
 
 test "whatever is done in a tab that has fallen behind, it catches up instead, and says so" {
   set_time_limit(120s)
-  step = each("cut", "add", "move", "swap", "Remove", "Balance", "Undo", "Redo", "start over")
+  step =
+    each("cut", "add", "move", "swap", "slide", "Remove", "Balance", "Undo", "Redo", "start over")
   tab = open_castle()
   take_step(tab, "leave an end bare")
   tab.click(if step == "Redo" { "Undo" } else { "Balance" })

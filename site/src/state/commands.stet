@@ -4,12 +4,14 @@ import widgets/shortcuts { Command, Listener }
 import ./castle
 import ./scene
 
-pub type Action = balance | blow | cut | undo | redo | help
+pub type Action = balance | blow | cut | slide_left | slide_right | undo | redo | help
 
 pub const list = [
   Command { id: Action.balance, label: "Balance", keys: "b" },
   Command { id: Action.blow, label: "Blow a gust", keys: "g" },
   Command { id: Action.cut, label: "Cut the chosen sandbag", keys: "delete" },
+  Command { id: Action.slide_left, label: "Slide the chosen arm’s pivot left", keys: "[" },
+  Command { id: Action.slide_right, label: "Slide it right", keys: "]" },
   Command { id: Action.undo, label: "Undo", keys: "mod+z" },
   Command { id: Action.redo, label: "Redo", keys: "mod+shift+z" },
   Command { id: Action.help, label: "Show this help", keys: "?" },
@@ -32,6 +34,8 @@ pub fn press(event: KeyEvent) -> Bool {
     :balance => castle.balance()
     :blow => scene.gust()
     :cut => castle.cut_chosen()
+    :slide_left => castle.slide_chosen(:left)
+    :slide_right => castle.slide_chosen(:right)
     :undo => castle.step_back()
     :redo => castle.step_forward()
     :help => show_help(true)

@@ -1,6 +1,7 @@
 import test_tabs { css, role, wait }
 import ../helpers {
-  card, choose, gauges, hang, headline, highlighted_row, open_castle, piece, rigging, swap_with,
+  card, card_sums, choose, gauges, hang, headline, highlighted_row, open_castle, piece, rigging,
+  swap_with,
 }
 import ../rules/branch { Tower }
 
@@ -111,6 +112,25 @@ test "with nothing to undo or redo, those keys leave the same piece chosen" {
   choose(tab, "Keep")
   for key in ["ctrl+z", "ctrl+shift+z"] { tab.press(key) }
   expect tab.texts(css("h3")) == ["Keep"]
+}
+
+test "the brackets slide only a chosen arm, once, wherever the focus is" {
+  set_time_limit(120s)
+  tab = open_castle()
+  tab.press("[")
+  expect tab.is_visible("Choose an arm to slide its pivot.")
+  choose(tab, "Keep")
+  tab.press("]")
+  expect tab.is_disabled("Undo")
+
+  // A bracket isn't part of the name that's just been typed.
+  for key in ["a", "r", "m", "space", "3", "]"] { tab.press_in(rigging, key) }
+  expect card(tab) == "Arm 3" and card_sums(tab) == "12 × 5 > 4 × 11"
+  for place in [css("#hook"), role(:button, "Swap with"), role(:button, "Blow")] {
+    tab.press_in(place, "[")
+    expect card_sums(tab) == "12 × 1 = 4 × 3" and tab.count(role(:option)) == 0
+    tab.press_in(place, "]")
+  }
 }
 
 test "a tower can't be cut loose" {

@@ -2,7 +2,7 @@ section {
   display: flex;
   flex: none;
   flex-direction: column;
-  min-height: 13.5rem;
+  min-height: 15.25rem;
   padding: 0.75rem;
   border: 1px solid var(--border);
   border-radius: 0.75rem;
@@ -14,7 +14,7 @@ h3 { margin: 0; font: 700 1.1rem var(--font-heading) }
 .sums {
   display: grid;
   grid-template-columns: 1fr auto 1fr;
-  margin: 0.4rem 0;
+  margin: 0.4rem 0 0;
   color: var(--primary-text);
   line-height: 1.2;
   text-align: center;
@@ -25,6 +25,6 @@ b { font: 700 1.2rem var(--font-heading) }
 small { display: block; color: var(--muted-foreground); font-size: 0.72rem }
 
 .actions { display: flex; gap: 0.4rem; margin-top: 0.4rem }
-.actions.first { margin-top: auto }
+.actions.first { margin-top: auto; padding-top: 0.4rem }
 .actions > :global(button) { flex: 1; min-width: 0 }
 .place { margin-inline-start: auto; padding-inline-start: 1rem; color: var(--muted-foreground); font-size: 0.8rem }

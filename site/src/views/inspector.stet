@@ -5,6 +5,7 @@ import widgets/menus
 import ../geometry/plan { Part }
 import ../rules/branch { Id }
 import ../rules/lever { Lever }
+import ../rules/notches { Way }
 import ../state/castle
 import ../state/commands
 import ../state/scene
@@ -17,6 +18,14 @@ pub view Inspector(part: Part) {
     </h3>
     if part.lever is some(lever) {
       <LeverSums lever={lever}/>
+      <div class="actions">
+        <SlideButton part={part} way={:left}>
+          <Icon name={icons.chevron_left}/>"Slide left"
+        </SlideButton>
+        <SlideButton part={part} way={:right}>
+          "Slide right"<Icon name={icons.chevron_right}/>
+        </SlideButton>
+      </div>
     } else {
       below = part.load - part.kind.weight()
       <p class="hint">
@@ -54,6 +63,14 @@ pub view Inspector(part: Part) {
       }
     </div>
   </section>
+}
+
+view SlideButton(part: Part, way: Way, children: view()) {
+  live notch = part.next_notch(way)
+
+  <button disabled={@notch is none} on.click={if @notch is some(to) { castle.slide(part.id, to) }}>
+    children()
+  </button>
 }
 
 view SwapMenu(id: Id) {

@@ -1,7 +1,7 @@
 import test_tabs { BrowserTab, css, role }
 import ../helpers {
-  card, choose, chosen_rows, gauges, hang, headline, loads, open_castle, piece, start_over,
-  swap_with,
+  card, card_sums, choose, chosen_rows, gauges, hang, headline, loads, open_castle, piece,
+  start_over, swap_with,
 }
 
 with test_tabs
@@ -149,6 +149,56 @@ test "a swap keeps the choice, a second one restores the castle, and each is a s
   expect headline(tab) == "4 arms tilt."
   tab.click("Undo")
   expect tab.is_disabled("Undo")
+}
+
+test "sliding by the buttons and the keys can moor the castle, and that outlasts a reload" {
+  tab = open_castle()
+  tab.click(piece("Sandbag of 3"))
+  choose(tab, "Arm 2")
+  for expected in ["5 × 5 < 16 × 2", "5 × 16 = 16 × 5"] {
+    tab.click("Slide right")
+    expect card_sums(tab) == expected
+  }
+
+  expect headline(tab) == "1 arm tilts."
+  choose(tab, "Arm 1")
+  for expected in ["21 × 18 < 37 × 11", "21 × 37 = 37 × 21"] {
+    tab.press("]")
+    expect card_sums(tab) == expected
+  }
+
+  for _ in ["as it's moored", "after a reload"] {
+    expect headline(tab) == "Moored at the monastery." and tab.is_visible("1 of 6 visited")
+    expect card_sums(tab) == "21 × 37 = 37 × 21"
+    tab.reload()
+  }
+}
+
+test "a slide to the bead marks a lopsided arm, goes no further, and can be taken back" {
+  tab = open_castle()
+  tab.click(piece("Sandbag of 2"))
+  choose(tab, "Arm 3")
+  tab.click("Slide left")
+  expect card_sums(tab) == "12 × 3 > 2 × 11" and headline(tab) == "3 arms tilt."
+  tab.click("Slide left")
+  expect card_sums(tab) == "12 × 1 > 2 × 5" and headline(tab) == "1 arm can’t be leveled."
+  expect tab.attribute(css(".tag"), "data-on") == "Arm 3" and tab.is_disabled("Slide left")
+  tab.click("Slide right")
+  expect tab.count(css(".tag")) == 0 and card(tab) == "Arm 3"
+
+  // The keys are still heard once the button that had the focus is disabled.
+  tab.click("Slide left")
+  for key in ["[", "]", "ctrl+z", "ctrl+z"] { tab.press(key) }
+  choose(tab, "Arm 3")
+  expect card_sums(tab) == "12 × 3 > 2 × 11" and tab.count(css(".toast")) == 0
+}
+
+test "Balance picks a pivot afresh after a slide, which the top arm's card can make unchosen" {
+  tab = open_castle()
+  tab.click("Slide left")
+  expect card_sums(tab) == "24 × 36 < 37 × 25" and card(tab) == "At the top: Arm 1"
+  tab.click("Balance")
+  expect card_sums(tab) == "24 × 37 = 37 × 24"
 }
 
 fn sandbag_hint(tab: BrowserTab) -> Text {

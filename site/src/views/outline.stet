@@ -80,7 +80,7 @@ fn choose_row(id: Str) {
 }
 
 fn can_be_in_name(event: KeyEvent) -> Bool {
-  event.key.char_count() == 1 and event.key != "?" and not (event.ctrl or event.meta or event.alt)
+  event.key.char_count() == 1 and event.key is not ("?" | "[" | "]") and not (event.ctrl or event.meta or event.alt)
 }
 
 fn items_under(parts: [Part], parent: Id?) -> List<tree_view.Item> {
