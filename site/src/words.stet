@@ -60,6 +60,11 @@ fn outcome_of_move(mobile: Mobile, parts: [Part], id: Id, hook: Hook) -> Text {
   "Let go to hang it here."
 }
 
+// The castle isn't said to moor until the grip is let go.
+pub fn status_of_slide(parts: [Part], id: Id, lever: Lever) -> (Text, Text) {
+  ("{name_of(parts, id)} {state_of(lever)}.", "Let go to leave the pivot here, or press Escape to put it back.")
+}
+
 pub table reason_for(refusal: Refusal) -> Str {
   :no_such_piece   => "That piece has gone."
   :no_such_hook    => "That hook has gone."

@@ -1,6 +1,7 @@
 // One moving piece. Each number of its pose is on a damped spring, which pulls it toward its rest.
 import math { pi, tau }
 import ./figures { plumb }
+import ./track { Track }
 import ./plan { Part, Point, Pose, origin }
 
 // A change in load takes this many seconds to climb from one piece to the next.
@@ -56,6 +57,16 @@ fn Body.acceleration(self, part: Part, breeze: F64) -> Pose {
 pub fn Body.hold_at(edit self, point: Point, anchor: Point) {
   @pose.pull = point - anchor - plumb(@pose.sway) * @pose.string
   @speed.pull = origin
+}
+
+// Keeps an arm's wire on `track`, and runs its pivot along that to `share`.
+pub fn Body.slide_along(edit self, track: Track, share: F64, anchor: Point, seconds: F64) {
+  ease = 1.0 - (-24.0 * seconds).exp()
+  @pose.share += (share - @pose.share) * ease
+  @pose.turn += (track.turn - @pose.turn) * ease
+  @speed.share = 0.0
+  @speed.turn = 0.0
+  @hold_at(track.wire.point(@pose.share), anchor)
 }
 
 // A piece lags behind when its support speeds up, and so it swings.

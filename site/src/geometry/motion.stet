@@ -5,6 +5,7 @@ import ../rules/flight
 import ./body { Body, breeze_on, hop_time }
 import ./figures { Figure, arrange }
 import ./frame { Frame }
+import ./track { Track }
 import ./plan { Part, Point }
 
 const puff_reach = 170.0
@@ -97,7 +98,13 @@ pub fn Motion.blow(edit self, point: Point, strength: F64) {
   }
 }
 
-pub fn Motion.advance(edit self, seconds: F64, has_breeze: Bool, held: Held? = none) {
+pub fn Motion.advance(
+  edit self,
+  seconds: F64,
+  has_breeze: Bool,
+  held: Held? = none,
+  track: Track? = none,
+) {
   if seconds <= 0.0 { return }
   @time += seconds
   carried = held.map(it => @toward_hand(it, seconds))
@@ -105,11 +112,15 @@ pub fn Motion.advance(edit self, seconds: F64, has_breeze: Bool, held: Held? = n
     edit body = @bodies[part.id]
     body.advance(part, if has_breeze { breeze_on(part, @time) } else { 0.0 }, seconds)
     if carried is some(it) and it.id == part.id { body.hold_at(it.at, anchor) }
+    if track is some(it) and it.id == part.id {
+      body.slide_along(it, part.rest.share, anchor, seconds)
+    }
+
     body.feel_support(anchor, seconds)
     body.pose
   })
 
-  if held is none { @frame += (@frame_aim - @frame) * (2.0 * seconds) }
+  if held is none and track is none { @frame += (@frame_aim - @frame) * (2.0 * seconds) }
   @float(seconds)
 }
 

@@ -96,7 +96,7 @@ fn arm_at_rest(branch: Branch) -> Pose {
   Pose { span: room_for(branch).span, share: share_of(lever.pivot), tilt: tilt_of(lever) }
 }
 
-fn share_of(pivot: Pivot) -> F64 { F64(pivot.left) / F64(pivot.left + pivot.right) }
+pub fn share_of(pivot: Pivot) -> F64 { F64(pivot.left) / F64(pivot.left + pivot.right) }
 
 // The tilt grows with the distance from the pivot to the center of the load. The square root lets
 // a single stone show on even the heaviest arm.

@@ -19,6 +19,18 @@ pub fn next_notch(pivot: Pivot, load: Load, way: Way) -> Pivot? {
   }
 }
 
+// Lists an arm's notches from its left bead to its right.
+pub fn every_notch(load: Load) -> List<Pivot> {
+  var pivot = Pivot { left: 1, right: most_leverage }
+  var notches: List<Pivot> = [pivot]
+  while next_to_the_right(pivot, load) is some(next) {
+    notches.push(next)
+    pivot = next
+  }
+
+  notches
+}
+
 fn next_to_the_right(pivot: Pivot, load: Load) -> Pivot? {
   if pivot.left == pivot.right * most_leverage { return none }
   left = load * pivot.left / (pivot.left + pivot.right) + 1

@@ -22,8 +22,11 @@ pub var current: Mobile = @saved.value.mobile()
 pub var chosen: Id? = none
 pub var history = History<Mobile>.new()
 
+// The castle as it's drawn while a grip is dragged. Nothing else sees this until the grip is let go.
+var preview: Mobile? = none
+
 pub live visited = @saved.value.places()
-pub live parts = parts_of(@current)
+pub live parts = parts_of(@preview else @current)
 pub live on_card = @parts.first_where(part => part.id == @chosen) else @parts[0]
 pub live sandbag_hook = hook_for_sandbag(@current, @chosen)
 pub live load = @current.root.load()
@@ -47,6 +50,7 @@ fn change(attempt: fn(edit Mobile) fails Refusal) {
 }
 
 fn after_change() {
+  @preview = none
   if @chosen is some(id) and not @current.root.has(id) { @chosen = none }
 
   // A tab that was frozen hasn't heard of other tabs' saves. The slot then runs `take_saved` first.
@@ -61,6 +65,7 @@ fn after_change() {
 // Another tab has changed the castle, and an Undo here would erase its work.
 fn take_saved() {
   @current = @saved.value.mobile()
+  @preview = none
   @chosen = none
   @history.clear()
 }
@@ -100,6 +105,19 @@ pub fn move(id: Id, hook: Hook) {
 pub fn swap(first: Id, second: Id) { change(it => it.swap(first, second)) }
 
 pub fn slide(id: Id, to: Pivot) { change(it => it.slide(id, to)) }
+
+pub fn preview_slide(id: Id, to: Pivot) {
+  var mobile = copy @current
+  mobile.slide(id, to) catch _ { panic("a drag ends as soon as the castle changes") }
+  @preview = mobile
+}
+
+pub fn keep_preview() {
+  mobile = @preview else return
+  change(it => it = copy mobile)
+}
+
+pub fn end_preview() { @preview = none }
 
 pub fn slide_chosen(way: Way) {
   if @chosen is none or @on_card.lever is none {

@@ -1,6 +1,7 @@
 // What the pointer is doing to the picture, from its press to its release.
 import vectors { vec2 }
-import ../geometry/figures { Eye, balloon_eye }
+import ../geometry/figures { Eye, Figure, balloon_eye }
+import ../geometry/track { Track }
 import ../geometry/motion { Held }
 import ../geometry/plan { Point }
 import ../geometry/targets { target_at }
@@ -14,12 +15,16 @@ const puff_spacing = 55.0
 // A press is still a tap until it has moved this many pixels.
 const tap_slack = 7.0
 
-type Gesture = pressing(id: Id, pixel: Point) | carrying(Id) | fanning(last_puff: Point)
+type Gesture =
+  | pressing(id: Id, pixel: Point)
+  | carrying(Id)
+  | sliding(from_pixel: Point)
+  | fanning(last_puff: Point)
 
 // Only one pointer is followed at a time.
-data Grip { pointer: Int, gesture: Gesture }
+data Touch { pointer: Int, gesture: Gesture }
 
-var grip: Grip? = none
+var touch: Touch? = none
 
 live carried = scene.held?.id
 live open_hooks = if @carried is some(id) { castle.current.hooks_for(id) } else { List<Hook>() }
@@ -50,23 +55,29 @@ fn point_of(event: PointerEvent) -> Point {
   scene.motion.view().point_at(vec2(event.x, event.y), vec2(event.width, event.height))
 }
 
-fn can_begin(event: PointerEvent) -> Bool { @grip is none and event.button == 0 }
+fn can_begin(event: PointerEvent) -> Bool { @touch is none and event.button == 0 }
 
 fn gesture_of(event: PointerEvent) -> Gesture? {
-  if @grip is some(grip) and grip.pointer == event.id { grip.gesture } else { none }
+  if @touch is some(touch) and touch.pointer == event.id { touch.gesture } else { none }
 }
 
 pub fn press_piece(event: PointerEvent, id: Id) {
   if can_begin(event) {
-    @grip = Grip { pointer: event.id, gesture: :pressing(id, pixel_of(event)) }
+    @touch = Touch { pointer: event.id, gesture: :pressing(id, pixel_of(event)) }
   }
 }
 
-// A press on a piece bubbles up to here too, but has taken the grip by then.
+pub fn press_grip(event: PointerEvent, figure: Figure) {
+  if not can_begin(event) { return }
+  @touch = Touch { pointer: event.id, gesture: :sliding(pixel_of(event)) }
+  scene.hold_track(Track.of(figure))
+}
+
+// A press on a piece or a grip bubbles up to here too, but its gesture has begun by then.
 pub fn press_air(event: PointerEvent) {
   if not can_begin(event) { return }
   point = point_of(event)
-  @grip = Grip { pointer: event.id, gesture: :fanning(point) }
+  @touch = Touch { pointer: event.id, gesture: :fanning(point) }
   castle.select(none)
   scene.puff(point, if point.x > 0.0 { -1.0 } else { 1.0 })
 }
@@ -76,19 +87,26 @@ pub fn move(event: PointerEvent) {
   match gesture {
     :pressing(id, pixel) => if (pixel_of(event) - pixel).length() > tap_slack { carry(event, id) }
     :carrying(id) => carry(event, id)
+    :sliding(from_pixel) => slide(event, from_pixel)
     :fanning(last_puff) => fan(event, last_puff)
   }
 }
 
 fn carry(event: PointerEvent, id: Id) {
-  @grip = Grip { pointer: event.id, gesture: :carrying(id) }
+  @touch = Touch { pointer: event.id, gesture: :carrying(id) }
   scene.hold(Held { id, at: point_of(event) })
+}
+
+fn slide(event: PointerEvent, from_pixel: Point) {
+  track = scene.track else return
+  scale = scene.motion.view().units_per_pixel(vec2(event.width, event.height))
+  castle.preview_slide(track.id, track.pivot_after((event.client_x - from_pixel.x) * scale))
 }
 
 fn fan(event: PointerEvent, last_puff: Point) {
   point = point_of(event)
   if (point - last_puff).length() < puff_spacing { return }
-  @grip = Grip { pointer: event.id, gesture: :fanning(point) }
+  @touch = Touch { pointer: event.id, gesture: :fanning(point) }
   scene.puff(point, (0.6).copysign(point.x - last_puff.x))
 }
 
@@ -101,6 +119,7 @@ pub fn release(event: PointerEvent) {
       some(:piece(other)) => castle.swap(id, other)
       none => {}
     }
+    :sliding(_) => castle.keep_preview()
     :fanning(_) => {}
   }
 
@@ -112,8 +131,10 @@ pub fn cancel(event: PointerEvent) {
 }
 
 pub fn let_go() {
-  @grip = none
+  @touch = none
   scene.hold(none)
+  scene.hold_track(none)
+  castle.end_preview()
 }
 
 fn tap(id: Id) {
@@ -135,4 +156,11 @@ task let_go_on_change {
   restart on castle.current
 
   let_go()
+}
+
+// Only the chosen arm has a grip.
+task let_go_on_choosing {
+  restart on castle.chosen
+
+  if scene.track is not none { let_go() }
 }

@@ -7,12 +7,14 @@ import ../state/chimes
 import ../state/commands
 import ../state/hand
 import ../state/scene
-import ../words { place_of, status_in_hand, status_of }
+import ../words { place_of, status_in_hand, status_of, status_of_slide }
 import ./balloon { Sandbag }
 
 pub view Controls() {
   live status = if scene.held is some(held) {
     status_in_hand(castle.current, castle.parts, held.id, hand.target)
+  } else if scene.track is not none and castle.on_card.lever is some(lever) {
+    status_of_slide(castle.parts, castle.on_card.id, lever)
   } else {
     status_of(castle.trim, castle.mooring)
   }

@@ -2,7 +2,7 @@ section {
   display: flex;
   flex: none;
   flex-direction: column;
-  min-height: 15.25rem;
+  min-height: 14.25rem;
   padding: 0.75rem;
   border: 1px solid var(--border);
   border-radius: 0.75rem;

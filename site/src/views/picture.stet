@@ -1,4 +1,7 @@
 // The mobile, drawn from the back to the front.
+import page
+import vectors { vec2 }
+import ../geometry/track { grip_of }
 import ../rules/branch { Branch }
 import ../state/castle
 import ../state/hand
@@ -6,9 +9,11 @@ import ../state/scene
 import ../words { name_of }
 import ./balloon { Balloon }
 import ./effects { PassingEffect }
+import ./grip { Grip, GripReach }
 import ./pieces { HangingPiece, StuckTag, SwapMark, xy }
 
 pub view Picture() {
+  var size = vec2(960.0, 700.0)
   live frame = scene.motion.view()
   live in_hand = if scene.held is some(held) {
     castle.current.root.find(held.id)
@@ -18,6 +23,14 @@ pub view Picture() {
 
   live figures =
     scene.motion.figures.sorted_by(it => (@in_hand.has(it.id), it.depth.to_int_clamped()))
+
+  // A grip keeps a size that a finger can hit, however small the castle is drawn.
+  live zoom = max(1.0, 0.7 * @frame.units_per_pixel(@size))
+  live gripped = scene.motion.figures.first_where(it => it.id == castle.chosen and it.part.kind == :arm and scene.held is none)
+
+  task measure {
+    await page.watch_rect(".mobile", box => if box is some(it) { @size = vec2(it.width, it.height) })
+  }
 
   <svg
     class="mobile"
@@ -30,14 +43,21 @@ pub view Picture() {
     on.pointercancel={hand.cancel(event)}
   >
     <Balloon/>
+    // This is behind the pieces, so that it takes no press from them.
+    if @gripped is some(arm) {
+      <GripReach box={grip_of(arm, @zoom)} on.pointerdown={hand.press_grip(event, arm)}/>
+    }
     for figure in @figures {
       <HangingPiece
         figure={figure}
         name={name_of(scene.motion.parts, figure.id)}
         glow={scene.motion.glow(figure.id)}
-        class.chosen={castle.chosen == figure.id}
+        is_chosen={castle.chosen == figure.id}
         on.pointerdown={hand.press_piece(event, figure.id)}
       />
+    }
+    if @gripped is some(arm) {
+      <Grip figure={arm} box={grip_of(arm, @zoom)} on.pointerdown={hand.press_grip(event, arm)}/>
     }
     for figure in scene.motion.figures {
       if figure.part.lever is some(lever) and lever.is_stuck() and scene.held is none {

@@ -4,6 +4,7 @@ import ../geometry/plan { Point, size_of, tower_size }
 import ../rules/branch { Tower }
 import ../rules/lever { Lever, most_leverage }
 import ./balloon { Sandbag }
+import ./grip { Notches }
 import ./towers { TowerPicture }
 
 // A tenth of a unit would make slow turns look jerky.
@@ -15,10 +16,10 @@ fn placement(figure: Figure) -> Text {
 }
 
 // `glow` lights the piece while a change in load passes through it.
-pub view HangingPiece(figure: Figure, name: Str, glow: F64, ...g) {
+pub view HangingPiece(figure: Figure, name: Str, glow: F64, is_chosen: Bool, ...g) {
   live string = "M{xy(figure.anchor)} L{xy(figure.top)}"
 
-  <g class="piece" data-name={name} ...>
+  <g class="piece" class.chosen={is_chosen} data-name={name} ...>
     if glow > 0.0 {
       <path class="glow" d="{@string} {curve_of(figure)}" opacity={glow}/>
     }
@@ -33,7 +34,7 @@ pub view HangingPiece(figure: Figure, name: Str, glow: F64, ...g) {
       :tower(tower) => <g class="body" transform={placement(figure)}>
         <TurningTower tower={tower} turn={figure.pose.turn}/>
       </g>
-      :arm => if figure.part.lever is some(lever) { <Arm figure={figure} lever={lever}/> }
+      :arm => if figure.part.lever is some(lever) { <Arm figure={figure} lever={lever} is_chosen={is_chosen}/> }
     }
   </g>
 }
@@ -87,12 +88,13 @@ view TurningTower(tower: Tower, turn: F64) {
   </g>
 }
 
-view Arm(figure: Figure, lever: Lever) {
+view Arm(figure: Figure, lever: Lever, is_chosen: Bool) {
   wire = figure.wire()
   curve = curve_of(figure)
   bead = 1.0 / F64(most_leverage + 1)
 
   <g class="arm" class.tilted={not lever.is_level()} class.stuck={lever.is_stuck()}>
+    if is_chosen { <Notches figure={figure}/> }
     <path class="wire" d={curve}/>
     <path class="wire core" d={curve}/>
     for i, share in [bead, 1.0 - bead] key i {
