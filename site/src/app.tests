@@ -95,6 +95,31 @@ test "marks on either side are all tagged and counted, stop a mooring, and go wi
   expect tab.count(css(".tag, .stuck")) == 0
 }
 
+test "the picture names the chosen arm and each marked one, clear of the hooks and the grip" {
+  set_time_limit(120s)
+  tab = open_castle()
+  if each(true, false) { tab.resize(360, 700) }
+  choose(tab, "Keep")
+  expect tab.count(css(".label")) == 0
+  choose(tab, "Sandbag of 2")
+  tab.click("Cut")
+  choose(tab, "Arm 3")
+  expect tab.texts(css(".label text")) == ["Arm 3"]
+  for _ in 0..2 { tab.click("Slide left") }
+  expect tab.texts(css(".label text")) == ["Arm 3", "can’t level"]
+  for name in ["Arm 3", "Arm 2"] {
+    choose(tab, name)
+    for _ in 0..3 {
+      wait(700ms)
+      for label in tab.bounding_boxes(css(".label")) {
+        expect not tab.bounding_boxes(css(".eye, .grip, .medal")).any(box => box.overlaps(label))
+      }
+    }
+  }
+
+  expect tab.texts(css(".label text")) == ["Arm 2", "Arm 3", "can’t level"]
+}
+
 test "on a phone, the castle and its buttons fit on the first screen" {
   tab = open_castle()
   tab.resize(360, 700)

@@ -11,6 +11,14 @@ pub Frame is vector
 pub fn Frame.width(self) -> F64 { @right - @left }
 pub fn Frame.height(self) -> F64 { @bottom - @top }
 
+pub fn Frame.overlaps(self, other: Frame) -> Bool {
+  @left < other.right and other.left < @right and @top < other.bottom and other.top < @bottom
+}
+
+pub fn Frame.holds(self, other: Frame) -> Bool {
+  @left <= other.left and other.right <= @right and @top <= other.top and other.bottom <= @bottom
+}
+
 // The frame that holds the balloon and every part at rest.
 pub fn Frame.around(parts: [Part]) -> Frame {
   var frame = Frame { left: -300.0, top: -272.0, right: 300.0, bottom: 400.0 }

@@ -1,6 +1,7 @@
 // The mobile, drawn from the back to the front.
 import page
 import vectors { vec2 }
+import ../geometry/labels { labels_of }
 import ../geometry/track { grip_of }
 import ../rules/branch { Branch }
 import ../state/castle
@@ -10,7 +11,7 @@ import ../words { name_of }
 import ./balloon { Balloon }
 import ./effects { PassingEffect }
 import ./grip { Grip, GripReach }
-import ./pieces { HangingPiece, StuckTag, SwapMark, xy }
+import ./pieces { ArmLabel, HangingPiece, SwapMark, xy }
 
 pub view Picture() {
   var size = vec2(960.0, 700.0)
@@ -24,7 +25,7 @@ pub view Picture() {
   live figures =
     scene.motion.figures.sorted_by(it => (@in_hand.has(it.id), it.depth.to_int_clamped()))
 
-  // A grip keeps a size that a finger can hit, however small the castle is drawn.
+  // A grip can still be hit, and a name read, when the castle is drawn small.
   live zoom = max(1.0, 0.7 * @frame.units_per_pixel(@size))
   live gripped = scene.motion.figures.first_where(it => it.id == castle.chosen and it.part.kind == :arm and scene.held is none)
 
@@ -56,13 +57,13 @@ pub view Picture() {
         on.pointerdown={hand.press_piece(event, figure.id)}
       />
     }
+    if scene.held is none {
+      for label in labels_of(scene.motion.figures, castle.chosen, @frame, @zoom) {
+        <ArmLabel label={label} name={name_of(scene.motion.parts, label.id)}/>
+      }
+    }
     if @gripped is some(arm) {
       <Grip figure={arm} box={grip_of(arm, @zoom)} on.pointerdown={hand.press_grip(event, arm)}/>
-    }
-    for figure in scene.motion.figures {
-      if figure.part.lever is some(lever) and lever.is_stuck() and scene.held is none {
-        <StuckTag at={figure.top} name={name_of(scene.motion.parts, figure.id)}/>
-      }
     }
     for eye in hand.open_eyes {
       <circle

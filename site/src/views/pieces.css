@@ -19,9 +19,12 @@
 .load { fill: var(--ink); font-size: 15px }
 .carved { fill: #fff; font-size: 16px }
 
-.tag { pointer-events: none }
-.tag path { fill: #c22a2a; stroke: var(--cream); stroke-width: 1.4 }
-.tag text { fill: #fff; font-size: 14px }
+.label, .leader { pointer-events: none }
+.label rect { fill: var(--ink); stroke: var(--cream); stroke-width: 1.4 }
+.label text { fill: #fff; font-size: 14px }
+.tag rect { fill: #c22a2a }
+.leader { stroke: var(--ink); stroke-width: 3; stroke-linecap: round }
+.leader.marked { stroke: #c22a2a }
 
 .swap { pointer-events: none; stroke-linecap: round; stroke-linejoin: round }
 .swap rect { fill: #ffe27a55; stroke: #fff; stroke-width: 3 }
@@ -43,5 +46,4 @@
 @media (width < 44rem) {
   .medal { r: 21px }
   .load, .carved { font-size: 24px }
-  .tag > * { scale: 1.5 }
 }

@@ -1,5 +1,7 @@
 // Draws one hanging piece, with its string.
+import vectors { vec2 }
 import ../geometry/figures { Figure }
+import ../geometry/labels { Label, label_size }
 import ../geometry/plan { Point, size_of, tower_size }
 import ../rules/branch { Tower }
 import ../rules/lever { Lever, most_leverage }
@@ -55,11 +57,17 @@ view Scissors() {
   </g>
 }
 
-// The tag on an arm that balancing couldn't level.
-pub view StuckTag(at: Point, name: Str) {
-  <g class="tag" data-on={name} transform="translate({xy(at)})">
-    <path d="M0 -16 l-6 -7 h-34 q-5 0 -5 -5 v-13 q0 -5 5 -5 h80 q5 0 5 5 v13 q0 5 -5 5 h-34 Z"/>
-    <text y="-34.5">"can’t level"</text>
+// An arm's name, with a tag if it can't be leveled. A line leads to it from the edge of its load.
+pub view ArmLabel(label: Label, name: Str) {
+  (box, size) = (label.box, label_size(label.is_marked))
+  corner = vec2(label.arm.x.clamp(box.left + 4.0, box.right - 4.0), label.arm.y.clamp(box.top + 4.0, box.bottom - 4.0))
+  edge = label.arm.mix(corner, 18.0 / (corner - label.arm).length())
+
+  <path class="leader" class.marked={label.is_marked} d="M{xy(edge)} L{xy(corner)}"/>
+  <g class="label" class.tag={label.is_marked} data-on={name} transform="translate({xy(vec2(box.left, box.top))}) scale({label.zoom.to_fixed(3)})">
+    <rect width={size.x} height={size.y} rx="5"/>
+    <text x={size.x / 2.0} y="11.5">{name}</text>
+    if label.is_marked { <text x={size.x / 2.0} y="27">"can’t level"</text> }
   </g>
 }
 

@@ -1,0 +1,69 @@
+import ../rules/branch { SandWeight }
+import ../rules/castles { Castle }
+import ./figures { arrange }
+import ./plan { Pose, parts_of }
+
+// With the arms that they need, this many sandbags still fit on a starting castle.
+type Sandbags = List<(SandWeight, u8)> where it.size <= 14
+
+fn covers(box: Frame, point: Point, radius: F64) -> Bool {
+  box.left - radius < point.x < box.right + radius
+    and box.top - radius < point.y < box.bottom + radius
+}
+
+test "the chosen arm and each marked one have a label, which is clear of every hook and the grip" (
+  castle: Castle,
+  sandbags: Sandbags,
+  cuts: List<u8>,
+  choice: u8,
+  twist: u8,
+) {
+  var mobile = castle.mobile()
+  for (weight, place) in sandbags {
+    pieces = mobile.pieces()
+    _ = mobile.add_sandbag(weight, pieces[place % pieces.size].hook)
+  }
+
+  for place in cuts {
+    hanging = mobile.pieces().filter(piece => piece.kind is :sandbag(_))
+    if not hanging.is_empty() { mobile.cut(hanging[place % hanging.size].id) }
+  }
+
+  mobile.balance()
+  parts = parts_of(mobile)
+  figures = arrange(parts, (part, _) => Pose { ..part.rest, turn: F64(Int(twist) * part.id).sin() })
+  arms = figures.filter(figure => figure.part.kind == :arm)
+  chosen = arms[choice % arms.size]
+  marked = parts.filter(part => part.lever is some(lever) and lever.is_stuck()).map(part => part.id)
+  for zoom in [1.0, 1.8, 5.0] {
+    labels = labels_of(figures, chosen.id, Frame.around(parts), zoom)
+    expect labels.filter(label => label.is_marked).map(label => label.id) == marked
+    expect labels.size == marked.size + Int(not marked.has(chosen.id))
+    expect labels.any(label => label.id == chosen.id)
+    grip = grip_of(chosen, zoom)
+    for label in labels {
+      box = label.box
+      expect box.right <= grip.left
+        or box.left >= grip.right
+        or box.bottom <= grip.top
+        or box.top >= grip.bottom
+      for figure in figures {
+        expect not covers(box, figure.anchor, 8.0)
+        for eye in figure.eyes() { expect not covers(box, eye.at, 8.0) }
+      }
+    }
+  }
+}
+
+test "in a starting castle, an arm's name is in view and beside it" {
+  parts = parts_of(each(Castle.all).mobile())
+  (figures, view) = (arrange(parts, (part, _) => part.rest), Frame.around(parts))
+  zoom = each(1.0, 2.0)
+  for part in parts {
+    labels = labels_of(figures, part.id, view, zoom)
+    expect labels.size == Int(part.kind == :arm)
+    for label in labels {
+      expect view.holds(label.box) and covers(label.box, label.arm, 50.0 * zoom)
+    }
+  }
+}
