@@ -77,11 +77,10 @@ pub table reason_for(refusal: Refusal) -> Str {
 }
 
 // Returns a headline, and what to do about it.
-pub fn status_of(trim: Trim, mooring: Place?) -> (Text, Text) {
+pub fn status_of(parts: [Part], trim: Trim, mooring: Place?) -> (Text, Text) {
   if mooring is some(place) { return ("Moored at {place.title}.", place.greeting) }
   if trim.stuck > 0 {
-    advice = "One end carries over {most_leverage} times the other. Hang more on the light end."
-    return ("{trim.stuck.with_noun("arm", "arms")} can’t be leveled.", advice)
+    return ("{trim.stuck.with_noun("arm", "arms")} can’t be leveled.", advice_on_marks(parts))
   }
 
   if trim.tilted > 0 {
@@ -92,6 +91,14 @@ pub fn status_of(trim: Trim, mooring: Place?) -> (Text, Text) {
   }
 
   ("Floating level.", "Snip a sandbag, blow on a tower, or drag a branch to a new hook.")
+}
+
+// Balance chooses the last marked arm, so that's the one to name if several have a bare end.
+fn advice_on_marks(parts: [Part]) -> Text {
+  marked = parts.filter(part => part.lever is some(lever) and lever.is_stuck())
+  spare = marked.last_where(arm => parts.count(part => part.hook.arm() == arm.id) < 2)
+    else return "One end carries over {most_leverage} times the other. Hang more on the light end."
+  "{name_of(parts, spare.id)} has a bare end. Choose it and press Remove, or hang something there."
 }
 
 pub fn way_to(place: Place, load: Load, trim: Trim) -> Text {

@@ -16,7 +16,7 @@ pub view Controls() {
   } else if scene.track is not none and castle.on_card.lever is some(lever) {
     status_of_slide(castle.parts, castle.on_card.id, lever)
   } else {
-    status_of(castle.trim, castle.mooring)
+    status_of(castle.parts, castle.trim, castle.mooring)
   }
 
   <footer>

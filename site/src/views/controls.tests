@@ -1,5 +1,7 @@
 import test_tabs { css, wait }
-import ../helpers { add_sandbag, gauges, headline, loads, open_castle, piece, slope }
+import ../helpers {
+  add_sandbag, choose, gauges, headline, start_over, loads, open_castle, piece, slope,
+}
 
 with test_tabs
 
@@ -23,6 +25,30 @@ test "the advice on a stuck arm works" {
   add_sandbag(tab, 1)
   tab.click("Balance")
   expect headline(tab) == "Floating level."
+}
+
+test "the status suggests removing a marked arm just when it has a bare end" {
+  set_time_limit(120s)
+  tab = open_castle()
+  advice = css("#status span")
+  start_over(tab, "Counterweights")
+  for weight in [5, 1] {
+    choose(tab, "Sandbag of {weight}")
+    tab.click("Cut")
+  }
+
+  expect tab.texts(advice) == ["Balance slides the pivots to suit the new loads."]
+  choose(tab, "Gatehouse")
+  add_sandbag(tab, 9)
+  tab.click("Balance")
+  expect headline(tab) == "2 arms can’t be leveled."
+  expect tab.texts(advice)
+    == ["Arm 2 has a bare end. Choose it and press Remove, or hang something there."]
+  choose(tab, "Arm 2")
+  tab.click("Remove")
+  expect headline(tab) == "1 arm can’t be leveled."
+  expect tab.texts(advice)
+    == ["One end carries over 5 times the other. Hang more on the light end."]
 }
 
 test "the chimes start off, and the castle goes on moving once they're on" {
