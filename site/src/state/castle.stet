@@ -22,7 +22,8 @@ pub var current: Mobile = @saved.value.mobile()
 pub var chosen: Id? = none
 pub var history = History<Mobile>.new()
 
-// The castle as it's drawn while a grip is dragged. Nothing else sees this until the grip is let go.
+// The castle as it's drawn while a grip is dragged. Nothing else sees this until the grip is let
+// go.
 var preview: Mobile? = none
 
 pub live visited = @saved.value.places()
@@ -37,12 +38,18 @@ pub live mooring = flight.mooring(@current)
 // The slot has the castle that's on the screen. Every page test checks this at each step.
 tested claim @saved.value.mobile() == @current
 
+// The page is asked what's showing, since a toast can be dismissed early or held by the pointer.
+fn warn(text: Str) {
+  if Window.find(".toast", "").any(((shown, _)) => shown.contains(text)) { return }
+  toasts.show(text, kind: :warning)
+}
+
 // Every change goes through here. If the rules refuse it, the person is told why.
 fn change(attempt: fn(edit Mobile) fails Refusal) {
   claim after_change called or words.reason_for called
 
   @history.change(edit @current, attempt) catch refusal {
-    toasts.show(words.reason_for(refusal), kind: :warning)
+    warn(words.reason_for(refusal))
     return
   }
 
@@ -58,7 +65,7 @@ fn after_change() {
   if @saved.change(it => it.record(seen, changed)) {
     @current = changed
   } else {
-    toasts.show("Another tab had changed the castle. This is how it hangs now.", kind: :warning)
+    warn("Another tab had changed the castle. This is how it hangs now.")
   }
 }
 
@@ -76,17 +83,13 @@ task rescue_the_logbook {
   @rescued = Voyage {}
   if not @saved.is_unreadable { return }
   @rescued = rescued_from(Storage.get(:local, "voyage") else "")
-  toasts.show("Your saved castle couldn’t be read, so this is a new one.", kind: :warning)
+  warn("Your saved castle couldn’t be read, so this is a new one.")
 }
 
 pub fn cut(id: Id) { change(it => it.cut(id)) }
 
 pub fn cut_chosen() {
-  if @chosen is some(id) {
-    cut(id)
-  } else {
-    toasts.show("Choose a sandbag to cut.", kind: :warning)
-  }
+  if @chosen is some(id) { cut(id) } else { warn("Choose a sandbag to cut.") }
 }
 
 pub fn add_sandbag(weight: SandWeight) {
@@ -121,7 +124,7 @@ pub fn end_preview() { @preview = none }
 
 pub fn slide_chosen(way: Way) {
   if @chosen is none or @on_card.lever is none {
-    toasts.show(words.reason_for(:not_an_arm), kind: :warning)
+    warn(words.reason_for(:not_an_arm))
   } else if @on_card.next_notch(way) is some(notch) {
     slide(@on_card.id, notch)
   }

@@ -1,4 +1,4 @@
-import test_tabs { BrowserTab, css }
+import test_tabs { BrowserTab, css, wait }
 import ../helpers { choose, gauges, hang, headline, loads, open_castle, piece }
 
 with test_tabs
@@ -104,6 +104,33 @@ test "a change that's refused leaves Undo and Redo as they were" {
   tab.press("delete")
   expect tab.is_visible("Only sandbags can be cut loose.")
   expect tab.is_disabled("Undo") and tab.is_enabled("Redo")
+}
+
+test "a repeated warning shows once, and again after it has gone or been dismissed" {
+  set_time_limit(120s)
+  tab = open_castle()
+  toast = css(".toast")
+  for _ in 0..3 { tab.press("delete") }
+  expect tab.count(toast) == 1
+  tab.click("Dismiss")
+  choose(tab, "Keep")
+  for key in ["delete", "]", "delete", "["] { tab.press(key) }
+  expect tab.count(toast) == 2
+  wait(6s)
+  expect tab.count(toast) == 0
+  for _ in 0..2 {
+    tab.press("delete")
+    expect tab.count(toast) == 1 and tab.is_visible("Only sandbags can be cut loose.")
+    tab.click("Dismiss")
+  }
+}
+
+test "so does the warning that a change couldn't be saved" {
+  tab = open_castle()
+  tab.set_storage_full(true)
+  choose(tab, "Arm 1")
+  for _ in 0..3 { tab.press("]") }
+  expect tab.screen().split_text("couldn't be saved").list().size == 2
 }
 
 test "a change that can't be saved stays on the screen, and is saved with the next" {
