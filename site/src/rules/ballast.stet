@@ -4,7 +4,7 @@ import ./mobile { Mobile }
 import ./specs { a_hook_is_on_a_listed_piece, hangs, has_hook }
 
 // It goes by the chosen piece. If there's none, it takes a bare hook, and an arm's before a
-// tower's.
+// tower's. Failing that, it goes by the first of the sandbags that have the fewest pieces above.
 pub fn hook_for_sandbag(mobile: Mobile, chosen: Id?) -> Hook {
   claim result == :balloon or has_hook(mobile.root, result) by {
     a_hook_is_on_a_listed_piece(mobile.root, :balloon, result)
@@ -17,7 +17,17 @@ pub fn hook_for_sandbag(mobile: Mobile, chosen: Id?) -> Hook {
 
   hooks = pieces.flat_map(piece => piece.hooks())
   bare = hooks.filter(hook => pieces.all(piece => piece.hook != hook))
-  bare.first_where(hook => hook is not :under(_)) else bare.first() else hooks.last() else :balloon
+  if (bare.first_where(hook => hook is not :under(_)) else bare.first()) is some(hook) {
+    return hook
+  }
+
+  sandbags = pieces.filter(piece => piece.kind is :sandbag(_))
+  highest = sandbags.min_by(sandbag => pieces_above(mobile, sandbag.id)) else return :balloon
+  hook_by(mobile, highest)
+}
+
+fn pieces_above(mobile: Mobile, id: Id) -> Int {
+  mobile.pieces().count(piece => piece.id != id and mobile.root.find(piece.id).has(id))
 }
 
 fn hook_by(mobile: Mobile, piece: Piece) -> Hook {

@@ -24,7 +24,16 @@ test "an arm whose ends weigh the same takes it on the right" {
   expect hook_for_sandbag(keep_against(:tower(2, :chapel, :sandbag(3, 5))), 0) == :right_end(0)
 }
 
-test "with no bare hook, it goes to the last one in the list" {
-  tree = Branch.arm(0, middle, :sandbag(1, 4), :tower(2, :keep, :sandbag(3, 1)))
-  expect hook_for_sandbag(Mobile.of(tree) else panic("its ids differ"), none) == :under(2)
+fn hook_between(left: Branch, right: Branch) -> Hook {
+  hook_for_sandbag(Mobile.of(:arm(0, middle, left, right)) else panic("its ids differ"), none)
+}
+
+test "with no bare hook, it goes by the sandbag with the fewest pieces above, or the first such" {
+  keep = Branch.tower(2, :keep, :sandbag(3, 1))
+  pair = Branch.arm(4, middle, :sandbag(6, 9), :sandbag(5, 1))
+  expect hook_between(:sandbag(1, 4), keep) == :left_end(0)
+  expect hook_between(keep, :sandbag(1, 4)) == :right_end(0)
+
+  // A tower counts as much as an arm does.
+  expect hook_between(keep, pair) == :under(2) and hook_between(pair, keep) == :left_end(4)
 }

@@ -1,6 +1,7 @@
 import test_tabs { css, wait }
 import ../helpers {
-  add_sandbag, choose, gauges, headline, start_over, loads, open_castle, piece, slope,
+  add_sandbag, choose, gauges, hang, headline, swap_with, start_over, loads, open_castle, piece,
+  slope,
 }
 
 with test_tabs
@@ -62,7 +63,15 @@ test "the chimes start off, and the castle goes on moving once they're on" {
   expect slope(tab, "Arm 1") > 10.0
 }
 
-test "a full castle says why it takes no more sand" {
+test "with nothing chosen, new sandbags spread out" {
+  tab = open_castle()
+  for _ in 0..3 { add_sandbag(tab, 3) }
+  expect loads(tab) == ["70", "30", "9", "6", "16", "40", "17", "23"]
+  tab.click("Balance")
+  expect headline(tab) == "Moored at the village."
+}
+
+test "a full castle says why it takes no more sand, but can still move and swap" {
   set_time_limit(120s)
   tab = open_castle()
 
@@ -70,4 +79,12 @@ test "a full castle says why it takes no more sand" {
   for _ in 0..16 { add_sandbag(tab, 1) }
   expect tab.count(css(".piece")) == 48 and gauges(tab)[0] == "76 stone"
   expect tab.is_visible("There’s no wire left. Cut a sandbag or remove a spare arm first.")
+  hang(tab, "Chapel", "Under the balloon")
+  expect tab.texts(css("#hook")) == ["Arm 1, right end"]
+  choose(tab, "Turret")
+  turret_hook = tab.texts(css("#hook"))
+  choose(tab, "Keep")
+  swap_with(tab, "Turret")
+  expect tab.texts(css("#hook")) == turret_hook
+  expect tab.count(css(".piece")) == 48 and gauges(tab)[0] == "76 stone"
 }
