@@ -44,7 +44,7 @@ dd { margin: 0; font: 700 1.35rem/1.1 var(--font-heading); white-space: nowrap }
 
   /* The top of the panel shows below the sky, as a sign that there's more. */
   main { height: max(22rem, 100svh - 3.5rem) }
-  aside { height: auto; min-height: 52rem }
+  aside { height: auto; min-height: 55rem }
 }
 
 @media (width < 44rem) {

@@ -15,7 +15,20 @@ import ./views/places { Cliffs }
 
 const lamps_lit_above = 1650.0
 
+// app.css puts the panel below the picture at this width.
+const narrow = "(width < 62rem)"
+
 view Page() {
+  // The card is moved in the markup, and not by a style, so that Tab finds it where it's seen.
+  var is_narrow = Window.matches_media(narrow)
+
+  task follow_the_width {
+    loop {
+      await Window.wait_for(["resize"])
+      @is_narrow = Window.matches_media(narrow)
+    }
+  }
+
   <div class="page" on.keydown={_ = commands.press(event)} on.keydown.escape={hand.let_go()}>
     <main class.dusk={scene.altitude > lamps_lit_above}>
       <Backdrop altitude={scene.altitude}/>
@@ -31,9 +44,10 @@ view Page() {
       <Controls/>
     </main>
     <aside>
+      if @is_narrow { <Inspector part={castle.on_card}/> }
       <Logbook/>
       <Outline/>
-      <Inspector part={castle.on_card}/>
+      if not @is_narrow { <Inspector part={castle.on_card}/> }
     </aside>
     if commands.shows_help { <Help on.close={commands.show_help(false)}/> }
     <toasts.ToastList/>

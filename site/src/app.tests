@@ -131,6 +131,23 @@ test "on a phone, the castle and its buttons fit on the first screen" {
   }
 }
 
+test "on a phone, the card comes straight after the picture, so a slide can be watched" {
+  tab = open_castle()
+  expect tab.texts(css("aside :is(h2, h3)")).last() == "At the top: Arm 1"
+  tab.resize(360, 700)
+  for _ in ["once it's narrowed", "when it's opened"] {
+    wait(100ms)
+    expect tab.texts(css("aside :is(h2, h3)"))[0] == "At the top: Arm 1"
+    (sky, card) = (tab.bounding_box(css("main")), tab.bounding_box(css("#inspector")))
+    expect 0.0 <= card.y - (sky.y + sky.height) <= 16.0
+    expect card.y + card.height - tab.bounding_box(piece("Arm 1")).y <= 700.0
+    tab.reload()
+  }
+
+  tab.press_in("Balance", "tab")
+  expect tab.is_focused("Slide left")
+}
+
 test "random clicks and keys never break the page" {
   set_time_limit(120s)
   open_castle().run_random_steps(60)
