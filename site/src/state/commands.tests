@@ -148,6 +148,10 @@ test "the help opens and closes" {
     role(:dialog),
     "Belfry, the Gatehouse and the Great hall are found with a capital",
   )
+  for words in ["The arm that it leaves goes", "the two exchange hooks", "from notch to notch"] {
+    expect tab.has_text(role(:dialog), words)
+  }
+
   tab.click("Back to the sky")
   expect tab.count(role(:dialog)) == 0
 }

@@ -16,7 +16,17 @@ pub view Help(on.close) {
       <p><b>"Blow. "</b>"Click a tower, or drag through the sky."</p>
       <p>
         <b>"Move. "</b>"Drag any piece to a ring, and all that hangs below it comes too. "
-        "If the ring is in use, the two branches share a new arm."
+        "If the ring is in use, the two branches share a new arm. The arm that it leaves goes, "
+        "and whatever hung from its other end takes its hook."
+      </p>
+      <p>
+        <b>"Swap. "</b>"Let it go on another piece instead, or use “Swap with” on its card, and "
+        "the two exchange hooks, each with all that’s below it."
+      </p>
+      <p>
+        <b>"Slide. "</b>"Choose an arm, and drag the grip under its load, or use “Slide left” and "
+        "“Slide right” on its card. The pivot goes from notch to notch, and an arm that Balance "
+        "can level has a level notch. Escape calls off any drag."
       </p>
       <p>
         <b>"Balance. "</b>"The number on an arm is its load. It’s level when load × length is "
