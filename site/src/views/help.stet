@@ -7,7 +7,8 @@ import ../state/commands
 
 pub view Help(on.close) {
   <dialog.Dialog aria-label="How it works" on.close={on.close()}>
-    <h2>"How it works"</h2>
+    // The focus would otherwise start on the button, and scroll the first words out of sight.
+    <h2 tabindex="-1" autofocus>"How it works"</h2>
     <div class="stack">
       <p>
         <b>"Snip. "</b>
