@@ -1,6 +1,7 @@
 import test_tabs { css, wait }
 import ./helpers {
-  choose, gauges, headline, loads, numbers, open_castle, piece, pivot_share, position, slope,
+  choose, gauges, headline, loads, numbers, open_castle, piece, pivot_share, position, rigging,
+  slope,
 }
 
 with test_tabs
@@ -146,6 +147,28 @@ test "on a phone, the card comes straight after the picture, so a slide can be w
 
   tab.press_in("Balance", "tab")
   expect tab.is_focused("Slide left")
+}
+
+test "and choosing, swapping or balancing doesn't scroll the picture away to the Rigging list" {
+  set_time_limit(120s)
+  tab = open_castle()
+  tab.resize(390, 900)
+  steps = [
+    piece("Sandbag of 2"),
+    piece("Arm 6"),
+    "Slide left",
+    "Balance",
+    "Swap with",
+    css(".place", text: "Arm 6, right end"),
+  ]
+  for step in steps {
+    tab.click(step)
+    wait(200ms)
+    expect tab.bounding_box(css("main")).y == 0.0
+    if step == steps[0] { continue }
+    (list, row) = (tab.bounding_box(rigging), tab.bounding_box(css(".is-current")))
+    expect list.y <= row.y + row.height / 2.0 <= list.y + list.height
+  }
 }
 
 test "random clicks and keys never break the page" {

@@ -1,4 +1,5 @@
 // The mobile as a nested list, which is also the way to reach a piece by the keyboard.
+import page
 import extra/tree_view
 import extra/viewers/trees
 import widgets/list_keys { Typeahead }
@@ -10,6 +11,9 @@ import ../words { name_of, state_of }
 
 pub view Outline() {
   var typed_name = Typeahead()
+
+  // A key that can go no further still scrolls the list back to its highlight.
+  var presses = 0
   live content = trees.from_items(items_under(castle.parts, none))
   live chosen_row = castle.chosen.map(id => "{id}")
   live tree = tree_view.tree(
@@ -24,6 +28,13 @@ pub view Outline() {
   // So Delete can't cut one row while the keys are on another. Every page test checks this.
   tested claim @chosen_row is none or @chosen_row == @highlighted_row
 
+  task follow_the_highlight {
+    restart on @highlighted_row, @tree.shown.current_row(), @presses
+
+    await next_draw()
+    reveal_row_in(@tree.id, @tree.row_id(@tree.shown.current))
+  }
+
   // A key is a shortcut, or a letter of a name, or one of the tree's own, and never two of those.
   fn press(event: KeyEvent) {
     is_in_name = can_be_in_name(event) and @typed_name.is_going_on(event.time_stamp)
@@ -35,7 +46,9 @@ pub view Outline() {
       choose_typed_name()
     } else if event.key != "Shift" {
       @typed_name = Typeahead()
-      if @tree.press(event) { choose_row(@highlighted_row) }
+      if not @tree.press(event) { return }
+      @presses += 1
+      choose_row(@highlighted_row)
     }
   }
 
@@ -64,8 +77,8 @@ pub view Outline() {
       aria-activedescendant={@tree.row_id(@tree.shown.current)}
       on.keydown={press(event)}
     >
-      // The tree scrolls to its highlight only in a loop that has a `row_height`.
-      for position in @tree.shown.rows row_height 28 {
+      // With a `row_height`, the tree would scroll the whole page to its highlight.
+      for position in @tree.shown.rows {
         row = @tree.row(position)
         <tree_view.TreeRow tree={@tree} row={row} on.mousedown={press_row(row.id)}>
           <tree_view.Label row={row}/>
@@ -75,12 +88,26 @@ pub view Outline() {
   </section>
 }
 
+// Unless the list has the focus, only its own box scrolls, so a phone keeps the picture in view.
+fn reveal_row_in(list_id: Str, row_id: Str) {
+  list = page.id_selector(list_id)
+  if page.exists("{list}:focus") { return Window.scroll_into_view(row_id) }
+  box = page.rect(list) else return
+  first = page.rect("{list} [role=treeitem]") else return
+  row = page.rect(page.id_selector(row_id)) else return
+  shown_at = max(box.y, min(row.y, box.y + box.height - row.height))
+  (left, top) = (box.x - first.x, box.y - first.y + row.y - shown_at)
+  Window.scroll(list_id, left.round().to_int_clamped(), top.round().to_int_clamped())
+}
+
 fn choose_row(id: Str) {
   castle.select(id.to_int() else panic("a row's id is its piece's"))
 }
 
 fn can_be_in_name(event: KeyEvent) -> Bool {
-  event.key.char_count() == 1 and event.key is not ("?" | "[" | "]") and not (event.ctrl or event.meta or event.alt)
+  event.key.char_count() == 1
+    and event.key is not ("?" | "[" | "]")
+    and not (event.ctrl or event.meta or event.alt)
 }
 
 fn items_under(parts: [Part], parent: Id?) -> List<tree_view.Item> {

@@ -23,7 +23,8 @@ test "the list nests each piece under its parent, with its weight or its load" {
 test "the list scrolls to keep its highlight in view" {
   tab = open_castle()
   box = tab.bounding_box(rigging)
-  for key in ["end", "home", "c"] {
+  for key in ["end", "end", "home", "c"] {
+    tab.scroll_by(rigging, 0.0, if key == "home" { 900.0 } else { -900.0 })
     tab.press_in(rigging, key)
     wait(100ms)
     row = tab.bounding_box(css(".is-current"))
