@@ -35,8 +35,12 @@ pub fn place_of(parts: [Part], hook: Hook) -> Text {
 pub fn status_in_hand(mobile: Mobile, parts: [Part], id: Id, target: Target?) -> (Text, Text) {
   match target {
     some(:hook(hook)) => ("{place_of(parts, hook)}.", outcome_of_move(mobile, parts, id, hook))
-    some(:piece(other)) => ("Swap with {name_of(parts, other)}.", "Let go, and the two exchange hooks.")
-    none => ("Carry it to a ring.", "Or onto another piece, to swap. Let go anywhere else to put it back.")
+    some(:piece(other)) =>
+      ("Swap with {name_of(parts, other)}.", "Let go, and the two exchange hooks.")
+    none => (
+      "Carry it to a ring.",
+      "Or onto another piece, to swap. Let go anywhere else to put it back.",
+    )
   }
 }
 
@@ -62,7 +66,10 @@ fn outcome_of_move(mobile: Mobile, parts: [Part], id: Id, hook: Hook) -> Text {
 
 // The castle isn't said to moor until the grip is let go.
 pub fn status_of_slide(parts: [Part], id: Id, lever: Lever) -> (Text, Text) {
-  ("{name_of(parts, id)} {state_of(lever)}.", "Let go to leave the pivot here, or press Escape to put it back.")
+  (
+    "{name_of(parts, id)} {state_of(lever)}.",
+    "Let go to leave the pivot here, or press Escape to put it back.",
+  )
 }
 
 pub table reason_for(refusal: Refusal) -> Str {

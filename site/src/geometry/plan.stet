@@ -36,7 +36,9 @@ pub Pose is vector
 pub data Part { key id: Id, kind: Kind, hook: Hook, load: Int, lever: Lever?, rest: Pose }
 
 // This is none at that bead, and for any piece but an arm.
-pub fn Part.next_notch(self, way: Way) -> Pivot? { notches.next_notch(try @lever?.pivot, @load, way) }
+pub fn Part.next_notch(self, way: Way) -> Pivot? {
+  notches.next_notch(try @lever?.pivot, @load, way)
+}
 
 // A part always comes after the one that it hangs from.
 pub fn parts_of(mobile: Mobile) -> List<Part> {

@@ -2,13 +2,17 @@
 import ./branch { Branch, Hook, Id, Piece, SandWeight, max_pieces }
 import ./flight { trim }
 import ./ids { each_piece_uses_one_id, unused_id }
+import ./lemmas {
+  a_branch_hangs_whole, a_pivot_is_not_listed, a_swap_keeps_the_counts, a_swap_keeps_the_hooks,
+  a_swap_keeps_the_pivots, closing_last_is_the_same, hook_is_outside, is_on_its_arm,
+}
 import ./lever { Pivot }
 import ./rigging { closed, hook_of, offers, replaced, swapped, tied }
 import ./specs {
-  a_hook_is_on_a_listed_piece, after_move, are_apart, bare_ends, hook_at, keeps_weights,
-  with_branch, branch_at, carries, carries_on_arm, copies, hangs, has_hook, has_no_repeats,
-  has_pivot, is_balanced, is_hook_of, is_in_use, is_lopsided, is_marked, keeps_pivots, keeps_towers,
-  listed, making_room, no_pivot_slid, piece_count, tilts, total_weight,
+  Move, a_hook_is_on_a_listed_piece, after_move, after_swap, are_apart, bare_ends, hook_at,
+  keeps_weights, with_branch, branch_at, carries, carries_on_arm, copies, hangs, has_hook,
+  has_no_repeats, has_pivot, is_balanced, is_hook_of, is_in_use, is_lopsided, is_marked,
+  keeps_pivots, keeps_towers, listed, making_room, no_pivot_slid, piece_count, tilts, total_weight,
 }
 
 pub type Refusal =
@@ -129,7 +133,7 @@ pub fn Mobile.move(edit self, top: Id, hook: Hook) {
 
   claim if succeeds and left_arm is some(arm) {
     if hook.arm() != arm {
-      @root == after_move(before, :balloon, top, moved, hook, arm)
+      @root == after_move(before, :balloon, Move { top, moved, hook, new_arm: arm })
     } else if hook == hook_at(before, :balloon, top) {
       @root == before
     } else {
@@ -148,10 +152,13 @@ pub fn Mobile.move(edit self, top: Id, hook: Hook) {
   if hook != :balloon and not offers(@root, hook) { fail Refusal.no_such_hook }
   if offers(branch, hook) { fail Refusal.from_itself }
   from = hook_of(@root, :balloon, top)
-  if hook == from { return }
-  if from.arm() is some(arm) { return @move_off_arm(arm, top, hook) }
-  rest = replaced(@root, top, :bare)
   proof each_piece_uses_one_id(@root)
+  if from.arm() is some(arm) {
+    if hook != from { @move_off_arm(arm, top, hook) }
+    return
+  }
+
+  rest = replaced(@root, top, :bare)
   proof an_absent_piece_is_no_exception(rest, :balloon, hook, top)
   spare = unused_id(@root)
   @root = tied(rest, :balloon, hook, branch, spare) else fail Refusal.full
@@ -161,6 +168,24 @@ pub fn Mobile.move(edit self, top: Id, hook: Hook) {
 }
 
 fn Mobile.move_off_arm(edit self, arm: Id, top: Id, hook: Hook) {
+  proved require copies(@root, top) > 0 and hook_at(@root, :balloon, top).arm() == arm
+  proved require hook == :balloon or has_hook(@root, hook)
+  proved require not has_hook(branch_at(@root, top), hook)
+  claim never panics except ["deep recursion"]
+  spec before = old @root
+  spec move = Move { top, moved: branch_at(before, top), hook, new_arm: arm }
+  claim if hook.arm() != arm {
+    @root == after_move(before, :balloon, move)
+  } else {
+    branch_at(before, arm) is :arm(_, pivot, left, right)
+      and @root == with_branch(before, arm, :arm(arm, pivot, right, left))
+  }
+
+  claim keeps_weights(before, @root) and keeps_towers(before, @root)
+  claim total_weight(@root) == total_weight(before)
+  claim bare_ends(@root) <= bare_ends(before)
+
+  proof is_on_its_arm(@root, :balloon, top, arm)
   :arm(_, pivot, left, right) = @root.find(arm) else panic("the piece hangs from this arm")
   if hook.arm() == arm {
     @root = replaced(@root, arm, :arm(arm, pivot, right, left))
@@ -169,7 +194,10 @@ fn Mobile.move_off_arm(edit self, arm: Id, top: Id, hook: Hook) {
 
   // The arm goes first, so that even a full mobile has an id for a new one.
   (branch, other) = if left.id() == top { (left, right) } else { (right, left) }
+  prove branch == branch_at(before, top)
   gap = hook_of(@root, :balloon, arm)
+  proof hook_is_outside(before, :balloon, arm)
+  proof closing_last_is_the_same(before, :balloon, move, other, gap)
   rest = replaced(@root, arm, other)
   hung = tied(rest, :balloon, hook, branch, arm) else panic("it has a spare id")
   @root = closed(hung, gap)
@@ -203,7 +231,7 @@ pub fn Mobile.swap(edit self, first: Id, second: Id) {
   claim never panics except ["deep recursion"]
   spec before = old @root
   claim succeeds == are_apart(before, first, second)
-  claim if fails { @root == before }
+  claim @root == if fails { before } else { after_swap(before, first, second) }
   claim keeps_weights(before, @root) and keeps_towers(before, @root)
   claim keeps_pivots(before, @root) and piece_count(@root) == piece_count(before)
 
@@ -224,7 +252,13 @@ pub fn Mobile.swap(edit self, first: Id, second: Id) {
 
   if not @root.has(first) or not @root.has(second) { fail Refusal.no_such_piece }
   if not @can_swap(first, second) { fail Refusal.not_apart }
-  @root = swapped(copy @root, @root.find(first), @root.find(second))
+  (a, b) = (@root.find(first), @root.find(second))
+  proof a_swap_keeps_the_counts(before, first, a, second, b)
+  proof a_swap_keeps_the_pivots(before, first, a, second, b)
+  proof a_swap_keeps_the_hooks(before, :balloon, first, a, second, b)
+  proof a_branch_hangs_whole(a, first, hook_at(before, :balloon, second))
+  proof a_branch_hangs_whole(b, second, hook_at(before, :balloon, first))
+  @root = swapped(@root, a, b)
 }
 
 // Cuts a sandbag loose.
@@ -315,7 +349,8 @@ pub fn Mobile.slide(edit self, id: Id, to: Pivot) {
   claim never panics except ["deep recursion"]
   spec before = old @root
   claim succeeds == (branch_at(before, id) is :arm(_, _, _, _))
-  claim if branch_at(before, id) is :arm(_, from, left, right) and from.left * to.right != from.right * to.left {
+  claim if branch_at(before, id) is :arm(_, from, left, right)
+      and from.left * to.right != from.right * to.left {
     @root == with_branch(before, id, :arm(id, to, left, right))
   } else {
     @root == before
@@ -326,6 +361,7 @@ pub fn Mobile.slide(edit self, id: Id, to: Pivot) {
 
   :arm(_, from, left, right) = @root.find(id) else fail Refusal.not_an_arm
   if from.left * to.right == from.right * to.left { return }
+  proof a_pivot_is_not_listed(before, :balloon, id, to, left, right)
   @root = replaced(@root, id, :arm(id, to, left, right))
 }
 

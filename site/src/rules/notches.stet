@@ -13,10 +13,13 @@ pub fn next_notch(pivot: Pivot, load: Load, way: Way) -> Pivot? {
       and if way == :left { is_step(next, pivot, load) } else { is_step(pivot, next, load) }
   }
 
-  match way {
-    :left => mirrored(try next_to_the_right(mirrored(pivot), load))
-    :right => next_to_the_right(pivot, load)
+  if way == :right { return next_to_the_right(pivot, load) }
+  next = mirrored(try next_to_the_right(mirrored(pivot), load))
+  prove every nths: Int { not lies_between(next, pivot, nths, load) } by {
+    prove not lies_between(mirrored(pivot), mirrored(next), load - nths, load)
   }
+
+  next
 }
 
 // Lists an arm's notches from its left bead to its right.
@@ -32,6 +35,9 @@ pub fn every_notch(load: Load) -> List<Pivot> {
 }
 
 fn next_to_the_right(pivot: Pivot, load: Load) -> Pivot? {
+  claim (result is none) == (pivot.left == 5 * pivot.right)
+  claim if result is some(next) { is_notch(next, load) and is_step(pivot, next, load) }
+
   if pivot.left == pivot.right * most_leverage { return none }
   left = load * pivot.left / (pivot.left + pivot.right) + 1
   right = load - left
@@ -52,10 +58,13 @@ spec fn is_notch(pivot: Pivot, load: Int) -> Bool {
 
 // `first` is left of `second`, and no Nth of the arm's length lies between them.
 spec fn is_step(first: Pivot, second: Pivot, load: Int) -> Bool {
-  first.left * second.right < second.left * first.right and every nths in 0..=load {
-    nths * (first.left + first.right) <= load * first.left
-      or nths * (second.left + second.right) >= load * second.left
-  }
+  first.left * second.right < second.left * first.right
+    and every nths: Int { not lies_between(first, second, nths, load) }
+}
+
+spec fn lies_between(first: Pivot, second: Pivot, nths: Int, load: Int) -> Bool {
+  nths * (first.left + first.right) > load * first.left
+    and nths * (second.left + second.right) < load * second.left
 }
 
 // If Balance could level an arm, there's always another notch toward the end that sinks, and that
@@ -63,11 +72,27 @@ spec fn is_step(first: Pivot, second: Pivot, load: Int) -> Bool {
 pub proof fn sliding_never_misses_level(lever: Lever, load: Load) {
   require load == lever.left_load + lever.right_load and not lever.is_level()
   require lever.left_load <= 5 * lever.right_load and lever.right_load <= 5 * lever.left_load
-  claim {
-    way: Way = if lever.torque() > 0 { :right } else { :left }
-    next_notch(lever.pivot, load, way) is some(next) and {
-      torque = lever.right_load * next.right - lever.left_load * next.left
-      if way == :right { torque >= 0 } else { torque <= 0 }
+
+  spec way = if lever.torque() > 0 { Way.right } else { Way.left }
+  claim next_notch(lever.pivot, load, way) is some(next)
+    and if way == :right {
+      lever.left_load * next.left <= lever.right_load * next.right
+    } else {
+      lever.left_load * next.left >= lever.right_load * next.right
+    }
+
+  // The level notch is this many Nths from the left end.
+  nths = lever.right_load
+  from = lever.pivot
+  prove nths * (from.left + from.right) - load * from.left == lever.torque()
+  prove if way == :right { from.left != 5 * from.right } else { from.right != 5 * from.left }
+  if next_notch(from, load, way) is some(next) {
+    prove nths * (next.left + next.right) - load * next.left
+      == nths * next.right - lever.left_load * next.left
+    prove if way == :right {
+      not lies_between(from, next, nths, load)
+    } else {
+      not lies_between(next, from, nths, load)
     }
   }
 }

@@ -1,9 +1,12 @@
 // The brief's rules about hanging, stated of any mobile at all, whatever was done to make it.
 import ./branch { Branch, Hook, Id, Piece, max_pieces }
 import ./ids { each_piece_uses_one_id }
+import ./lemmas { a_swap_undoes_itself }
 import ./lever { Load }
 import ./mobile { Mobile }
-import ./specs { branch_at, copies, hangs, has_hook, piece_count, total_weight }
+import ./specs {
+  after_swap, are_apart, branch_at, copies, hangs, has_hook, piece_count, total_weight,
+}
 
 // A piece's hook is really there, and the piece is on no other.
 pub proof fn every_piece_has_exactly_one_parent(mobile: Mobile, piece: Piece, other: Piece) {
@@ -20,6 +23,23 @@ pub proof fn no_branch_hangs_from_itself(mobile: Mobile, piece: Piece) {
   hook_is_above(mobile.root, :balloon, piece)
 }
 
+// Two pieces that have swapped can swap again, and that restores the mobile exactly.
+pub proof fn a_second_swap_restores_it(mobile: Mobile, first: Id, second: Id) {
+  require are_apart(mobile.root, first, second)
+
+  spec once = after_swap(mobile.root, first, second)
+  claim are_apart(once, first, second) and after_swap(once, first, second) == mobile.root
+
+  no_id_is_out_of_range(mobile.root)
+  a_swap_undoes_itself(
+    mobile.root,
+    first,
+    branch_at(mobile.root, first),
+    second,
+    branch_at(mobile.root, second),
+  )
+}
+
 // No mobile can be loaded so heavily that working out a lever or an altitude would panic.
 pub proof fn every_load_is_in_range(mobile: Mobile, id: Id) {
   claim piece_count(mobile.root) <= 48
@@ -28,6 +48,10 @@ pub proof fn every_load_is_in_range(mobile: Mobile, id: Id) {
 
   each_piece_uses_one_id(mobile.root)
   no_piece_is_over_ten_stone(mobile.root, id)
+}
+
+proof fn no_id_is_out_of_range(tree: Branch) {
+  claim every id: Int { 0 <= id < max_pieces or copies(tree, id) == 0 }
 }
 
 proof fn no_piece_is_over_ten_stone(tree: Branch, id: Id) {

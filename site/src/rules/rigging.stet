@@ -1,9 +1,10 @@
 // Taking a branch off a tree, and tying one on. mobile.stet decides when that's allowed.
-import ./branch { Branch, Hook, Id, Piece, Tower }
+import ./branch { Branch, Hook, Id, Kind, Piece, Tower }
 import ./lever { Pivot, middle }
 import ./specs {
+  Move, after_move, bare_ends, hook_at, weight_count, with_branch, with_gap_closed, with_swap,
   branch_at, carries, carries_on_arm, copies, hangs, has_hook, has_no_repeats, has_pivot, is_in_use,
-  making_room, piece_count, total_weight, tower_count,
+  keeps_towers, keeps_weights, making_room, piece_count, total_weight, tower_count,
 }
 
 // Whether the hook is on one of this branch's pieces.
@@ -21,6 +22,7 @@ pub fn offers(tree: Branch, hook: Hook) -> Bool {
 // Returns the tree with `new` in place of the branch that has `top` at its top.
 pub fn replaced(take tree: Branch, top: Id, take new: Branch) -> Branch {
   proved require copies(tree, top) == 1
+  claim result == with_branch(tree, top, new)
   claim total_weight(result)
     == total_weight(tree) - total_weight(branch_at(tree, top)) + total_weight(new)
   claim piece_count(result)
@@ -36,10 +38,29 @@ pub fn replaced(take tree: Branch, top: Id, take new: Branch) -> Branch {
     copies(result, id) == copies(tree, id) - copies(branch_at(tree, top), id) + copies(new, id)
   }
 
+  claim every id: Id {
+    every kind: Kind {
+      weight_count(result, id, kind)
+        == weight_count(tree, id, kind)
+          - weight_count(branch_at(tree, top), id, kind)
+          + weight_count(new, id, kind)
+    }
+  }
+
+  claim bare_ends(result)
+    == bare_ends(tree)
+      - bare_ends(branch_at(tree, top))
+      + bare_ends(new)
+      + Int(new is :bare and hook_at(tree, :balloon, top).arm() is not none)
+
   claim every hook: Hook {
     if has_hook(tree, hook) {
       has_hook(result, hook) or has_hook(branch_at(tree, top), hook)
     }
+  }
+
+  claim every hook: Hook {
+    if has_hook(new, hook) { has_hook(result, hook) }
   }
 
   claim every here: Hook {
@@ -138,6 +159,25 @@ pub fn tied(take tree: Branch, here: Hook, hook: Hook, take new: Branch, spare: 
     }
   }
 
+  claim if result is some(after) {
+    every id: Id {
+      every kind: Kind {
+        weight_count(after, id, kind) == weight_count(tree, id, kind) + weight_count(new, id, kind)
+      }
+    }
+  }
+
+  claim if result is some(after) and new is not :bare {
+    after is not :bare and bare_ends(after) <= bare_ends(tree) + bare_ends(new)
+  }
+
+  claim if result is some(after)
+      and spare is some(arm)
+      and new.id() is some(top)
+      and copies(tree, top) == 0 {
+    after == after_move(tree, here, Move { top, moved: new, hook, new_arm: arm })
+  }
+
   // No pivot slides, and the spare arm hangs from its middle.
   claim if result is some(after) {
     every arm: Int {
@@ -170,6 +210,7 @@ pub fn tied(take tree: Branch, here: Hook, hook: Hook, take new: Branch, spare: 
 // The hook that a piece is on, in a tree that hangs from `here`.
 pub fn hook_of(tree: Branch, here: Hook, wanted: Id) -> Hook {
   proved require copies(tree, wanted) > 0
+  claim result == hook_at(tree, here, wanted)
 
   if tree.id() == wanted { return here }
   match tree {
@@ -183,6 +224,12 @@ pub fn hook_of(tree: Branch, here: Hook, wanted: Id) -> Hook {
 // If `gap` is an arm's bare end, that arm goes, and what hangs from its other end takes its hook.
 // That may leave an end of the arm above bare, and so on up.
 pub fn closed(take tree: Branch, gap: Hook) -> Branch {
+  claim result == with_gap_closed(tree, gap)
+  claim total_weight(result) == total_weight(tree)
+  claim keeps_weights(tree, result) and keeps_towers(tree, result)
+  claim every id: Int { copies(result, id) <= copies(tree, id) }
+  claim bare_ends(result) <= bare_ends(tree)
+
   match tree {
     :tower(id, tower, below) => :tower(id, tower, closed(below, gap))
     :arm(id, pivot, left, right) if gap == :left_end(id) or offers(left, gap) => {
@@ -199,8 +246,10 @@ pub fn closed(take tree: Branch, gap: Hook) -> Branch {
 
 // Returns the tree with each of these two branches of it in the other's place.
 pub fn swapped(take tree: Branch, first: Branch, second: Branch) -> Branch {
-  if tree.id() == first.id() { return second }
-  if tree.id() == second.id() { return first }
+  claim result == with_swap(tree, first, second)
+
+  if tree.id() == first.id() { return copy second }
+  if tree.id() == second.id() { return copy first }
   match tree {
     :bare | :sandbag(_, _) => tree
     :tower(id, tower, below) => :tower(id, tower, swapped(below, first, second))

@@ -97,6 +97,7 @@ pub spec fn has_hook(branch: Branch, hook: Hook) -> Bool {
 // A piece and all that hangs below it.
 pub spec fn branch_at(tree: Branch, top: Int) -> Branch {
   claim if copies(tree, top) == 0 { result is :bare } else { result.id() == top }
+  claim every id: Int { copies(result, id) <= copies(tree, id) }
   claim every hook: Hook { not has_hook(result, hook) or has_hook(tree, hook) }
   claim every arm: Int {
     every pivot: Pivot {
@@ -133,45 +134,48 @@ pub spec fn hook_at(tree: Branch, here: Hook, top: Int) -> Hook {
   }
 }
 
-// What hangs from `here` once the branch `moved`, which has `top` at its top, has gone to `hook`.
-// An arm goes if the end that had that branch below it is left bare.
-pub spec fn after_move(
-  tree: Branch,
-  here: Hook,
-  top: Id,
-  moved: Branch,
-  hook: Hook,
-  new_arm: Id,
-) -> Branch {
-  kept: Branch = match tree {
-    _ if tree.id() == top => :bare
+// The branch `moved`, which has `top` at its top, goes to `hook`. If that's in use, the two
+// branches share an arm that has the id `new_arm`.
+pub spec data Move { top: Id, moved: Branch, hook: Hook, new_arm: Id }
+
+// What hangs from `here` after a move.
+pub spec fn after_move(tree: Branch, here: Hook, move: Move) -> Branch {
+  with_arrival(what_stays(tree, move), here, move)
+}
+
+// An arm goes if the end that had the moved branch below it is left bare.
+pub spec fn what_stays(tree: Branch, move: Move) -> Branch {
+  claim if copies(tree, move.top) == 0 and not has_hook(tree, move.hook) { result == tree }
+
+  match tree {
+    _ if tree.id() == move.top => :bare
     :bare | :sandbag(_, _) => tree
     :tower(id, tower, below) =>
-      :tower(id, tower, after_move(below, :under(id), top, moved, hook, new_arm))
+      :tower(id, tower, with_arrival(what_stays(below, move), :under(id), move))
     :arm(id, pivot, left, right) => {
-      new_left = after_move(left, :left_end(id), top, moved, hook, new_arm)
-      new_right = after_move(right, :right_end(id), top, moved, hook, new_arm)
-      if copies(left, top) > 0 and new_left is :bare {
+      new_left = with_arrival(what_stays(left, move), :left_end(id), move)
+      new_right = with_arrival(what_stays(right, move), :right_end(id), move)
+      if copies(left, move.top) > 0 and new_left is :bare {
         new_right
-      } else if copies(right, top) > 0 and new_right is :bare {
+      } else if copies(right, move.top) > 0 and new_right is :bare {
         new_left
       } else {
         :arm(id, pivot, new_left, new_right)
       }
     }
   }
+}
 
-  if here != hook {
-    kept
-  } else if kept is :bare {
-    moved
-  } else {
-    :arm(new_arm, middle, kept, moved)
-  }
+// What hangs from `here`, if `stays` would but for the branch that's arriving.
+pub spec fn with_arrival(stays: Branch, here: Hook, move: Move) -> Branch {
+  if here != move.hook { return stays }
+  if stays is :bare { move.moved } else { :arm(move.new_arm, middle, stays, move.moved) }
 }
 
 // The tree with `new` in place of the branch that has `top` at its top.
 pub spec fn with_branch(tree: Branch, top: Id, new: Branch) -> Branch {
+  claim if copies(tree, top) == 0 { result == tree }
+
   match tree {
     _ if tree.id() == top => new
     :bare | :sandbag(_, _) => tree
@@ -179,6 +183,42 @@ pub spec fn with_branch(tree: Branch, top: Id, new: Branch) -> Branch {
     :arm(id, pivot, left, right) =>
       :arm(id, pivot, with_branch(left, top, new), with_branch(right, top, new))
   }
+}
+
+// The tree without the arm that has `gap` as a bare end, or any arm above that's then left bare.
+pub spec fn with_gap_closed(tree: Branch, gap: Hook) -> Branch {
+  claim if not has_hook(tree, gap) { result == tree }
+
+  match tree {
+    :bare | :sandbag(_, _) => tree
+    :tower(id, tower, below) => :tower(id, tower, with_gap_closed(below, gap))
+    :arm(id, pivot, left, right) => {
+      (new_left, new_right) = (with_gap_closed(left, gap), with_gap_closed(right, gap))
+      if gap == :left_end(id) or has_hook(left, gap) {
+        if new_left is :bare { right } else { :arm(id, pivot, new_left, right) }
+      } else if gap == :right_end(id) or has_hook(right, gap) {
+        if new_right is :bare { left } else { :arm(id, pivot, left, new_right) }
+      } else {
+        tree
+      }
+    }
+  }
+}
+
+// The tree with each of these two branches in the other's place.
+pub spec fn with_swap(tree: Branch, first: Branch, second: Branch) -> Branch {
+  match tree {
+    _ if tree.id() == first.id() => second
+    _ if tree.id() == second.id() => first
+    :bare | :sandbag(_, _) => tree
+    :tower(id, tower, below) => :tower(id, tower, with_swap(below, first, second))
+    :arm(id, pivot, left, right) =>
+      :arm(id, pivot, with_swap(left, first, second), with_swap(right, first, second))
+  }
+}
+
+pub spec fn after_swap(tree: Branch, first: Id, second: Id) -> Branch {
+  with_swap(tree, branch_at(tree, first), branch_at(tree, second))
 }
 
 // Both pieces are in the tree, and neither is the other, or below it.

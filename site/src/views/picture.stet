@@ -27,10 +27,14 @@ pub view Picture() {
 
   // A grip can still be hit, and a name read, when the castle is drawn small.
   live zoom = max(1.0, 0.7 * @frame.units_per_pixel(@size))
-  live gripped = scene.motion.figures.first_where(it => it.id == castle.chosen and it.part.kind == :arm and scene.held is none)
+  live gripped = scene.motion.figures.first_where(
+    it => it.id == castle.chosen and it.part.kind == :arm and scene.held is none
+  )
 
   task measure {
-    await page.watch_rect(".mobile", box => if box is some(it) { @size = vec2(it.width, it.height) })
+    await page.watch_rect(".mobile", box => if box is some(it) {
+      @size = vec2(it.width, it.height)
+    })
   }
 
   <svg

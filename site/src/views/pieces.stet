@@ -36,7 +36,9 @@ pub view HangingPiece(figure: Figure, name: Str, glow: F64, is_chosen: Bool, ...
       :tower(tower) => <g class="body" transform={placement(figure)}>
         <TurningTower tower={tower} turn={figure.pose.turn}/>
       </g>
-      :arm => if figure.part.lever is some(lever) { <Arm figure={figure} lever={lever} is_chosen={is_chosen}/> }
+      :arm => if figure.part.lever is some(lever) {
+        <Arm figure={figure} lever={lever} is_chosen={is_chosen}/>
+      }
     }
   </g>
 }
@@ -60,11 +62,19 @@ view Scissors() {
 // An arm's name, with a tag if it can't be leveled. A line leads to it from the edge of its load.
 pub view ArmLabel(label: Label, name: Str) {
   (box, size) = (label.box, label_size(label.is_marked))
-  corner = vec2(label.arm.x.clamp(box.left + 4.0, box.right - 4.0), label.arm.y.clamp(box.top + 4.0, box.bottom - 4.0))
+  corner = vec2(
+    label.arm.x.clamp(box.left + 4.0, box.right - 4.0),
+    label.arm.y.clamp(box.top + 4.0, box.bottom - 4.0),
+  )
   edge = label.arm.mix(corner, 18.0 / (corner - label.arm).length())
 
   <path class="leader" class.marked={label.is_marked} d="M{xy(edge)} L{xy(corner)}"/>
-  <g class="label" class.tag={label.is_marked} data-on={name} transform="translate({xy(vec2(box.left, box.top))}) scale({label.zoom.to_fixed(3)})">
+  <g
+    class="label"
+    class.tag={label.is_marked}
+    data-on={name}
+    transform="translate({xy(vec2(box.left, box.top))}) scale({label.zoom.to_fixed(3)})"
+  >
     <rect width={size.x} height={size.y} rx="5"/>
     <text x={size.x / 2.0} y="11.5">{name}</text>
     if label.is_marked { <text x={size.x / 2.0} y="27">"can’t level"</text> }
