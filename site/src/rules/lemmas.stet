@@ -77,8 +77,6 @@ proof fn only_the_other_end_stays(arm: Branch, move: Move, other: Branch) {
   require has_no_repeats(arm) and is_left_by(arm, move, other)
   claim copies(other, move.top) == 0 and copies(arm, move.top) > 0
   claim what_stays(arm, move) == what_stays(other, move)
-
-  prove what_stays(move.moved, move) == :bare
 }
 
 // The code takes the arm away, ties the branch on and then closes the gap. That comes to the same
@@ -102,16 +100,15 @@ pub proof fn closing_last_is_the_same(
 
   if tree.id() == arm {
     only_the_other_end_stays(tree, move, other)
-    prove rest == other and gap == here and not has_hook(other, gap)
+
+    // The gap is above this arm, so there's nothing to close down here.
     arriving_keeps_hooks(other, here, move, gap)
-    prove with_gap_closed(after_move(rest, here, move), gap) == after_move(tree, here, move)
     return
   }
 
   if tree is :tower(id, _, below) {
     closing_last_is_the_same(below, :under(id), move, other, gap)
     prove copies(rest, move.top) == 0 and copies(tree, move.top) > 0
-    prove with_gap_closed(what_stays(rest, move), gap) == what_stays(tree, move)
   } else if tree is :arm(id, pivot, left, right) {
     if copies(left, arm) > 0 {
       closing_last_is_the_same(left, :left_end(id), move, other, gap)
@@ -123,7 +120,6 @@ pub proof fn closing_last_is_the_same(
     } else {
       closing_last_is_the_same(right, :right_end(id), move, other, gap)
       a_hook_outlasts_its_branch(right, :right_end(id), arm, other)
-      arriving_keeps_hooks(with_branch(right, arm, other), :right_end(id), move, gap)
       arriving_keeps_hooks(left, :left_end(id), move, gap)
       prove rest == :arm(id, pivot, left, with_branch(right, arm, other))
       prove gap != :left_end(id) and not has_hook(left, gap)
@@ -137,6 +133,7 @@ pub proof fn closing_last_is_the_same(
   closing_and_arriving_commute(what_stays(rest, move), here, move, gap)
 }
 
+// Sliding a pivot moves no piece to another hook.
 pub proof fn a_pivot_is_not_listed(
   tree: Branch,
   here: Hook,

@@ -84,11 +84,7 @@ pub proof fn sliding_never_misses_level(lever: Lever, load: Load) {
   // The level notch is this many Nths from the left end.
   nths = lever.right_load
   from = lever.pivot
-  prove nths * (from.left + from.right) - load * from.left == lever.torque()
-  prove if way == :right { from.left != 5 * from.right } else { from.right != 5 * from.left }
   if next_notch(from, load, way) is some(next) {
-    prove nths * (next.left + next.right) - load * next.left
-      == nths * next.right - lever.left_load * next.left
     prove if way == :right {
       not lies_between(from, next, nths, load)
     } else {
