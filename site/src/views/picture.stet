@@ -31,10 +31,13 @@ pub view Picture() {
     it => it.id == castle.chosen and it.part.kind == :arm and scene.held is none
   )
 
+  // page.watch_rect would measure the picture again after every frame.
   task measure {
-    await page.watch_rect(".mobile", box => if box is some(it) {
-      @size = vec2(it.width, it.height)
-    })
+    loop {
+      await next_draw()
+      if page.rect(".mobile") is some(box) { @size = vec2(box.width, box.height) }
+      await Window.wait_for(["resize"])
+    }
   }
 
   <svg
