@@ -25,7 +25,10 @@ pub fn show_help(is_shown: Bool) { @shows_help = is_shown }
 // The page calls this for every key that reaches it. A list that finds its rows by typing keeps the
 // letters from the page, so it has to call this too. Returns whether the key was a shortcut.
 pub fn press(event: KeyEvent) -> Bool {
-  pressed = @listener.press(event, list) else return false
+  // Many keyboards type a bracket with Option or AltGr, which can arrive as Ctrl and Alt.
+  is_typed_with_alt = event.alt and event.key is "[" | "]"
+  key = if is_typed_with_alt { KeyEvent { ..event, alt: false, ctrl: false } } else { event }
+  pressed = @listener.press(key, list) else return false
   event.stop_propagation()
 
   // The same letter may have opened the list of hooks.

@@ -133,6 +133,13 @@ test "the brackets slide only a chosen arm, once, wherever the focus is" {
   }
 }
 
+test "a bracket that's typed with Option or AltGr slides too" {
+  tab = open_castle()
+  choose(tab, "Arm 3")
+  for key in ["alt+]", "ctrl+alt+]", "ctrl+]"] { tab.press(key) }
+  expect card_sums(tab) == "12 × 3 > 4 × 5"
+}
+
 test "a tower can't be cut loose" {
   tab = open_castle()
   choose(tab, "Keep")
