@@ -79,6 +79,7 @@ pub table reason_for(refusal: Refusal) -> Str {
   :not_apart       => "A piece can’t swap with one that’s above or below it."
   :full            => "There’s no wire left. Cut a sandbag or remove a spare arm first."
   :not_a_sandbag   => "Only sandbags can be cut loose."
+  :too_light       => "A sandbag of 1 stone is too light to halve."
   :not_an_arm      => "Choose an arm to slide its pivot."
   :not_a_spare_arm => "Both ends of that arm are in use."
 }

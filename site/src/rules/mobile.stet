@@ -6,7 +6,7 @@ import ./lemmas {
   a_branch_hangs_whole, a_pivot_is_not_listed, a_swap_keeps_the_counts, a_swap_keeps_the_hooks,
   a_swap_keeps_the_pivots, closing_last_is_the_same, hook_is_outside, is_on_its_arm,
 }
-import ./lever { Pivot }
+import ./lever { Pivot, middle }
 import ./rigging { closed, hook_of, offers, replaced, swapped, tied }
 import ./specs {
   Move, a_hook_is_on_a_listed_piece, after_move, after_swap, are_apart, bare_ends, hook_at,
@@ -22,6 +22,7 @@ pub type Refusal =
   | not_apart
   | full
   | not_a_sandbag
+  | too_light
   | not_an_arm
   | not_a_spare_arm
 
@@ -306,6 +307,51 @@ pub fn Mobile.add_sandbag(edit self, weight: SandWeight, hook: Hook) -> Id {
 
   proof an_absent_piece_is_no_exception(before, :balloon, hook, id)
   id
+}
+
+// Pours a sandbag into two, on a new arm that takes its hook, and returns the right half's id. The
+// left half keeps the old id, and any odd stone.
+pub fn Mobile.halve(edit self, id: Id) -> Id {
+  claim never panics except ["deep recursion"]
+  spec before = old @root
+  claim succeeds
+    == (branch_at(before, id) is :sandbag(_, whole) and whole > 1 and piece_count(before) + 2 <= 48)
+  claim if fails { @root == before } else { piece_count(@root) == piece_count(before) + 2 }
+  claim if succeeds {
+    any arm: Id { is_halved(before, @root, id, arm, result) }
+  }
+
+  // No sand is spilled, and nothing else is disturbed.
+  claim total_weight(@root) == total_weight(before)
+  claim keeps_pivots(before, @root) and keeps_towers(before, @root)
+  claim every piece: Piece {
+    if hangs(before, :balloon, piece) and piece.id != id { hangs(@root, :balloon, piece) }
+  }
+
+  :sandbag(_, weight) = @root.find(id) else fail Refusal.not_a_sandbag
+  if weight == 1 { fail Refusal.too_light }
+  proof each_piece_uses_one_id(@root)
+  right = unused_id(@root) else fail Refusal.full
+  arm = unused_id(@root, from: right + 1) else fail Refusal.full
+  half = weight / 2
+  @root = replaced(@root, id, :arm(arm, middle, :sandbag(id, weight - half), :sandbag(right, half)))
+  right
+}
+
+// A new arm hangs from its middle in the sandbag's place, with a sandbag on each end. They share
+// its sand as evenly as whole stones can, and the left is never the lighter.
+spec fn is_halved(before: Branch, after: Branch, id: Id, arm: Id, right: Id) -> Bool {
+  copies(before, arm) == 0
+    and copies(before, right) == 0
+    and branch_at(before, id) is :sandbag(_, whole)
+    and any west: SandWeight {
+      any east: SandWeight {
+        west + east == whole
+          and 0 <= west - east <= 1
+          and after
+            == with_branch(before, id, :arm(arm, middle, :sandbag(id, west), :sandbag(right, east)))
+      }
+    }
 }
 
 // Takes away an arm that has a bare end. What hung from its other end takes its place.

@@ -125,6 +125,37 @@ test "only a sandbag can be cut, and only once" {
   expect mobile.root.load() == 15
 }
 
+test "a sandbag is halved onto a new arm, with any odd stone on the left" {
+  (whole, left, right) =
+    each((2, 1, 1), (3, 2, 1), (4, 2, 2), (5, 3, 2), (6, 3, 3), (7, 4, 3), (8, 4, 4), (9, 5, 4))
+  var mobile =
+    Mobile.of(:arm(0, one_to_two, :sandbag(1, whole), towers)) else panic("its ids differ")
+  expect mobile.halve(1) == 2
+  halves = Branch.arm(6, middle, :sandbag(1, left), :sandbag(2, right))
+  expect mobile.root == :arm(0, one_to_two, halves, towers)
+}
+
+test "only a sandbag can be halved, and not one of 1 stone" {
+  var mobile = sample()
+  for id in [0, 1, 9] { expect mobile.halve(id) fails Refusal.not_a_sandbag }
+  quarter = mobile.halve(mobile.halve(2))
+  before = copy mobile
+  expect mobile.halve(quarter) fails Refusal.too_light
+  expect mobile == before
+}
+
+test "halving needs room for two more pieces" {
+  var mobile = sample()
+  for _ in 0..20 { _ = mobile.add_sandbag(9, :balloon) }
+  half = mobile.halve(2)
+  expect mobile.pieces().size == 48
+  expect mobile.halve(2) fails Refusal.full
+  mobile.cut(half)
+  before = copy mobile
+  expect mobile.halve(2) fails Refusal.full
+  expect mobile == before
+}
+
 test "an arm can be removed once it has a bare end" {
   var mobile = sample()
   expect mobile.remove_arm(3) fails Refusal.not_a_spare_arm

@@ -9,6 +9,7 @@ type Step =
   | move(piece: u8, hook: u8)
   | swap(first: u8, second: u8)
   | add(SandWeight, hook: u8)
+  | halve(piece: u8)
   | remove(piece: u8)
   | slide(piece: u8, Way)
   | balance
@@ -168,6 +169,31 @@ fn slide_in_both(edit mobile: Mobile, edit model: Model, piece: Piece, way: Way)
   if next_notch(lever.pivot, load, way) is some(notch) { mobile.slide(piece.id, notch) }
 }
 
+// The model pours a stone at a time, for as long as that leaves the left half no lighter.
+fn halve_in_both(edit mobile: Mobile, edit model: Model, piece: Piece) {
+  :sandbag(weight) = piece.kind else {
+    expect mobile.halve(piece.id) fails :not_a_sandbag
+    return
+  }
+
+  var left: Int = weight, right = 0
+  while left - 1 >= right + 1 {
+    left -= 1
+    right += 1
+  }
+
+  if right == 0 {
+    expect mobile.halve(piece.id) fails :too_light
+    return
+  }
+
+  id = model.unused_id(-1)
+  expect mobile.halve(piece.id) == id
+  model.pieces.retain(other => other != piece)
+  model.hang(piece.id, :sandbag(left), piece.hook)
+  model.hang(id, :sandbag(right), piece.hook)
+}
+
 fn remove_from_both(edit mobile: Mobile, edit model: Model, piece: Piece) {
   ends = [Hook.left_end(piece.id), Hook.right_end(piece.id)]
   match piece.kind {
@@ -222,6 +248,7 @@ test "any run of changes agrees with the plain model" (steps: List<Step>) {
         expect mobile.add_sandbag(weight, hooks[hook % hooks.size]) == id
         model.hang(id, :sandbag(weight), hooks[hook % hooks.size])
       }
+      :halve(piece) => halve_in_both(edit mobile, edit model, pieces[piece % pieces.size])
       :remove(piece) => remove_from_both(edit mobile, edit model, pieces[piece % pieces.size])
       :slide(piece, way) => slide_in_both(edit mobile, edit model, pieces[piece % pieces.size], way)
       :balance => {
