@@ -45,6 +45,11 @@ pub fn add_sandbag(tab: BrowserTab, weight: Int) {
   tab.click(role(:menuitem, "{weight} stone"))
 }
 
+pub fn halve(tab: BrowserTab, name: Str) {
+  choose(tab, name)
+  tab.click("Halve")
+}
+
 pub fn start_over(tab: BrowserTab, castle: Str) {
   tab.click("Start over")
   tab.click(css("b", text: castle))

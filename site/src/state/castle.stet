@@ -92,6 +92,9 @@ pub fn cut_chosen() {
   if @chosen is some(id) { cut(id) } else { warn("Choose a sandbag to cut.") }
 }
 
+// The half is chosen within the change, so a tab that has to catch up ends with nothing chosen.
+pub fn halve(id: Id) { change(it => @chosen = it.halve(id)) }
+
 pub fn add_sandbag(weight: SandWeight) {
   hook = @sandbag_hook
   change(it => { _ = it.add_sandbag(weight, hook) })

@@ -49,6 +49,7 @@ fn take_step(tab: BrowserTab, step: Str) {
   match step {
     "cut" => tab.click(piece("Sandbag of 3"))
     "add" => helpers.add_sandbag(tab, 9)
+    "halve" => helpers.halve(tab, "Sandbag of 6")
     "move" => hang(tab, "Turret", "Under the observatory")
     "swap" => {
       choose(tab, "Keep")
@@ -74,7 +75,7 @@ test "each kind of change reaches the other tab, and outlasts a reload there" {
   set_time_limit(120s)
   (tab, other) = (open_castle(), open_castle())
   first_steps = ["cut", "Balance", "Undo", "Redo", "add", "move", "swap", "Balance", "slide"]
-  for step in first_steps[..] + ["leave an end bare", "Remove", "start over"] {
+  for step in first_steps[..] + ["leave an end bare", "Remove", "halve", "start over"] {
     before = summary(tab)
     take_step(tab, step)
     after = summary(tab)
@@ -221,8 +222,19 @@ test "a tab that slept through another's work doesn't erase it" {
 
 test "whatever is done in a tab that has fallen behind, it catches up instead, and says so" {
   set_time_limit(120s)
-  step =
-    each("cut", "add", "move", "swap", "slide", "Remove", "Balance", "Undo", "Redo", "start over")
+  step = each(
+    "cut",
+    "add",
+    "halve",
+    "move",
+    "swap",
+    "slide",
+    "Remove",
+    "Balance",
+    "Undo",
+    "Redo",
+    "start over",
+  )
   tab = open_castle()
   take_step(tab, "leave an end bare")
   tab.click(if step == "Redo" { "Undo" } else { "Balance" })
@@ -232,6 +244,14 @@ test "whatever is done in a tab that has fallen behind, it catches up instead, a
   expect loads(tab) == cascade_loads and tab.is_visible("1 of 6 visited")
   expect tab.is_disabled("Undo") and tab.is_disabled("Redo")
   expect tab.is_visible("Another tab had changed the castle. This is how it hangs now.")
+}
+
+test "a halving that gives way to another tab's castle chooses nothing in it" {
+  tab = open_castle()
+  tab.click(piece("Sandbag of 3"))
+  tab.store(:local, "voyage", cascade_at_the_moon(), is_heard: false)
+  take_step(tab, "halve")
+  expect loads(tab) == cascade_loads and helpers.card(tab) == "At the top: Arm 1"
 }
 
 test "a tab that couldn't save doesn't erase what another has saved since" {

@@ -50,9 +50,6 @@ pub view Inspector(part: Part) {
     <div class="actions">
       <SwapMenu id={part.id}/>
       match castle.current.root.find(part.id) {
-        :sandbag(id, _) => <button on.click={castle.cut(id)}>
-          <Icon name={icons.scissors}/>"Cut"
-        </button>
         :tower(id, _, _) => <button on.click={scene.blow_on(id)}>
           <Icon name={icons.wind}/>"Puff"
         </button>
@@ -62,6 +59,13 @@ pub view Inspector(part: Part) {
         else => {}
       }
     </div>
+    // These have a row of their own, since three buttons don't fit across the card.
+    if part.kind is :sandbag(_) {
+      <div class="actions">
+        <button on.click={castle.cut(part.id)}><Icon name={icons.scissors}/>"Cut"</button>
+        <button on.click={castle.halve(part.id)}><Icon name={icons.divide}/>"Halve"</button>
+      </div>
+    }
   </section>
 }
 

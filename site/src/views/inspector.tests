@@ -1,7 +1,7 @@
-import test_tabs { BrowserTab, css, role }
+import test_tabs { BrowserTab, css, role, wait }
 import ../helpers {
-  card, card_sums, choose, chosen_rows, gauges, hang, headline, loads, open_castle, piece,
-  start_over, swap_with,
+  add_sandbag, card, card_sums, choose, chosen_rows, gauges, halve, hang, headline, loads,
+  open_castle, piece, start_over, swap_with,
 }
 
 with test_tabs
@@ -199,6 +199,124 @@ test "Balance picks a pivot afresh after a slide, which the top arm's card can m
   expect card_sums(tab) == "24 × 36 < 37 × 25" and card(tab) == "At the top: Arm 1"
   tab.click("Balance")
   expect card_sums(tab) == "24 × 37 = 37 × 24"
+}
+
+// The name on each row of the Rigging list after this one's, for as many as are wanted.
+fn rows_after(tab: BrowserTab, name: Str, count: Int) -> List<Text> {
+  rows = tab.texts(role(:treeitem))
+  at = rows.find_where(row => row.starts_with(name)) else panic("{name} isn't listed")
+  rows[at + 1..at + 1 + count].map(row => Text(row.cut_last(' ').0))
+}
+
+test "Halve pours a sandbag into two, is one step of Undo, and outlasts a reload" {
+  set_time_limit(120s)
+  tab = open_castle()
+  halve(tab, "Sandbag of 6")
+  expect card(tab) == "Sandbag of 3" and tab.texts(css("#hook")) == ["Arm 7, right end"]
+  tab.click("Undo")
+  expect loads(tab) == ["61", "24", "16", "37", "14", "23"] and tab.is_disabled("Undo")
+  expect rows_after(tab, "Gatehouse", 2) == ["Sandbag of 6", "Chapel"]
+  tab.click("Redo")
+  for _ in ["as it's redone", "after a reload"] {
+    expect rows_after(tab, "Gatehouse", 3) == ["Arm 7 carries", "Sandbag of 3", "Sandbag of 3"]
+    expect loads(tab) == ["61", "24", "16", "37", "14", "23", "6"]
+    expect headline(tab) == "Floating level." and gauges(tab) == ["61 stone", "900 m"]
+    choose(tab, "Arm 7")
+    expect tab.texts(css("#hook")) == ["Under the gatehouse"]
+    tab.reload()
+  }
+}
+
+test "the chosen half can be cut, and its arm removed" {
+  tab = open_castle()
+  halve(tab, "Sandbag of 6")
+  tab.click("Cut")
+  expect gauges(tab)[0] == "58 stone" and headline(tab) == "4 arms tilt."
+  choose(tab, "Arm 7")
+  expect card_sums(tab) == "3 × 1 > 0 × 1"
+  for button in ["Remove", "Balance"] { tab.click(button) }
+  expect loads(tab) == ["58", "24", "16", "34", "14", "20"]
+  expect headline(tab) == "Moored at the monastery."
+}
+
+test "the chosen half can be moved, and the other then takes their arm's hook" {
+  tab = open_castle()
+  halve(tab, "Sandbag of 6")
+  tab.click(css("#hook"))
+  tab.click(role(:option, "Under the keep"))
+  expect rows_after(tab, "Gatehouse", 2) == ["Sandbag of 3", "Chapel"]
+  expect loads(tab) == ["61", "24", "16", "37", "17", "20"] and headline(tab) == "3 arms tilt."
+}
+
+test "the chosen half can be halved in its turn, which leaves the tilts as they were" {
+  tab = open_castle()
+  add_sandbag(tab, 8)
+  halve(tab, "Sandbag of 8")
+  expect tab.is_focused("Halve")
+  tab.click("Halve")
+  expect rows_after(tab, "Keep", 5)
+    == ["Arm 6 carries", "Sandbag of 4", "Arm 7 carries", "Sandbag of 2", "Sandbag of 2"]
+  expect loads(tab) == ["69", "24", "16", "45", "22", "8", "4", "23"]
+  choose(tab, "Arm 5")
+  expect headline(tab) == "3 arms tilt." and card_sums(tab) == "18 × 2 > 4 × 5"
+  tab.click("Undo")
+  expect rows_after(tab, "Keep", 4) == ["Arm 6 carries", "Sandbag of 4", "Sandbag of 4", "Belfry"]
+}
+
+test "a sandbag on an arm's end is halved in its place" {
+  tab = open_castle()
+  start_over(tab, "Counterweights")
+  halve(tab, "Sandbag of 4")
+  choose(tab, "Arm 8")
+  expect tab.texts(css("#hook")) == ["Arm 6, right end"] and card_sums(tab) == "2 × 1 = 2 × 1"
+  expect loads(tab) == ["61", "19", "14", "42", "27", "15", "11", "4"]
+  expect headline(tab) == "Floating level."
+}
+
+test "a moored castle stays moored after an even halving, and only a sandbag has the button" {
+  tab = open_castle()
+  tab.click(piece("Sandbag of 3"))
+  tab.click("Balance")
+  halve(tab, "Sandbag of 4")
+  expect headline(tab) == "Moored at the monastery." and tab.is_visible("1 of 6 visited")
+  expect loads(tab) == ["58", "21", "16", "37", "14", "23", "4"] and tab.is_visible("Halve")
+  for name in ["Keep", "Arm 7"] {
+    choose(tab, name)
+    expect not tab.is_visible("Halve")
+  }
+}
+
+test "an odd sandbag leaves its extra stone on the left, and Balance levels the new arm" {
+  tab = open_castle()
+  halve(tab, "Sandbag of 5")
+  expect card(tab) == "Sandbag of 2" and gauges(tab) == ["61 stone", "900 m"]
+  choose(tab, "Arm 4")
+  expect card_sums(tab) == "3 × 1 > 2 × 1" and headline(tab) == "1 arm tilts."
+  tab.click("Balance")
+  expect card_sums(tab) == "3 × 2 = 2 × 3" and headline(tab) == "Floating level."
+}
+
+test "a sandbag of 1 isn't halved, and stays chosen" {
+  tab = open_castle()
+  halve(tab, "Sandbag of 1")
+  expect tab.is_visible("A sandbag of 1 stone is too light to halve.")
+  expect tab.texts(css("#hook")) == ["Under the belfry"] and tab.is_disabled("Undo")
+}
+
+test "Halve is beside Cut, and a sandbag's buttons all fit its card, on a phone too" {
+  tab = open_castle()
+  tab.resize(each(320, 360, 1280), 700)
+  wait(100ms)
+  height = tab.bounding_box(css("#inspector")).height
+  choose(tab, "Sandbag of 6")
+  (box, cut) = (tab.bounding_box(css("#inspector")), tab.bounding_box("Cut"))
+  expect box.height <= height and not tab.overflows_horizontally(css("html"))
+  expect tab.bounding_box("Halve").y == cut.y
+  for label in ["Swap with", "Cut", "Halve"] {
+    button = tab.bounding_box(label)
+    expect box.x < button.x and button.x + button.width < box.x + box.width
+    expect not tab.overflows_horizontally(label)
+  }
 }
 
 fn sandbag_hint(tab: BrowserTab) -> Text {
