@@ -49,6 +49,26 @@ pub fn Motion.view(self) -> Frame {
   @frame + Frame { left: 0.0, top: lag, right: 0.0, bottom: lag }
 }
 
+// The pieces that a new arrangement leaves behind. A halving only pours sand from bag to bag, and
+// so does its Undo, so neither drops anything.
+pub fn Motion.dropped_by(self, parts: [Part]) -> List<Figure> {
+  gone = @figures.filter(figure => not has_piece(parts, figure.part))
+  went = gone.map(figure => figure.part)
+  came = parts.filter(part => not has_piece(@parts, part))
+  if is_halving(went, came) or is_halving(came, went) { [] } else { gone }
+}
+
+fn has_piece(parts: [Part], wanted: Part) -> Bool {
+  parts.any(part => part.id == wanted.id and part.kind == wanted.kind)
+}
+
+fn is_halving(whole: [Part], halved: [Part]) -> Bool {
+  whole is [sandbag]
+    and halved is [arm, _, _]
+    and arm.hook == sandbag.hook
+    and arm.load == sandbag.load
+}
+
 // Heads for a new arrangement, with each piece starting from where it is now.
 pub fn Motion.follow(edit self, parts: [Part]) {
   var bodies = Map<Id, Body>()

@@ -46,9 +46,8 @@ task animate {
 task follow_the_castle {
   restart on castle.parts
 
-  for figure in copy @motion.figures {
-    is_gone = not castle.parts.any(part => part.id == figure.id and part.kind == figure.part.kind)
-    if is_gone and figure.part.kind is :sandbag(weight) { show(:sandbag(weight), figure.top) }
+  for figure in @motion.dropped_by(castle.parts) {
+    if figure.part.kind is :sandbag(weight) { show(:sandbag(weight), figure.top) }
   }
 
   @motion.follow(castle.parts)

@@ -1,6 +1,8 @@
 import test_tabs { BrowserTab, css, wait }
 import ../geometry/plan { size_of }
-import ../helpers { choose, gauges, headline, loads, numbers, open_castle, piece, position }
+import ../helpers {
+  choose, gauges, halve, headline, loads, numbers, open_castle, piece, position, start_over,
+}
 import ../rules/branch { Tower }
 
 with test_tabs
@@ -72,4 +74,42 @@ test "Blow reaches every tower, and changes no load" {
   wait(700ms)
   expect swing(tab, "Chapel") > 5.0
   expect loads(tab) == ["61", "24", "16", "37", "14", "23"] and headline(tab) == "Floating level."
+}
+
+test "the halves and their arm unreel, as any new pieces do" {
+  set_time_limit(120s)
+  tab = open_castle()
+  start_over(tab, "Counterweights")
+  for weight in [2, 3] {
+    choose(tab, "Sandbag of {weight}")
+    tab.click("Cut")
+  }
+
+  halve(tab, "Sandbag of 5")
+  names = ["Arm 3", "Sandbag of 3", "Sandbag of 2"]
+  hook = numbers(tab, "[data-name='Arm 3'] .string.core", "d")
+  for name in names { expect (position(tab, name).1 - hook[1]).abs() < 20.0 }
+  wait(2s)
+  arm = position(tab, "Arm 3")
+  for name in names[1..] { expect position(tab, name).1 > arm.1 + 40.0 }
+}
+
+test "no sandbag falls for a halving, its Undo or its Redo, but a half that's cut does" {
+  tab = open_castle()
+  choose(tab, each("Sandbag of 6", "Sandbag of 5"))
+  for button in ["Halve", "Undo", "Redo"] {
+    tab.click(button)
+    expect tab.count(css(".effect")) == 0
+  }
+
+  halve(tab, "Sandbag of 4")
+  tab.click("Cut")
+  expect tab.texts(css(".effect")) == ["2"]
+}
+
+test "sandbags still fall on starting over with a castle that weighs the same" {
+  tab = open_castle()
+  halve(tab, "Sandbag of 6")
+  start_over(tab, "Cascade")
+  expect gauges(tab)[0] == "61 stone" and tab.count(css(".effect")) > 0
 }
