@@ -156,7 +156,12 @@ test "the help opens and closes" {
     "Belfry, the Gatehouse and the Great hall are found with a capital",
   )
   expect tab.bounding_box(css("dialog h2")).y > tab.bounding_box(role(:dialog)).y
-  for words in ["The arm that it leaves goes", "the two exchange hooks", "from notch to notch"] {
+  for words in [
+    "pour it into two",
+    "The arm that it leaves goes",
+    "the two exchange hooks",
+    "from notch to notch",
+  ] {
     expect tab.has_text(role(:dialog), words)
   }
 

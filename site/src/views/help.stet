@@ -14,6 +14,10 @@ pub view Help(on.close) {
         <b>"Snip. "</b>
         "Click a sandbag to cut it loose. Each stone that you drop is worth {meters_per_stone} m."
       </p>
+      <p>
+        <b>"Halve. "</b>"Choose a sandbag in the Rigging list, and press “Halve” on its card to "
+        "pour it into two, on a new arm. No sand is spilled, so an odd stone stays in the left half."
+      </p>
       <p><b>"Blow. "</b>"Click a tower, or drag through the sky."</p>
       <p>
         <b>"Move. "</b>"Drag any piece to a ring, and all that hangs below it comes too. "
