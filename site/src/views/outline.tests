@@ -1,8 +1,8 @@
 import random
 import test_tabs { BrowserTab, css, wait }
 import ../helpers {
-  add_sandbag, card, choose, chosen_rows, gauges, hang, headline, highlighted_row, loads,
-  open_castle, piece, rigging,
+  add_sandbag, card, card_sums, choose, chosen_rows, gauges, halve, hang, headline, highlighted_row,
+  loads, open_castle, piece, rigging,
 }
 import ../rules/ballast { hook_for_sandbag }
 import ../rules/castles { Castle }
@@ -151,6 +151,19 @@ test "the highlight follows the chosen piece into a folded branch" {
 
   expect tab.is_enabled("Undo")
   expect_chosen(tab, "Sandbag of 3")
+}
+
+test "and to a new half, even if its arm has the id of one that was folded" {
+  tab = open_castle()
+  halve(tab, "Sandbag of 4")
+  choose(tab, "Arm 7")
+  tab.press("left")
+  tab.click("Undo")
+  halve(tab, "Sandbag of 4")
+  expect highlighted_row(tab) == "Sandbag of 2 2" and chosen_rows(tab) == ["Sandbag of 2 2"]
+  tab.press("delete")
+  choose(tab, "Arm 7")
+  expect card_sums(tab) == "2 × 1 > 0 × 1"
 }
 
 test "a new sandbag goes by the piece that the keys have reached" {
