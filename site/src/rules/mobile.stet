@@ -344,14 +344,10 @@ spec fn is_halved(before: Branch, after: Branch, id: Id, arm: Id, right: Id) -> 
   copies(before, arm) == 0
     and copies(before, right) == 0
     and branch_at(before, id) is :sandbag(_, whole)
-    and any west: SandWeight {
-      any east: SandWeight {
-        west + east == whole
-          and 0 <= west - east <= 1
-          and after
-            == with_branch(before, id, :arm(arm, middle, :sandbag(id, west), :sandbag(right, east)))
-      }
-    }
+    and SandWeight.of(whole / 2) is some(east)
+    and SandWeight.of((whole + 1) / 2) is some(west)
+    and after
+      == with_branch(before, id, :arm(arm, middle, :sandbag(id, west), :sandbag(right, east)))
 }
 
 // Takes away an arm that has a bare end. What hung from its other end takes its place.
