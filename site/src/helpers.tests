@@ -1,11 +1,21 @@
 // Ways for the page tests to find things in the picture, and to read them back.
-import test_tabs { BrowserTab, css, open_tab, role }
+import test_tabs { BoundingBox, BrowserTab, css, open_blank_tab, open_tab, role }
 
 pub const rigging = css("[role=tree]")
 
 // The springs' longest step is a twentieth of a second, so more frames would only be slower.
 pub fn open_castle() -> BrowserTab {
   tab = open_tab("/")
+  tab.set_frame_rate(20)
+  tab
+}
+
+// With a touch screen, the page's buttons are taller.
+pub fn open_on_phone(width: Int = 390) -> BrowserTab {
+  tab = open_blank_tab()
+  tab.add_touch_screen()
+  tab.resize(width, 844)
+  tab.visit("/")
   tab.set_frame_rate(20)
   tab
 }
@@ -88,4 +98,29 @@ pub fn pivot_share(tab: BrowserTab, arm: Str) -> F64 {
 pub fn position(tab: BrowserTab, name: Str) -> (F64, F64) {
   place = numbers(tab, "[data-name='{name}'] .body", "transform")
   (place[0], place[1])
+}
+
+// A place in the window, in pixels.
+pub type Pixel = (F64, F64)
+
+pub fn middle(box: BoundingBox) -> Pixel { (box.x + box.width / 2.0, box.y + box.height / 2.0) }
+
+pub fn number_on(tab: BrowserTab, name: Str) -> Pixel {
+  middle(tab.bounding_box(css("[data-name='{name}'] text")))
+}
+
+pub type Pointer = mouse | finger
+
+// Clicks or taps whatever is at this place.
+pub fn click_at(tab: BrowserTab, at: Pixel, pointer: Pointer = :mouse) {
+  page = tab.bounding_box(css("html"))
+  (x, y) = (at.0 - page.x, at.1 - page.y)
+  if pointer == :finger {
+    tab.finger_down(css("html"), x, y)
+    tab.finger_up()
+  } else {
+    tab.point_at(css("html"), x, y)
+    tab.pointer_down()
+    tab.pointer_up()
+  }
 }
