@@ -33,6 +33,12 @@ pub fn Figure.down(self, share: F64) -> Point {
   @top + plumb(@pose.sway) * (size_of(@part.kind).1 * @scale() * share)
 }
 
+// Where a point is from the piece's top, as if the piece hung straight.
+pub fn Figure.across_and_down(self, point: Point) -> Point {
+  (offset, down) = (point - @top, plumb(@pose.sway))
+  vec2(offset.x * down.y - offset.y * down.x, offset.dot(down))
+}
+
 pub fn plumb(sway: F64) -> Point { vec2(sway.sin(), sway.cos()) }
 
 // Where a hook is.

@@ -6,6 +6,7 @@ import ../geometry/motion { Held }
 import ../geometry/plan { Point }
 import ../geometry/targets { target_at }
 import ../rules/branch { Hook, Id, Piece }
+import ./aim { aim_of, point_of, units_per_pixel }
 import ./castle
 import ./scene
 
@@ -50,32 +51,26 @@ fn eyes_of(hooks: [Hook]) -> List<Eye> {
 
 fn pixel_of(event: PointerEvent) -> Point { vec2(event.client_x, event.client_y) }
 
-// The event has to be the <svg>'s own.
-fn point_of(event: PointerEvent) -> Point {
-  scene.motion.view().point_at(vec2(event.x, event.y), vec2(event.width, event.height))
-}
-
-fn can_begin(event: PointerEvent) -> Bool { @touch is none and event.button == 0 }
-
 fn gesture_of(event: PointerEvent) -> Gesture? {
   if @touch is some(touch) and touch.pointer == event.id { touch.gesture } else { none }
 }
 
-pub fn press_piece(event: PointerEvent, id: Id) {
-  if can_begin(event) {
-    @touch = Touch { pointer: event.id, gesture: :pressing(id, pixel_of(event)) }
+// `gripped` is the arm whose grip is showing.
+pub fn press(event: PointerEvent, gripped: Figure?) {
+  if @touch is not none or event.button != 0 { return }
+  match aim_of(event) {
+    :piece(id) => @touch = Touch { pointer: event.id, gesture: :pressing(id, pixel_of(event)) }
+    :grip => if gripped is some(arm) { press_grip(event, arm) }
+    :sky => press_air(event)
   }
 }
 
-pub fn press_grip(event: PointerEvent, figure: Figure) {
-  if not can_begin(event) { return }
+fn press_grip(event: PointerEvent, figure: Figure) {
   @touch = Touch { pointer: event.id, gesture: :sliding(pixel_of(event)) }
   scene.hold_track(Track.of(figure))
 }
 
-// A press on a piece or a grip bubbles up to here too, but its gesture has begun by then.
-pub fn press_air(event: PointerEvent) {
-  if not can_begin(event) { return }
+fn press_air(event: PointerEvent) {
   point = point_of(event)
   @touch = Touch { pointer: event.id, gesture: :fanning(point) }
   castle.select(none)
@@ -83,6 +78,7 @@ pub fn press_air(event: PointerEvent) {
 }
 
 pub fn move(event: PointerEvent) {
+  aim.hover(if @touch is none and not event.touch { event } else { none })
   gesture = gesture_of(event) else return
   match gesture {
     :pressing(id, pixel) => if (pixel_of(event) - pixel).length() > tap_slack { carry(event, id) }
@@ -99,7 +95,7 @@ fn carry(event: PointerEvent, id: Id) {
 
 fn slide(event: PointerEvent, from_pixel: Point) {
   track = scene.track else return
-  scale = scene.motion.view().units_per_pixel(vec2(event.width, event.height))
+  scale = units_per_pixel(event)
   castle.preview_slide(track.id, track.pivot_after((event.client_x - from_pixel.x) * scale))
 }
 

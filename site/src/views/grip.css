@@ -3,6 +3,5 @@
 .stem { stroke-width: 2.4 }
 
 .reach { fill: transparent }
-.grip, .reach { cursor: ew-resize }
 .grip rect { fill: var(--teal); stroke: var(--cream); stroke-width: 1.4 }
 .grip path { fill: none; stroke: #fff; stroke-width: 2; stroke-linecap: round; stroke-linejoin: round }

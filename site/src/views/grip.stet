@@ -15,7 +15,7 @@ pub view Notches(figure: Figure) {
 }
 
 // `box` is the grip's own. This makes it easier to hit.
-pub view GripReach(box: Frame, ...rect) {
+pub view GripReach(box: Frame) {
   margin = 0.6 * box.height()
 
   <rect
@@ -24,13 +24,12 @@ pub view GripReach(box: Frame, ...rect) {
     y={box.top}
     width={box.width() + 2.0 * margin}
     height={box.height() + 2.0 * margin}
-    ...
   />
 }
 
-pub view Grip(figure: Figure, box: Frame, ...g) {
+pub view Grip(figure: Figure, box: Frame) {
   <path class="stem" d="M{xy(figure.top + vec2(0.0, 20.0))} V{box.top}"/>
-  <g class="grip" transform="translate({box.left} {box.top}) scale({box.width() / 40.0})" ...>
+  <g class="grip" transform="translate({box.left} {box.top}) scale({box.width() / 40.0})">
     <rect width="40" height="20" rx="10"/>
     <path d="M13 5 l-5 5 l5 5 M27 5 l5 5 l-5 5 M20 6 v8"/>
   </g>

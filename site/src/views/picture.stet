@@ -4,6 +4,7 @@ import vectors { vec2 }
 import ../geometry/labels { labels_of }
 import ../geometry/track { grip_of }
 import ../rules/branch { Branch }
+import ../state/aim
 import ../state/castle
 import ../state/hand
 import ../state/scene
@@ -31,6 +32,12 @@ pub view Picture() {
     it => it.id == castle.chosen and it.part.kind == :arm and scene.held is none
   )
 
+  live cursor: Literal = match aim.hovered {
+    :piece(id) => if castle.current.root.find(id) is :sandbag(_, _) { "pointer" } else { "grab" }
+    :grip => "ew-resize"
+    :sky => "auto"
+  }
+
   // page.watch_rect would measure the picture again after every frame.
   task measure {
     loop {
@@ -45,15 +52,17 @@ pub view Picture() {
     role="img"
     aria-label="A castle in pieces, hanging from a balloon"
     viewBox="{@frame.left} {@frame.top} {@frame.width()} {@frame.height()}"
-    on.pointerdown={hand.press_air(event)}
+    style.cursor={@cursor}
+    on.pointerdown={hand.press(event, @gripped)}
     on.pointermove={hand.move(event)}
     on.pointerup={hand.release(event)}
     on.pointercancel={hand.cancel(event)}
+    on.pointerleave={aim.hover(none)}
   >
     <Balloon/>
     // This is behind the pieces, so that it takes no press from them.
     if @gripped is some(arm) {
-      <GripReach box={grip_of(arm, @zoom)} on.pointerdown={hand.press_grip(event, arm)}/>
+      <GripReach box={grip_of(arm, @zoom)}/>
     }
     for figure in @figures {
       <HangingPiece
@@ -61,7 +70,7 @@ pub view Picture() {
         name={name_of(scene.motion.parts, figure.id)}
         glow={scene.motion.glow(figure.id)}
         is_chosen={castle.chosen == figure.id}
-        on.pointerdown={hand.press_piece(event, figure.id)}
+        is_hovered={aim.hovered == :piece(figure.id)}
       />
     }
     if scene.held is none {
@@ -70,7 +79,7 @@ pub view Picture() {
       }
     }
     if @gripped is some(arm) {
-      <Grip figure={arm} box={grip_of(arm, @zoom)} on.pointerdown={hand.press_grip(event, arm)}/>
+      <Grip figure={arm} box={grip_of(arm, @zoom)}/>
     }
     for eye in hand.open_eyes {
       <circle

@@ -145,3 +145,13 @@ test "wherever a gust brings pieces together, a press reaches the one that's see
 
   expect tried >= 10 and tab.is_disabled("Undo")
 }
+
+test "the scissors light up on the sandbag that a click would cut, until the mouse leaves" {
+  tab = open_castle()
+  (x, y) = number_on(tab, "Sandbag of 1")
+  tab.point_at(css("html"), x - 22.0, y)
+  expect tab.attribute(css(".hovered"), "data-name") == "Sandbag of 1"
+  expect tab.attribute(css(".mobile"), "style") == "cursor: pointer;"
+  tab.hover("Balance")
+  expect tab.count(css(".hovered")) == 0
+}

@@ -31,15 +31,10 @@
 .swap circle { fill: #ffe27a; stroke: var(--ink); stroke-width: 1.4 }
 .swap path { fill: none; stroke: var(--ink); stroke-width: 2.4 }
 
-/* This makes a small piece easier to hit. */
-.reach { fill: transparent }
-
-.piece { cursor: grab }
-.ballast { cursor: pointer }
 .scissors { fill: none; stroke: var(--ink); stroke-width: 1.4; stroke-linecap: round }
 .scissors .disk { fill: var(--cream); fill-opacity: 0.8; stroke: none }
-.ballast:hover .scissors { stroke: #fff }
-.ballast:hover .disk { fill: var(--red); fill-opacity: 1 }
+.hovered .scissors { stroke: #fff }
+.hovered .disk { fill: var(--red); fill-opacity: 1 }
 
 .chosen .body { filter: drop-shadow(0 0 2px #fff) drop-shadow(0 0 6px #fff) }
 

@@ -17,19 +17,25 @@ fn placement(figure: Figure) -> Text {
   "translate({xy(figure.top)}) rotate({lean.to_fixed(2)}) scale({figure.scale().to_fixed(3)})"
 }
 
-// `glow` lights the piece while a change in load passes through it.
-pub view HangingPiece(figure: Figure, name: Str, glow: F64, is_chosen: Bool, ...g) {
+// `glow` lights the piece while a change in load passes through it. Every shape in here takes
+// presses from the pieces behind it, so none may be invisible.
+pub view HangingPiece(figure: Figure, name: Str, glow: F64, is_chosen: Bool, is_hovered: Bool) {
   live string = "M{xy(figure.anchor)} L{xy(figure.top)}"
 
-  <g class="piece" class.chosen={is_chosen} data-name={name} ...>
+  <g
+    class="piece"
+    class.chosen={is_chosen}
+    class.hovered={is_hovered}
+    data-id={figure.id}
+    data-name={name}
+  >
     if glow > 0.0 {
       <path class="glow" d="{@string} {curve_of(figure)}" opacity={glow}/>
     }
     <path class="string" d={@string}/>
     <path class="string core" d={@string}/>
     match figure.part.kind {
-      :sandbag(weight) => <g class="body ballast" transform={placement(figure)}>
-        <rect class="reach" x="-34" y="-34" width="68" height="104"/>
+      :sandbag(weight) => <g class="body" transform={placement(figure)}>
         <Sandbag weight={weight}/>
         <Scissors/>
       </g>
@@ -122,7 +128,6 @@ view Arm(figure: Figure, lever: Lever, is_chosen: Bool) {
       <circle class="eye" r="4" transform="translate({xy(end)})"/>
     }
     <g class="body" transform="translate({xy(figure.top)})">
-      <circle class="reach" r="28"/>
       <circle class="medal" r="15"/>
       <text class="load">"{figure.part.load}"</text>
     </g>
