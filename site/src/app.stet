@@ -2,6 +2,7 @@ import widgets/toasts
 import widgets/tooltips
 import ./state/castle
 import ./state/commands
+import ./state/double_click
 import ./state/hand
 import ./state/scene
 import ./views/backdrop { Backdrop }
@@ -29,7 +30,12 @@ view Page() {
     }
   }
 
-  <div class="page" on.keydown={_ = commands.press(event)} on.keydown.escape={hand.let_go()}>
+  <div
+    class="page"
+    on.mount={double_click.listen()}
+    on.keydown={_ = commands.press(event)}
+    on.keydown.escape={hand.let_go()}
+  >
     <main class.dusk={scene.altitude > lamps_lit_above}>
       <Backdrop altitude={scene.altitude}/>
       <Cliffs altitude={scene.altitude} visited={castle.visited}/>
