@@ -1,8 +1,8 @@
 import random
 import test_tabs { BrowserTab, css, wait }
 import ../helpers {
-  add_sandbag, card, card_sums, choose, chosen_rows, gauges, halve, hang, headline, highlighted_row,
-  loads, open_castle, piece, rigging,
+  add_sandbag, click_at, middle, open_on_phone, card, card_sums, choose, chosen_rows, gauges, halve,
+  hang, headline, highlighted_row, loads, open_castle, piece, rigging,
 }
 import ../rules/ballast { hook_for_sandbag }
 import ../rules/castles { Castle }
@@ -128,6 +128,27 @@ test "a click or a tap on a row's arrow folds it and chooses it, so Delete cuts 
   if each(true, false) { tab.click(arrow) } else { tab.tap(arrow) }
   expect_chosen(tab, "Arm 2")
   tab.press("delete")
+  expect tab.count(css("[role=treeitem]")) == 12 and gauges(tab)[0] == "61 stone"
+}
+
+test "on a phone, one tap on an arrow folds its row where it is, whatever was chosen" {
+  set_time_limit(120s)
+  tab = open_on_phone(width: each(360, 390, 412))
+  tab.scroll_by(css("main footer"), 0.0, 600.0)
+  wait(500ms)
+  row = css("[role=treeitem]", text: "Observatory 5")
+  place = tab.bounding_box(row)
+  arrow = middle(tab.bounding_box(css("[role=treeitem]:nth-child(3) .tree-arrow")))
+  for rows in [18, 19] {
+    click_at(tab, arrow, pointer: :finger)
+    wait(1s)
+    expect_chosen(tab, "Observatory")
+    expect tab.bounding_box(row) == place and tab.count(css("[role=treeitem]")) == rows
+  }
+
+  tab.tap(css("[role=treeitem] span", text: "Sandbag of 3"))
+  tab.tap(css("[role=treeitem]:nth-child(2) .tree-arrow"))
+  expect_chosen(tab, "Arm 2")
   expect tab.count(css("[role=treeitem]")) == 12 and gauges(tab)[0] == "61 stone"
 }
 
