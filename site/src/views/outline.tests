@@ -1,8 +1,8 @@
 import random
 import test_tabs { BrowserTab, css, wait }
 import ../helpers {
-  add_sandbag, click_at, middle, open_on_phone, card, card_sums, choose, chosen_rows, gauges, halve,
-  hang, headline, highlighted_row, loads, open_castle, piece, rigging,
+  Pointer, add_sandbag, click_at, middle, open_on_phone, card, card_sums, choose, chosen_rows,
+  gauges, halve, hang, headline, highlighted_row, loads, open_castle, piece, rigging,
 }
 import ../rules/ballast { hook_for_sandbag }
 import ../rules/castles { Castle }
@@ -150,6 +150,47 @@ test "on a phone, one tap on an arrow folds its row where it is, whatever was ch
   tab.tap(css("[role=treeitem]:nth-child(2) .tree-arrow"))
   expect_chosen(tab, "Arm 2")
   expect tab.count(css("[role=treeitem]")) == 12 and gauges(tab)[0] == "61 stone"
+}
+
+// Presses the arrow or the name of the row that's at this height in the window.
+fn expect_row_to_stay(tab: BrowserTab, y: F64, is_on_arrow: Bool, pointer: Pointer) {
+  rows = tab.bounding_boxes(css("[role=treeitem]"))
+  i = rows.find_where(row => row.y <= y < row.y + row.height) else return
+  row = "[role=treeitem]:nth-child({i + 1})"
+  (list, was_open) = (tab.bounding_box(rigging), tab.attribute(css(row), "aria-expanded"))
+  folds = is_on_arrow and was_open is not none
+  part = if folds { ".tree-arrow" } else { ".tree-label" }
+  x = middle(tab.bounding_box(css("{row} {part}"))).0
+  if not (list.x < x < list.x + list.width - 20.0) { return }
+  click_at(tab, (x, y), pointer: pointer)
+  wait(100ms)
+  now = tab.bounding_box(css(row))
+  expect (now.x, now.y) == (rows[i].x, rows[i].y) and tab.bounding_box(rigging) == list
+  expect_chosen(tab, tab.texts(css("{row} .tree-label"))[0])
+  if folds { expect tab.attribute(css(row), "aria-expanded") != was_open }
+}
+
+test "no click or tap on a row moves it, however the list is scrolled and whatever the card shows" {
+  set_time_limit(4m)
+  (width, pointer) = each((1280, Pointer.mouse), (320, Pointer.finger))
+  tab = if pointer == :finger { open_on_phone(width: width) } else { open_castle() }
+
+  // Its rows are deep enough to scroll sideways too.
+  var mobile = Castle.cascade.mobile()
+  for i in 0..10 { _ = mobile.add_sandbag(9, mobile.pieces()[3 * i].hook) }
+  tab.store(:local, "voyage", to_text(Voyage { tree: mobile.root }))
+  var rng = random.new(1)
+  for scroll in [0.0, 45.0, 2000.0, -333.0, 2000.0, -2000.0] {
+    tab.scroll_by(rigging, scroll / 50.0, scroll)
+    tab.scroll_by(css("[aria-label=Rigging] h2"), 0.0, 2000.0)
+    wait(200ms)
+
+    // The rows at the list's edges are partly hidden.
+    list = tab.bounding_box(rigging)
+    for share in [0.99, rng.float(), rng.float(), 0.01] {
+      expect_row_to_stay(tab, list.y + share * list.height, rng.below(3) > 0, pointer)
+    }
+  }
 }
 
 test "the highlight follows the chosen piece into a folded branch" {
