@@ -1,15 +1,17 @@
+/* The height suits an arm whose sums take two lines. If it changed with the piece, choosing a row
+   would move the Rigging list. */
 section {
   display: flex;
   flex: none;
   flex-direction: column;
-  min-height: 14.25rem;
+  height: calc(9.25rem + 3 * var(--control-height));
   padding: 0.75rem;
   border: 1px solid var(--border);
   border-radius: 0.75rem;
   background: var(--card);
 }
 
-h3 { margin: 0; font: 700 1.1rem var(--font-heading) }
+h3 { margin: 0; font: 700 1.1rem/1.2 var(--font-heading) }
 
 .sums {
   display: grid;
@@ -21,7 +23,7 @@ h3 { margin: 0; font: 700 1.1rem var(--font-heading) }
 }
 
 .sums.level { color: inherit }
-b { font: 700 1.2rem var(--font-heading) }
+b { font: 700 1.2rem/1.15 var(--font-heading) }
 small { display: block; color: var(--muted-foreground); font-size: 0.72rem }
 
 .actions { display: flex; gap: 0.4rem; margin-top: 0.4rem }

@@ -1,7 +1,7 @@
 import test_tabs { BrowserTab, css, role, wait }
 import ../helpers {
   add_sandbag, card, card_sums, choose, chosen_rows, gauges, halve, hang, headline, loads,
-  open_castle, piece, start_over, swap_with,
+  open_castle, open_on_phone, piece, start_over, swap_with,
 }
 
 with test_tabs
@@ -317,6 +317,15 @@ test "Halve is beside Cut, and a sandbag's buttons all fit its card, on a phone 
     expect box.x < button.x and button.x + button.width < box.x + box.width
     expect not tab.overflows_horizontally(label)
   }
+}
+
+test "sums that take two lines fit the card, with a touch screen or without" {
+  tab = if each(true, false) { open_on_phone() } else { open_castle() }
+  tab.resize(270, 700)
+  wait(100ms)
+  expect tab.bounding_box(css("#inspector .hint")).height > 30.0
+  (box, last) = (tab.bounding_box(css("#inspector")), tab.bounding_box("Swap with"))
+  expect last.y + last.height + 12.0 <= box.y + box.height
 }
 
 fn sandbag_hint(tab: BrowserTab) -> Text {

@@ -1,6 +1,10 @@
 section { display: flex; flex: 1 1 0; flex-direction: column; gap: 0.3rem; min-height: 11rem }
 .rows { flex: 1 1 0; min-height: 0; font-size: 0.85rem }
 
+/* This leaves room to stay scrolled where a row was pressed, though folding it shortens the list. */
+.rows { position: relative }
+.rows::after { content: ""; position: absolute; inset: 0; translate: var(--held-x) var(--held-y); pointer-events: none }
+
 /* A deep row scrolls sideways, so that its load isn't cut off. */
 .rows { overflow-x: auto }
 .rows :global([role="treeitem"]) { min-width: max-content; border-radius: 0.25rem }

@@ -1,19 +1,27 @@
 // The mobile as a nested list, which is also the way to reach a piece by the keyboard.
 import page
+import vectors { vec2 }
 import extra/tree_view
 import extra/viewers/trees
 import widgets/list_keys { Typeahead }
-import ../geometry/plan { Part }
+import ../geometry/plan { Part, Point, origin }
 import ../rules/branch { Id }
 import ../state/castle
 import ../state/commands
 import ../words { name_of, state_of }
+
+// A row that was clicked or tapped, and how far the list was scrolled then.
+data Held { row: Text, scroll: Point }
 
 pub view Outline() {
   var typed_name = Typeahead()
 
   // A key that can go no further still scrolls the list back to its highlight.
   var presses = 0
+
+  // The list keeps still until the keys, another choice or a change moves it.
+  var held: Held? = none
+  live held_scroll = @held?.scroll else origin
   live content = trees.from_items(items_under(castle.parts, none))
   live chosen_row = castle.chosen.map(id => "{id}")
   live tree = tree_view.tree(
@@ -31,8 +39,15 @@ pub view Outline() {
   task follow_the_highlight {
     restart on @highlighted_row, @tree.shown.current_row(), @presses
 
+    if @held?.row != @highlighted_row { @held = none }
     await next_draw()
-    reveal_row_in(@tree.id, @tree.row_id(@tree.shown.current))
+    if @held is none { reveal_row_in(@tree.id, @tree.row_id(@tree.shown.current)) }
+  }
+
+  task let_go_on_change {
+    restart on castle.current, @presses
+
+    @held = none
   }
 
   // A key is a shortcut, or a letter of a name, or one of the tree's own, and never two of those.
@@ -62,6 +77,7 @@ pub view Outline() {
   // A click on a row's arrow moves the highlight too, and the tree doesn't report it.
   fn press_row(id: Str) {
     @typed_name = Typeahead()
+    @held = scroll_of(@tree.id).map(scroll => Held { row: id, scroll })
     choose_row(id)
   }
 
@@ -75,6 +91,8 @@ pub view Outline() {
       tabindex="0"
       aria-label="Pieces"
       aria-activedescendant={@tree.row_id(@tree.shown.current)}
+      style.--held-x="{@held_scroll.x}px"
+      style.--held-y="{@held_scroll.y}px"
       on.keydown={press(event)}
     >
       // With a `row_height`, the tree would scroll the whole page to its highlight.
@@ -93,11 +111,17 @@ fn reveal_row_in(list_id: Str, row_id: Str) {
   list = page.id_selector(list_id)
   if page.exists("{list}:focus") { return Window.scroll_into_view(row_id) }
   box = page.rect(list) else return
-  first = page.rect("{list} [role=treeitem]") else return
+  scroll = scroll_of(list_id) else return
   row = page.rect(page.id_selector(row_id)) else return
   shown_at = max(box.y, min(row.y, box.y + box.height - row.height))
-  (left, top) = (box.x - first.x, box.y - first.y + row.y - shown_at)
+  (left, top) = (scroll.x, scroll.y + row.y - shown_at)
   Window.scroll(list_id, left.round().to_int_clamped(), top.round().to_int_clamped())
+}
+
+fn scroll_of(list_id: Str) -> Point? {
+  list = page.id_selector(list_id)
+  (box, first) = (try page.rect(list), try page.rect("{list} [role=treeitem]"))
+  vec2(box.x - first.x, box.y - first.y)
 }
 
 fn choose_row(id: Str) {

@@ -193,6 +193,20 @@ test "no click or tap on a row moves it, however the list is scrolled and whatev
   }
 }
 
+test "the room that a fold leaves at the end of the list goes with the next key or change" {
+  tab = open_castle()
+  tab.scroll_by(rigging, 0.0, 900.0)
+  wait(200ms)
+  list = tab.bounding_box(rigging)
+  last = css("[role=treeitem]:last-child")
+  tab.click(css("[role=treeitem]:nth-child(15) .tree-arrow"))
+  wait(100ms)
+  expect middle(tab.bounding_box(last)).1 < list.y + list.height - 100.0
+  if each(true, false) { tab.press("end") } else { tab.click("Slide left") }
+  wait(100ms)
+  expect middle(tab.bounding_box(last)).1 > list.y + list.height - 20.0
+}
+
 test "the highlight follows the chosen piece into a folded branch" {
   set_time_limit(120s)
   tab = open_castle()
