@@ -1,7 +1,7 @@
 import test_tabs { BoundingBox, BrowserTab, css, wait }
 import ../helpers {
-  Pixel, Pointer, card, click_at, gauges, halve, middle, number_on, open_castle, open_on_phone,
-  start_over,
+  Pixel, Pointer, card, click_at, hang, piece, gauges, halve, middle, number_on, open_castle,
+  open_on_phone, start_over,
 }
 import ../rules/castles { Castle }
 import ../rules/voyage { Voyage, to_text }
@@ -9,7 +9,7 @@ import ../rules/voyage { Voyage, to_text }
 with test_tabs
 
 test "a click on a sandbag's number cuts it, though the breeze has brought another up to it" {
-  set_time_limit(4m)
+  set_time_limit(6m)
   tab = open_castle()
   for name in ["Sandbag of 6", "Sandbag of 4"] {
     halve(tab, name)
@@ -154,4 +154,31 @@ test "the scissors light up on the sandbag that a click would cut, until the mou
   expect tab.attribute(css(".mobile"), "style") == "cursor: pointer;"
   tab.hover("Balance")
   expect tab.count(css(".hovered")) == 0
+}
+
+fn expect_above_the_bar(tab: BrowserTab, name: Str) {
+  box = tab.bounding_box(piece(name))
+  expect box.y + box.height <= tab.bounding_box(css("main footer")).y
+}
+
+test "with the towers hung one below another, the lowest sandbag stays above the bar" {
+  set_time_limit(6m)
+  tab = open_castle()
+  towers = ["Keep", "Gatehouse", "Great hall", "Chapel", "Observatory", "Belfry", "Turret"]
+  for i in 1..towers.size {
+    hang(tab, towers[i], "Under the {towers[i - 1].lower_ascii()}")
+  }
+
+  tab.reload()
+  wait(10s)
+  for second in 10..=70 {
+    expect_above_the_bar(tab, "Sandbag of 2")
+    if second == 21 {
+      tab.resize(390, 844)
+      expect_above_the_bar(tab, "Sandbag of 2")
+      tab.resize(1280, 800)
+    }
+
+    wait(1s)
+  }
 }
