@@ -1,7 +1,8 @@
-import ../rules/branch { Branch, Tower }
+import vectors { vec2 }
+import ../rules/branch { Branch, SandWeight, Tower }
 import ../rules/castles { Castle }
 import ../rules/mobile { Mobile }
-import ./plan { parts_of }
+import ./plan { parts_of, size_of }
 
 // In the chandelier, the sandbag of 5 hangs under the hall, which is below these three arms.
 const hall_sandbag = 6
@@ -78,4 +79,79 @@ test "the heaviest castle can be balanced, and comes to rest after a gale" {
   for figure in copy motion.figures { motion.blow(figure.top, 1.4) }
   run(edit motion, 60.0, step: 0.05)
   expect are_within(1.0, Motion(parts_of(mobile)).figures, motion) and motion.altitude < 0.1
+}
+
+// Pieces are picked by their places in the list. `stack` hangs one under a tower.
+type Change = stack(u8, u8) | move(u8, u8) | add(SandWeight, u8) | cut(u8) | balance
+type Changes = List<Change> where it.size <= 14
+
+fn changed(castle: Castle, changes: [Change]) -> Mobile {
+  var mobile = castle.mobile()
+  for change in changes {
+    pieces = mobile.pieces()
+    towers = pieces.filter(piece => piece.kind is :tower(_))
+    match change {
+      :stack(from, to) => mobile.move(pieces[from % pieces.size].id, :under(towers[to % 7].id))
+      :move(from, to) => mobile.move(pieces[from % pieces.size].id, pieces[to % pieces.size].hook)
+      :add(weight, to) => _ = mobile.add_sandbag(weight, pieces[to % pieces.size].hook)
+      :cut(which) => mobile.cut(pieces[which % pieces.size].id)
+      :balance => mobile.balance()
+    } catch _ {
+      // A change that's refused leaves a castle that's just as good to try.
+    }
+  }
+
+  mobile
+}
+
+// Squares that cover all that's drawn of a piece, as their middles and half widths.
+fn outline_of(figure: Figure) -> List<(Point, F64)> {
+  if figure.part.kind == :arm {
+    return [(figure.top, 22.0)] + List.filled_by(9, i => (figure.wire().point(F64(i) / 8.0), 5.0))
+  }
+
+  scale = figure.scale()
+  side = vec2(size_of(figure.part.kind).0 * scale, 0.0)
+  corners = [figure.top, figure.down(1.0)].flat_map(at => [(at - side, 1.0), (at + side, 1.0)])
+  scissors = (figure.top + vec2(13.0, -17.0) * scale, 11.0 * scale)
+  if figure.part.kind is :sandbag(_) { corners + [scissors] } else { corners }
+}
+
+fn expect_to_stay_in_view(mobile: Mobile) {
+  var motion = Motion(parts_of(mobile))
+  for step in 0..2400 {
+    motion.advance(0.05, true)
+    if step < 200 or step % 10 != 0 { continue }
+    view = motion.view()
+    for (at, half) in motion.figures.flat_map(outline_of) {
+      expect view.left <= at.x - half and at.x + half <= view.right
+      expect view.top <= at.y - half and at.y + half <= view.bottom
+    }
+  }
+}
+
+test "the breeze takes no part of any castle out of view" (castle: Castle, changes: Changes) {
+  set_time_limit(120s)
+  expect_to_stay_in_view(changed(castle, changes))
+}
+
+test "nor of one whose towers hang in a chain, from the end of any number of arms" {
+  set_time_limit(120s)
+  var tree = Branch.sandbag(7, 9)
+  for id, tower in Tower.all { tree = :tower(id, tower, tree) }
+  var mobile = Mobile.of(tree) else panic("its ids differ")
+  weight: SandWeight = each(1, 9)
+  for _ in 0..each(1, 4, 20) { _ = mobile.add_sandbag(weight, :balloon) }
+  if each(true, false) { mobile.balance() }
+  expect_to_stay_in_view(mobile)
+}
+
+test "the starting castles are framed closely, so that they look large" {
+  (castle, width, height) = each(
+    (Castle.chandelier, 904.0, 784.0),
+    (Castle.cascade, 888.0, 937.0),
+    (Castle.counterweights, 992.0, 947.0),
+  )
+  view = Motion(parts_of(castle.mobile())).view()
+  expect view.width().is_near(width, 0.04 * width) and view.height().is_near(height, 0.04 * height)
 }
