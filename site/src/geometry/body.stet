@@ -95,6 +95,12 @@ pub fn Body.push(edit self, part: Part, push: F64) {
 // The angle to which still air turns a piece. Those with more below them turn more slowly.
 pub fn breeze_on(part: Part, time: F64) -> F64 {
   pace = 1.6 / (6.0 + F64(part.load)).sqrt()
-  reach = if part.kind == :arm { 0.86 - 0.007 * F64(min(part.load, 64)) } else { 0.4 }
-  reach * (time * pace + 2.4 * F64(part.id)).sin()
+  breeze_reach(part) * (time * pace + 2.4 * F64(part.id)).sin()
 }
+
+fn breeze_reach(part: Part) -> F64 {
+  if part.kind == :arm { 0.86 - 0.007 * F64(min(part.load, 64)) } else { 0.4 }
+}
+
+// An arm's spring carries it up to a fifth further than the breeze turns it.
+pub fn widest_turn_of(arm: Part) -> F64 { 1.2 * breeze_reach(arm) }
