@@ -242,6 +242,26 @@ test "and to a new half, even if its arm has the id of one that was folded" {
   expect card_sums(tab) == "2 × 1 > 0 × 1"
 }
 
+fn type_name(tab: BrowserTab, name: Str) {
+  for letter in name.chars {
+    key = "{letter}".lower_ascii()
+    tab.press(
+      if letter == ' ' { "space" } else if letter is 'A'..='Z' { "shift+{key}" } else { key }
+    )
+  }
+}
+
+test "typing Arm 1 chooses Arm 1, and typing on reaches Arm 10" {
+  set_time_limit(120s)
+  tab = open_castle()
+  for _ in 0..5 { add_sandbag(tab, 1) }
+  for (name, load) in [("Arm 1", 66), ("Arm 10", 23)] {
+    choose(tab, "Keep")
+    type_name(tab, name)
+    expect card(tab) == name and tab.has_text(css("#inspector .hint"), "= {load} stone")
+  }
+}
+
 test "a new sandbag goes by the piece that the keys have reached" {
   tab = open_castle()
   tab.press_in(rigging, "t")
