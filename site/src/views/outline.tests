@@ -262,6 +262,43 @@ test "typing Arm 1 chooses Arm 1, and typing on reaches Arm 10" {
   }
 }
 
+test "in a full castle, typing any row's whole name chooses a row with just that name" {
+  set_time_limit(4m)
+  var mobile = Castle.chandelier.mobile()
+  for i in 0..15 {
+    _ = mobile.add_sandbag(i % 2 + 1, hook_for_sandbag(mobile, none))
+  }
+
+  tab = open_castle()
+  tab.store(:local, "voyage", to_text(Voyage { tree: mobile.root }))
+  names = tab.texts(css(".tree-label"))
+  expect names.size == 48 and names.has("Arm 20")
+
+  // The search goes on from the chosen row, so it's begun from above, between and below.
+  start = each("Observatory", "Keep", "Chapel")
+  for name in Set.of(names) {
+    choose(tab, start)
+    type_name(tab, name)
+    expect card(tab) == name
+  }
+}
+
+test "part of a name, or one that rows share, goes to the next row that fits" {
+  set_time_limit(120s)
+  tab = open_castle()
+  halve(tab, "Sandbag of 4")
+  for (start, typed, hook) in [
+    ("Keep", "Ar", "Arm 4, right end"),
+    ("Keep", "Sandbag of", "Under the belfry"),
+    ("Observatory", "Sandbag of 2", "Under the turret"),
+    ("Keep", "Sandbag of 2", "Arm 7, left end"),
+  ] {
+    choose(tab, start)
+    type_name(tab, typed)
+    expect tab.texts(css("#hook")) == [hook]
+  }
+}
+
 test "a new sandbag goes by the piece that the keys have reached" {
   tab = open_castle()
   tab.press_in(rigging, "t")
