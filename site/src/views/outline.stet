@@ -1,5 +1,6 @@
 // The mobile as a nested list, which is also the way to reach a piece by the keyboard.
 import page
+import text_search
 import vectors { vec2 }
 import extra/tree_view
 import extra/viewers/trees
@@ -67,11 +68,15 @@ pub view Outline() {
     }
   }
 
+  // A whole name comes before the longer ones that begin with it.
   fn choose_typed_name() {
-    rows = @tree.shown.rows
-    found =
-      @typed_name.item_named(@tree.shown.current_row(), rows.size, i => @tree.row(rows[i]).label)
-    if found is some(i) { choose_row(@tree.row(rows[i]).id) }
+    rows = @tree.shown.rows.map(position => @tree.row(position))
+    is_whole = rows.map(row => text_search.fold(row.label) == @typed_name.prefix())
+    found = @typed_name.item_named(@tree.shown.current_row(), rows.size, i => {
+      if is_whole[i] or not is_whole.has(true) { rows[i].label } else { "" }
+    })
+
+    if found is some(i) { choose_row(rows[i].id) }
   }
 
   // A click on a row's arrow moves the highlight too, and the tree doesn't report it.
