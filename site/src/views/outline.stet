@@ -12,7 +12,7 @@ import ../state/commands
 import ../words { name_of, state_of }
 
 // A row that was clicked or tapped, and how far the list was scrolled then.
-data Held { row: Text, scroll: Point }
+data PressedRow { row: Text, scroll: Point }
 
 pub view Outline() {
   var typed_name = Typeahead()
@@ -21,7 +21,7 @@ pub view Outline() {
   var presses = 0
 
   // The list keeps still until the keys, another choice or a change moves it.
-  var held: Held? = none
+  var held: PressedRow? = none
   live held_scroll = @held?.scroll else origin
   live content = trees.from_items(items_under(castle.parts, none))
   live chosen_row = castle.chosen.map(id => "{id}")
@@ -82,7 +82,7 @@ pub view Outline() {
   // A click on a row's arrow moves the highlight too, and the tree doesn't report it.
   fn press_row(id: Str) {
     @typed_name = Typeahead()
-    @held = scroll_of(@tree.id).map(scroll => Held { row: id, scroll })
+    @held = scroll_of(@tree.id).map(scroll => PressedRow { row: id, scroll })
     choose_row(id)
   }
 

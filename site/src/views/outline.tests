@@ -193,7 +193,7 @@ test "no click or tap on a row moves it, however the list is scrolled and whatev
   }
 }
 
-test "the room that a fold leaves at the end of the list goes with the next key or change" {
+test "the room that a fold leaves at the end of the list goes when a key moves, or with a change" {
   tab = open_castle()
   tab.scroll_by(rigging, 0.0, 900.0)
   wait(200ms)
