@@ -217,3 +217,15 @@ test "nor does it on the button that closes the help, or a warning" {
   wait(300ms)
   expect_double_to_act_once(tab, button, :mouse)
 }
+
+test "the towers' windows are dark at 1,600 m, and lit at 1,700 m" {
+  set_time_limit(120s)
+  tab = open_castle()
+  for weight in [6, 1] { tab.click(piece("Sandbag of {weight}")) }
+  wait(10s)
+  expect gauges(tab) == ["54 stone", "1,600 m"] and tab.count(css(".dusk .mobile")) == 0
+  tab.click("Undo")
+  tab.click(piece("Sandbag of 2"))
+  wait(10s)
+  expect gauges(tab) == ["53 stone", "1,700 m"] and tab.count(css(".dusk .mobile")) == 1
+}

@@ -20,6 +20,14 @@ pub fn open_on_phone(width: Int = 390) -> BrowserTab {
   tab
 }
 
+// There's no breeze, so the pieces stay where they are.
+pub fn open_with_reduced_motion() -> BrowserTab {
+  tab = open_castle()
+  tab.set_reduced_motion(true)
+  tab.reload()
+  tab
+}
+
 pub fn piece(name: Str) -> Text { css("[data-name='{name}'] .body") }
 
 pub fn choose(tab: BrowserTab, name: Str) { tab.click(css("[role=treeitem] span", text: name)) }

@@ -1,6 +1,7 @@
 import test_tabs { BrowserTab, css, wait }
 import ../helpers {
-  add_sandbag, card, choose, headline, loads, numbers, open_castle, piece, position,
+  add_sandbag, card, choose, gauges, hang, headline, loads, number_on, numbers, open_castle,
+  open_with_reduced_motion, piece, position,
 }
 
 with test_tabs
@@ -152,4 +153,39 @@ test "an Undo that takes away the piece in hand ends the drag" {
   expect tab.count(css(".hook")) == 0
   tab.pointer_up()
   expect loads(tab) == first_loads and tab.count(css(".toast")) == 0
+}
+
+test "a branch that's carried to its own arm's hook leaves that arm chosen, and nothing to undo" {
+  set_time_limit(120s)
+  tab = open_castle()
+  hang(tab, "Turret", "Under the observatory")
+  moved: List<Text> = ["61", "24", "7", "37", "14", "23"]
+  expect loads(tab) == moved
+  choose(tab, "Arm 3")
+  wait(4s)
+  carry_to(tab, "Turret", hook_of(tab, "Arm 3"))
+  expect tab.texts(css("#status")) == ["Under the observatory. This is where it was."]
+  tab.pointer_up()
+  expect loads(tab) == moved and card(tab) == "Arm 3"
+  tab.click("Undo")
+  expect loads(tab) == first_loads and tab.is_disabled("Undo")
+}
+
+// Presses a sandbag's number, and lets go this many pixels to the right.
+fn slip_on(tab: BrowserTab, name: Str, pixels: F64) {
+  (x, y) = number_on(tab, name)
+  tab.point_at(css("html"), x, y)
+  tab.pointer_down()
+  tab.point_at(css("html"), x + pixels, y)
+  tab.pointer_up()
+}
+
+test "a click that slips by 5 px cuts a sandbag, but one of 10 px or a right click doesn't" {
+  tab = open_with_reduced_motion()
+  tab.right_click(piece("Sandbag of 3"))
+  expect gauges(tab)[0] == "61 stone" and card(tab) == "At the top: Arm 1"
+  slip_on(tab, "Sandbag of 3", 10.0)
+  expect gauges(tab)[0] == "61 stone" and tab.is_disabled("Undo")
+  slip_on(tab, "Sandbag of 6", 5.0)
+  expect gauges(tab) == ["55 stone", "1,500 m"]
 }

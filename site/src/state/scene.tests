@@ -1,7 +1,8 @@
 import test_tabs { BrowserTab, css, wait }
 import ../geometry/plan { size_of }
 import ../helpers {
-  choose, gauges, halve, headline, loads, numbers, open_castle, piece, position, start_over,
+  choose, gauges, halve, headline, loads, numbers, open_castle, open_with_reduced_motion, piece,
+  position, start_over,
 }
 import ../rules/branch { Tower }
 
@@ -22,9 +23,7 @@ test "the arms turn by themselves" {
 
 test "they keep still for someone who has asked for less motion" {
   set_time_limit(120s)
-  tab = open_castle()
-  tab.set_reduced_motion(true)
-  tab.reload()
+  tab = open_with_reduced_motion()
   before = position(tab, "Chapel")
   wait(2s)
   expect position(tab, "Chapel") == before

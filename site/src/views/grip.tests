@@ -1,6 +1,7 @@
 import test_tabs { BrowserTab, css, wait }
 import ../helpers {
-  card, card_sums, choose, headline, loads, numbers, open_castle, piece, position, slope,
+  add_sandbag, card, card_sums, choose, gauges, headline, loads, middle, numbers, open_castle,
+  open_with_reduced_motion, piece, position, slope,
 }
 
 with test_tabs
@@ -133,4 +134,54 @@ test "only a chosen arm has a grip and notches, and its load still carries its b
     == 13
   tab.drag(piece("Arm 3"), piece("Keep"))
   expect loads(tab) == ["61", "18", "43", "20", "16", "23"]
+}
+
+test "the sums and the headline follow a drag to the level notch, and the sums stay once it ends" {
+  set_time_limit(120s)
+  tab = open_castle()
+  add_sandbag(tab, 9)
+  choose(tab, "Arm 1")
+  expect gauges(tab)[0] == "70 stone" and card_sums(tab) == "24 × 37 < 46 × 24"
+  wait(5s)
+  drag_grip(tab, [46.0 / 70.0], _ => {})
+  expect card_sums(tab) == "24 × 23 = 46 × 12" and headline(tab) == "Arm 1 is level."
+  tab.pointer_up()
+  expect card_sums(tab) == "24 × 23 = 46 × 12" and headline(tab) == "2 arms tilt."
+}
+
+test "a near miss below the grip shows its cursor, and drags the pivot as far as the bead" {
+  tab = open_with_reduced_motion()
+  choose(tab, "Arm 1")
+  grip = tab.bounding_box(css(".grip"))
+  (x, y) = (middle(grip).0, grip.y + grip.height + 8.0)
+  tab.point_at(css("html"), x, y)
+  expect tab.attribute(picture, "style") == "cursor: ew-resize;"
+  tab.pointer_down()
+  tab.point_at(css("html"), x - 400.0, y)
+  tab.pointer_up()
+  expect card(tab) == "Arm 1" and card_sums(tab) == "24 × 1 < 37 × 5"
+  expect headline(tab) == "1 arm tilts."
+}
+
+test "a bracket in the middle of a drag slides on from the notch that the grip has reached" {
+  tab = open_castle()
+  choose(tab, "Arm 1")
+  drag_grip(tab, [5.0 / 6.0], _ => {})
+  tab.press("[")
+  expect card_sums(tab) == "24 × 50 > 37 × 11" and headline(tab) == "1 arm tilts."
+  tab.pointer_up()
+  expect card_sums(tab) == "24 × 50 > 37 × 11"
+}
+
+test "a Balance that changes nothing puts a dragged pivot back, until the grip moves again" {
+  tab = open_castle()
+  choose(tab, "Arm 1")
+  drag_grip(tab, [5.0 / 6.0], _ => {})
+  tab.press("b")
+  expect card_sums(tab) == "24 × 37 = 37 × 24" and headline(tab) == "Arm 1 is level."
+  moves_again = each(true, false)
+  if moves_again { tab.point_at(picture, 400.0, 100.0) }
+  tab.pointer_up()
+  expect card_sums(tab) == if moves_again { "24 × 5 > 37 × 1" } else { "24 × 37 = 37 × 24" }
+  expect tab.is_enabled("Undo") == moves_again
 }

@@ -375,3 +375,18 @@ fn put_the_keep_on_top(tab: BrowserTab) {
   hang(tab, "Keep", "Under the balloon")
   hang(tab, "Arm 2", "Under the keep")
 }
+
+test "an arm with both ends bare is level, and Remove leaves its hook bare" {
+  tab = open_castle()
+  halve(tab, "Sandbag of 4")
+  tab.click("Cut")
+  choose(tab, "Arm 7")
+  tab.press("down")
+  for button in ["Cut", "Balance"] { tab.click(button) }
+  expect gauges(tab) == ["57 stone", "1,300 m"] and headline(tab) == "Floating level."
+  choose(tab, "Arm 7")
+  expect tab.texts(summary) == ["Carries 0 + 0 = 0 stone, and is level."]
+  tab.click("Remove")
+  choose(tab, "Chapel")
+  expect tab.count(css(".piece")) == 18 and tab.texts(summary) == ["Weighs 5 stone."]
+}

@@ -340,3 +340,16 @@ test "in a random run of keys on a full castle, Delete cuts just the sandbag on 
 fn load_of(tab: BrowserTab) -> Int {
   gauges(tab)[0].cut(' ').0.to_int() else panic("the gauge begins with a number")
 }
+
+test "typing doesn't find a row that's folded away, until it's unfolded" {
+  tab = open_castle()
+  choose(tab, "Arm 4")
+  for key in ["left", "k"] {
+    tab.press(key)
+    expect card(tab) == "Arm 4" and tab.count(css("[role=treeitem]")) == 10
+  }
+
+  wait(2s)
+  for key in ["right", "k"] { tab.press(key) }
+  expect_chosen(tab, "Keep")
+}
