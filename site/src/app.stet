@@ -3,7 +3,7 @@ import widgets/tooltips
 import ./state/castle
 import ./state/commands
 import ./state/double_click
-import ./state/hand
+import ./state/drag
 import ./state/scene
 import ./views/backdrop { Backdrop }
 import ./views/controls { Controls }
@@ -34,7 +34,7 @@ view Page() {
     class="page"
     on.mount={double_click.listen()}
     on.keydown={_ = commands.press(event)}
-    on.keydown.escape={hand.let_go()}
+    on.keydown.escape={drag.end()}
   >
     <main class.dusk={scene.altitude > lamps_lit_above}>
       <Backdrop altitude={scene.altitude}/>

@@ -65,7 +65,8 @@ fn outcome_of_move(mobile: Mobile, parts: [Part], id: Id, hook: Hook) -> Text {
 }
 
 // The castle isn't said to moor until the grip is let go.
-pub fn status_of_slide(parts: [Part], id: Id, lever: Lever) -> (Text, Text) {
+pub fn status_of_slide(parts: [Part], id: Id) -> (Text, Text) {
+  lever = parts.first_where(part => part.id == id)?.lever else panic("only an arm has a grip")
   (
     "{name_of(parts, id)} {state_of(lever)}.",
     "Let go to leave the pivot here, or press Escape to put it back.",

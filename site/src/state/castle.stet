@@ -12,6 +12,7 @@ import ../rules/mobile { Mobile, Refusal }
 import ../rules/notches { Way }
 import ../rules/voyage { Voyage, from_text, rescued_from, to_text }
 import ../words
+import ./drag
 
 // This stands in while nothing that can be read is saved.
 var rescued = Voyage {}
@@ -22,12 +23,10 @@ pub var current: Mobile = @saved.value.mobile()
 pub var chosen: Id? = none
 pub var history = History<Mobile>.new()
 
-// The castle as it's drawn while a grip is dragged. Nothing else sees this until the grip is let
-// go.
-var preview: Mobile? = none
+// While a grip is dragged, the parts show where its pivot would go. Nothing else here sees that.
+pub live parts = parts_of(with_dragged_pivot())
 
 pub live visited = @saved.value.places()
-pub live parts = parts_of(@preview else @current)
 pub live on_card = @parts.first_where(part => part.id == @chosen) else @parts[0]
 pub live sandbag_hook = hook_for_sandbag(@current, @chosen)
 pub live load = @current.root.load()
@@ -37,6 +36,15 @@ pub live mooring = flight.mooring(@current)
 
 // The slot has the castle that's on the screen. Every page test checks this at each step.
 tested claim @saved.value.mobile() == @current
+
+fn with_dragged_pivot() -> Mobile {
+  var mobile = copy @current
+  if drag.slide is some(slide) and slide.to is some(pivot) {
+    mobile.slide(slide.track.id, pivot) catch _ { panic("every change rewinds the slide") }
+  }
+
+  mobile
+}
 
 // The page is asked what's showing, since a toast can be dismissed early or held by the pointer.
 fn warn(text: Str) {
@@ -57,7 +65,7 @@ fn change(attempt: fn(edit Mobile) fails Refusal) {
 }
 
 fn after_change() {
-  @preview = none
+  drag.rewind_slide()
   if @chosen is some(id) and not @current.root.has(id) { @chosen = none }
 
   // A tab that was frozen hasn't heard of other tabs' saves. The slot then runs `take_saved` first.
@@ -72,7 +80,7 @@ fn after_change() {
 // Another tab has changed the castle, and an Undo here would erase its work.
 fn take_saved() {
   @current = @saved.value.mobile()
-  @preview = none
+  drag.rewind_slide()
   @chosen = none
   @history.clear()
 }
@@ -111,19 +119,6 @@ pub fn move(id: Id, hook: Hook) {
 pub fn swap(first: Id, second: Id) { change(it => it.swap(first, second)) }
 
 pub fn slide(id: Id, to: Pivot) { change(it => it.slide(id, to)) }
-
-pub fn preview_slide(id: Id, to: Pivot) {
-  var mobile = copy @current
-  mobile.slide(id, to) catch _ { panic("a drag ends as soon as the castle changes") }
-  @preview = mobile
-}
-
-pub fn keep_preview() {
-  mobile = @preview else return
-  change(it => it = copy mobile)
-}
-
-pub fn end_preview() { @preview = none }
 
 pub fn slide_chosen(way: Way) {
   if @chosen is none or @on_card.lever is none {

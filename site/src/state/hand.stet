@@ -1,13 +1,14 @@
-// What the pointer is doing to the picture, from its press to its release.
+// What a pointer's presses and moves in the picture do, and what it can reach as it goes.
 import vectors { vec2 }
-import ../geometry/figures { Eye, Figure, balloon_eye }
+import ../geometry/figures { Eye, balloon_eye }
 import ../geometry/track { Track }
 import ../geometry/motion { Held }
 import ../geometry/plan { Point }
 import ../geometry/targets { target_at }
-import ../rules/branch { Hook, Id, Piece }
+import ../rules/branch { Branch, Hook, Id, Piece }
 import ./aim { aim_of, point_of, units_per_pixel }
 import ./castle
+import ./drag { Slide }
 import ./scene
 
 // A sweep through the air makes one puff for each stretch of this length.
@@ -16,18 +17,13 @@ const puff_spacing = 55.0
 // A press is still a tap until it has moved this many pixels.
 const tap_slack = 7.0
 
-type Gesture =
-  | pressing(id: Id, pixel: Point)
-  | carrying(Id)
-  | sliding(from_pixel: Point)
-  | fanning(last_puff: Point)
+// The arm whose grip is showing.
+pub live gripped = scene.motion.figures.first_where(
+  it => it.id == castle.chosen and it.part.kind == :arm and @carried is none
+)
 
-// Only one pointer is followed at a time.
-data Touch { pointer: Int, gesture: Gesture }
-
-var touch: Touch? = none
-
-live carried = scene.held?.id
+live carried = drag.held?.id
+pub live branch = if @carried is some(id) { castle.current.root.find(id) } else { Branch.bare }
 live open_hooks = if @carried is some(id) { castle.current.hooks_for(id) } else { List<Hook>() }
 live swaps = if @carried is some(id) { castle.current.swaps_for(id) } else { List<Piece>() }
 
@@ -37,7 +33,7 @@ live open_figures =
 // Where the branch that's being carried could go, and where it would go now.
 pub live open_eyes = eyes_of(@open_hooks)
 
-pub live target = if scene.held is some(held) {
+pub live target = if drag.held is some(held) {
   target_at(held.at, @open_eyes, @open_figures)
 } else {
   none
@@ -51,86 +47,73 @@ fn eyes_of(hooks: [Hook]) -> List<Eye> {
 
 fn pixel_of(event: PointerEvent) -> Point { vec2(event.client_x, event.client_y) }
 
-fn gesture_of(event: PointerEvent) -> Gesture? {
-  if @touch is some(touch) and touch.pointer == event.id { touch.gesture } else { none }
-}
-
-// `gripped` is the arm whose grip is showing.
-pub fn press(event: PointerEvent, gripped: Figure?) {
-  if @touch is not none or event.button != 0 { return }
+pub fn press(event: PointerEvent) {
+  if drag.gesture is not none or event.button != 0 { return }
   match aim_of(event) {
-    :piece(id) => @touch = Touch { pointer: event.id, gesture: :pressing(id, pixel_of(event)) }
-    :grip => if gripped is some(arm) { press_grip(event, arm) }
+    :piece(id) => drag.follow(event.id, :pressing(id, pixel_of(event)))
+    :grip => press_grip(event)
     :sky => press_air(event)
   }
 }
 
-fn press_grip(event: PointerEvent, figure: Figure) {
-  @touch = Touch { pointer: event.id, gesture: :sliding(pixel_of(event)) }
-  scene.hold_track(Track.of(figure))
+fn press_grip(event: PointerEvent) {
+  arm = @gripped else return
+  track = Track.of(arm) else panic("only an arm has a grip")
+  drag.follow(event.id, :sliding(Slide { track, from_pixel: pixel_of(event) }))
 }
 
 fn press_air(event: PointerEvent) {
   point = point_of(event)
-  @touch = Touch { pointer: event.id, gesture: :fanning(point) }
+  drag.follow(event.id, :fanning(point))
   castle.select(none)
   scene.puff(point, if point.x > 0.0 { -1.0 } else { 1.0 })
 }
 
 pub fn move(event: PointerEvent) {
-  aim.hover(if @touch is none and not event.touch { event } else { none })
-  gesture = gesture_of(event) else return
+  aim.hover(if drag.gesture is none and not event.touch { event } else { none })
+  gesture = drag.gesture_of(event.id) else return
   match gesture {
     :pressing(id, pixel) => if (pixel_of(event) - pixel).length() > tap_slack { carry(event, id) }
-    :carrying(id) => carry(event, id)
-    :sliding(from_pixel) => slide(event, from_pixel)
+    :carrying(held) => carry(event, held.id)
+    :sliding(slide) => move_grip(event, slide)
     :fanning(last_puff) => fan(event, last_puff)
   }
 }
 
 fn carry(event: PointerEvent, id: Id) {
-  @touch = Touch { pointer: event.id, gesture: :carrying(id) }
-  scene.hold(Held { id, at: point_of(event) })
+  drag.follow(event.id, :carrying(Held { id, at: point_of(event) }))
 }
 
-fn slide(event: PointerEvent, from_pixel: Point) {
-  track = scene.track else return
-  scale = units_per_pixel(event)
-  castle.preview_slide(track.id, track.pivot_after((event.client_x - from_pixel.x) * scale))
+fn move_grip(event: PointerEvent, slide: Slide) {
+  distance = (event.client_x - slide.from_pixel.x) * units_per_pixel(event)
+  drag.follow(event.id, :sliding(Slide { ..slide, to: slide.track.pivot_after(distance) }))
 }
 
 fn fan(event: PointerEvent, last_puff: Point) {
   point = point_of(event)
   if (point - last_puff).length() < puff_spacing { return }
-  @touch = Touch { pointer: event.id, gesture: :fanning(point) }
+  drag.follow(event.id, :fanning(point))
   scene.puff(point, (0.6).copysign(point.x - last_puff.x))
 }
 
 pub fn release(event: PointerEvent) {
-  gesture = gesture_of(event) else return
+  gesture = drag.gesture_of(event.id) else return
   match gesture {
     :pressing(id, _) => tap(id)
-    :carrying(id) => match @target {
-      some(:hook(hook)) => castle.move(id, hook)
-      some(:piece(other)) => castle.swap(id, other)
+    :carrying(held) => match @target {
+      some(:hook(hook)) => castle.move(held.id, hook)
+      some(:piece(other)) => castle.swap(held.id, other)
       none => {}
     }
-    :sliding(_) => castle.keep_preview()
+    :sliding(slide) => if slide.to is some(pivot) { castle.slide(slide.track.id, pivot) }
     :fanning(_) => {}
   }
 
-  let_go()
+  drag.end()
 }
 
 pub fn cancel(event: PointerEvent) {
-  if gesture_of(event) is not none { let_go() }
-}
-
-pub fn let_go() {
-  @touch = none
-  scene.hold(none)
-  scene.hold_track(none)
-  castle.end_preview()
+  if drag.gesture_of(event.id) is not none { drag.end() }
 }
 
 fn tap(id: Id) {
@@ -140,23 +123,23 @@ fn tap(id: Id) {
 }
 
 // A button that's released in another window may never be reported.
-task let_go_on_leaving {
+task call_off_on_leaving {
   loop {
     await Window.wait_for(["blur"])
-    let_go()
+    drag.end()
   }
 }
 
 // A key or a second finger can change the castle, and take away the piece that's in hand.
-task let_go_on_change {
+task call_off_on_change {
   restart on castle.current
 
-  let_go()
+  drag.end()
 }
 
 // Only the chosen arm has a grip.
-task let_go_on_choosing {
+task call_off_on_choosing {
   restart on castle.chosen
 
-  if scene.track is not none { let_go() }
+  if drag.slide is not none { drag.end() }
 }

@@ -1,12 +1,12 @@
 // All that moves from one frame to the next.
 import vectors { vec2 }
 import ../geometry/figures { Figure }
-import ../geometry/track { Track }
-import ../geometry/motion { Held, Motion }
+import ../geometry/motion { Motion }
 import ../geometry/plan { Point }
 import ../rules/branch { Id, SandWeight }
 import ./castle
 import ./chimes
+import ./drag
 
 const effect_seconds = 2.0
 
@@ -19,8 +19,6 @@ pub type Passing = sandbag(SandWeight) | puff(strength: F64)
 pub data Effect { key number: Int, what: Passing, at: Point, start: F64 }
 
 pub var motion = Motion(castle.parts)
-pub var held: Held? = none
-pub var track: Track? = none
 pub var effects: List<Effect> = []
 var effect_count = 0
 
@@ -36,7 +34,7 @@ task animate {
     seconds = min(now - last_frame, 50.0) / 1000.0
     last_frame = now
     has_breeze = not Window.matches_media("(prefers-reduced-motion: reduce)")
-    @motion.advance(seconds, has_breeze, held: @held, track: @track)
+    @motion.advance(seconds, has_breeze, held: drag.held, track: drag.slide?.track)
     if @motion.just_reached(seconds).first() is some(part) { chimes.ring(part.load) }
     oldest = @motion.time - effect_seconds
     @effects.retain(effect => effect.start > oldest)
@@ -52,10 +50,6 @@ task follow_the_castle {
 
   @motion.follow(castle.parts)
 }
-
-pub fn hold(piece: Held?) { @held = piece }
-
-pub fn hold_track(arm: Track?) { @track = arm }
 
 // A positive strength blows to the right.
 pub fn puff(at: Point, strength: F64) {

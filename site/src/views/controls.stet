@@ -5,18 +5,17 @@ import ../rules/castles { Castle }
 import ../state/castle
 import ../state/chimes
 import ../state/commands
+import ../state/drag
 import ../state/hand
 import ../state/scene
 import ../words { place_of, status_in_hand, status_of, status_of_slide }
 import ./balloon { Sandbag }
 
 pub view Controls() {
-  live status = if scene.held is some(held) {
-    status_in_hand(castle.current, castle.parts, held.id, hand.target)
-  } else if scene.track is not none and castle.on_card.lever is some(lever) {
-    status_of_slide(castle.parts, castle.on_card.id, lever)
-  } else {
-    status_of(castle.parts, castle.trim, castle.mooring)
+  live status = match drag.gesture {
+    some(:carrying(held)) => status_in_hand(castle.current, castle.parts, held.id, hand.target)
+    some(:sliding(slide)) => status_of_slide(castle.parts, slide.track.id)
+    else => status_of(castle.parts, castle.trim, castle.mooring)
   }
 
   <footer>

@@ -3,9 +3,9 @@ import page
 import vectors { vec2 }
 import ../geometry/labels { labels_of }
 import ../geometry/track { grip_of }
-import ../rules/branch { Branch }
 import ../state/aim
 import ../state/castle
+import ../state/drag
 import ../state/hand
 import ../state/scene
 import ../words { name_of }
@@ -17,20 +17,11 @@ import ./pieces { ArmLabel, HangingPiece, SwapMark, xy }
 pub view Picture() {
   var size = vec2(960.0, 700.0)
   live frame = scene.motion.view()
-  live in_hand = if scene.held is some(held) {
-    castle.current.root.find(held.id)
-  } else {
-    Branch.bare
-  }
-
   live figures =
-    scene.motion.figures.sorted_by(it => (@in_hand.has(it.id), it.depth.to_int_clamped()))
+    scene.motion.figures.sorted_by(it => (hand.branch.has(it.id), it.depth.to_int_clamped()))
 
   // A grip can still be hit, and a name read, when the castle is drawn small.
   live zoom = max(1.0, 0.7 * @frame.units_per_pixel(@size))
-  live gripped = scene.motion.figures.first_where(
-    it => it.id == castle.chosen and it.part.kind == :arm and scene.held is none
-  )
 
   live cursor: Literal = match aim.hovered {
     :piece(id) => if castle.current.root.find(id) is :sandbag(_, _) { "pointer" } else { "grab" }
@@ -53,7 +44,7 @@ pub view Picture() {
     aria-label="A castle in pieces, hanging from a balloon"
     viewBox="{@frame.left} {@frame.top} {@frame.width()} {@frame.height()}"
     style.cursor={@cursor}
-    on.pointerdown={hand.press(event, @gripped)}
+    on.pointerdown={hand.press(event)}
     on.pointermove={hand.move(event)}
     on.pointerup={hand.release(event)}
     on.pointercancel={hand.cancel(event)}
@@ -61,7 +52,7 @@ pub view Picture() {
   >
     <Balloon/>
     // This is behind the pieces, so that it takes no press from them.
-    if @gripped is some(arm) {
+    if hand.gripped is some(arm) {
       <GripReach box={grip_of(arm, @zoom)}/>
     }
     for figure in @figures {
@@ -73,12 +64,12 @@ pub view Picture() {
         is_hovered={aim.hovered == :piece(figure.id)}
       />
     }
-    if scene.held is none {
+    if drag.held is none {
       for label in labels_of(scene.motion.figures, castle.chosen, @frame, @zoom) {
         <ArmLabel label={label} name={name_of(scene.motion.parts, label.id)}/>
       }
     }
-    if @gripped is some(arm) {
+    if hand.gripped is some(arm) {
       <Grip figure={arm} box={grip_of(arm, @zoom)}/>
     }
     for eye in hand.open_eyes {
