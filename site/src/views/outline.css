@@ -3,7 +3,7 @@ section { display: flex; flex: 1 1 0; flex-direction: column; gap: 0.3rem; min-h
 
 /* This leaves room to stay scrolled where a row was pressed, though folding it shortens the list. */
 .rows { position: relative }
-.rows::after { content: ""; position: absolute; inset: 0; translate: var(--held-x) var(--held-y); pointer-events: none }
+.rows::after { content: ""; position: absolute; inset: 0; translate: var(--pinned-x) var(--pinned-y); pointer-events: none }
 
 /* A deep row scrolls sideways, so that its load isn't cut off. */
 .rows { overflow-x: auto }

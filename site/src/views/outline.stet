@@ -1,28 +1,16 @@
 // The mobile as a nested list, which is also the way to reach a piece by the keyboard.
-import page
-import text_search
-import vectors { vec2 }
 import extra/tree_view
 import extra/viewers/trees
-import widgets/list_keys { Typeahead }
-import ../geometry/plan { Part, Point, origin }
+import ../geometry/plan { Part }
 import ../rules/branch { Id }
 import ../state/castle
 import ../state/commands
 import ../words { name_of, state_of }
-
-// A row that was clicked or tapped, and how far the list was scrolled then.
-data PressedRow { row: Text, scroll: Point }
+import ./list_scroll { list_scroll }
+import ./typed_name { TypedName }
 
 pub view Outline() {
-  var typed_name = Typeahead()
-
-  // A key that can go no further still scrolls the list back to its highlight.
-  var presses = 0
-
-  // The list keeps still until the keys, another choice or a change moves it.
-  var held: PressedRow? = none
-  live held_scroll = @held?.scroll else origin
+  var typed_name = TypedName()
   live content = trees.from_items(items_under(castle.parts, none))
   live chosen_row = castle.chosen.map(id => "{id}")
   live tree = tree_view.tree(
@@ -33,56 +21,37 @@ pub view Outline() {
   )
 
   live highlighted_row = @tree.row(@tree.shown.current).id
+  live scroll = list_scroll(@tree)
 
   // So Delete can't cut one row while the keys are on another. Every page test checks this.
   tested claim @chosen_row is none or @chosen_row == @highlighted_row
 
-  task follow_the_highlight {
-    restart on @highlighted_row, @tree.shown.current_row(), @presses
-
-    if @held?.row != @highlighted_row { @held = none }
-    await next_draw()
-    if @held is none { reveal_row_in(@tree.id, @tree.row_id(@tree.shown.current)) }
-  }
-
-  task let_go_on_change {
-    restart on castle.current, @presses
-
-    @held = none
-  }
-
   // A key is a shortcut, or a letter of a name, or one of the tree's own, and never two of those.
   fn press(event: KeyEvent) {
-    is_in_name = can_be_in_name(event) and @typed_name.is_going_on(event.time_stamp)
-    if not is_in_name and commands.press(event) {
-      @typed_name = Typeahead()
-    } else if can_be_in_name(event) and @typed_name.add(event.key, event.time_stamp) {
+    if not @typed_name.is_continued_by(event) and commands.press(event) {
+      @typed_name.end()
+    } else if @typed_name.add(event) {
       event.prevent_default()
       event.stop_propagation()
       choose_typed_name()
     } else if event.key != "Shift" {
-      @typed_name = Typeahead()
+      @typed_name.end()
       if not @tree.press(event) { return }
-      @presses += 1
+      @scroll.show_highlight()
       choose_row(@highlighted_row)
     }
   }
 
-  // A whole name comes before the longer ones that begin with it.
   fn choose_typed_name() {
     rows = @tree.shown.rows.map(position => @tree.row(position))
-    is_whole = rows.map(row => text_search.fold(row.label) == @typed_name.prefix())
-    found = @typed_name.item_named(@tree.shown.current_row(), rows.size, i => {
-      if is_whole[i] or not is_whole.has(true) { rows[i].label } else { "" }
-    })
-
-    if found is some(i) { choose_row(rows[i].id) }
+    found = @typed_name.find_in(rows.map(row => row.label), @tree.shown.current_row())
+    if found is some(at) { choose_row(rows[at].id) }
   }
 
   // A click on a row's arrow moves the highlight too, and the tree doesn't report it.
   fn press_row(id: Str) {
-    @typed_name = Typeahead()
-    @held = scroll_of(@tree.id).map(scroll => PressedRow { row: id, scroll })
+    @typed_name.end()
+    @scroll.pin_row(id)
     choose_row(id)
   }
 
@@ -96,8 +65,8 @@ pub view Outline() {
       tabindex="0"
       aria-label="Pieces"
       aria-activedescendant={@tree.row_id(@tree.shown.current)}
-      style.--held-x="{@held_scroll.x}px"
-      style.--held-y="{@held_scroll.y}px"
+      style.--pinned-x="{@scroll.pinned_at.x}px"
+      style.--pinned-y="{@scroll.pinned_at.y}px"
       on.keydown={press(event)}
     >
       // With a `row_height`, the tree would scroll the whole page to its highlight.
@@ -111,32 +80,8 @@ pub view Outline() {
   </section>
 }
 
-// Unless the list has the focus, only its own box scrolls, so a phone keeps the picture in view.
-fn reveal_row_in(list_id: Str, row_id: Str) {
-  list = page.id_selector(list_id)
-  if page.exists("{list}:focus") { return Window.scroll_into_view(row_id) }
-  box = page.rect(list) else return
-  scroll = scroll_of(list_id) else return
-  row = page.rect(page.id_selector(row_id)) else return
-  shown_at = max(box.y, min(row.y, box.y + box.height - row.height))
-  (left, top) = (scroll.x, scroll.y + row.y - shown_at)
-  Window.scroll(list_id, left.round().to_int_clamped(), top.round().to_int_clamped())
-}
-
-fn scroll_of(list_id: Str) -> Point? {
-  list = page.id_selector(list_id)
-  (box, first) = (try page.rect(list), try page.rect("{list} [role=treeitem]"))
-  vec2(box.x - first.x, box.y - first.y)
-}
-
 fn choose_row(id: Str) {
   castle.select(id.to_int() else panic("a row's id is its piece's"))
-}
-
-fn can_be_in_name(event: KeyEvent) -> Bool {
-  event.key.char_count() == 1
-    and event.key is not ("?" | "[" | "]")
-    and not (event.ctrl or event.meta or event.alt)
 }
 
 fn items_under(parts: [Part], parent: Id?) -> List<tree_view.Item> {
