@@ -1,13 +1,13 @@
-import ../rules/branch { Branch, SandWeight }
+import ../rules/branch { Branch }
 import ../rules/castles { Castle }
+import ../rules/helpers { Sandbags, adding_then_cutting, changed, mobile_of }
 import ../rules/lever { Pivot }
 import ../rules/mobile { Mobile }
 import ./plan { parts_of }
 
 // One arm, with 6 stone on its left and 2 on its right.
 fn arm_with(pivot: Pivot, turn: F64 = 0.0) -> Figure {
-  mobile =
-    Mobile.of(Branch.arm(0, pivot, :sandbag(1, 6), :sandbag(2, 2))) else panic("its ids differ")
+  mobile = mobile_of(Branch.arm(0, pivot, :sandbag(1, 6), :sandbag(2, 2)))
   arrange(parts_of(mobile), (part, _) => Pose { ..part.rest, turn })[0]
 }
 
@@ -35,25 +35,12 @@ test "no two towers or sandbags overlap at rest" {
   }
 }
 
-// With the arms that they need, this many sandbags still fit on a starting castle.
-type Sandbags = List<(SandWeight, u8)> where it.size <= 14
-
 test "any arm is drawn as its sums say, before and after Balance" (
   castle: Castle,
   cuts: List<u8>,
   sandbags: Sandbags,
 ) {
-  var mobile = castle.mobile()
-  for (weight, place) in sandbags {
-    pieces = mobile.pieces()
-    _ = mobile.add_sandbag(weight, pieces[place % pieces.size].hook)
-  }
-
-  for place in cuts {
-    hanging = mobile.pieces().filter(piece => piece.kind is :sandbag(_))
-    if not hanging.is_empty() { mobile.cut(hanging[place % hanging.size].id) }
-  }
-
+  var mobile = changed(castle, adding_then_cutting(sandbags, cuts))
   expect_true_arms(mobile)
   mobile.balance()
   expect_true_arms(mobile)
@@ -64,7 +51,7 @@ test "so is an arm at or near either bead, with a bare end, or very nearly level
   for left_load in 0..=9 {
     for right_load in 0..=9 {
       arm = Branch.arm(0, Pivot { left, right }, sand(1, left_load), sand(2, right_load))
-      expect_true_arms(Mobile.of(arm) else panic("its ids differ"))
+      expect_true_arms(mobile_of(arm))
     }
   }
 }

@@ -1,10 +1,7 @@
-import ../rules/branch { SandWeight }
 import ../rules/castles { Castle }
+import ../rules/helpers { Sandbags, adding_then_cutting, changed }
 import ./figures { arrange }
 import ./plan { Pose, parts_of }
-
-// With the arms that they need, this many sandbags still fit on a starting castle.
-type Sandbags = List<(SandWeight, u8)> where it.size <= 14
 
 fn covers(box: Frame, point: Point, radius: F64) -> Bool {
   box.left - radius < point.x < box.right + radius
@@ -18,17 +15,7 @@ test "the chosen arm and each marked one have a label, which is clear of every h
   choice: u8,
   twist: u8,
 ) {
-  var mobile = castle.mobile()
-  for (weight, place) in sandbags {
-    pieces = mobile.pieces()
-    _ = mobile.add_sandbag(weight, pieces[place % pieces.size].hook)
-  }
-
-  for place in cuts {
-    hanging = mobile.pieces().filter(piece => piece.kind is :sandbag(_))
-    if not hanging.is_empty() { mobile.cut(hanging[place % hanging.size].id) }
-  }
-
+  var mobile = changed(castle, adding_then_cutting(sandbags, cuts))
   mobile.balance()
   parts = parts_of(mobile)
   figures = arrange(parts, (part, _) => Pose { ..part.rest, turn: F64(Int(twist) * part.id).sin() })

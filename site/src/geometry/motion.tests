@@ -1,6 +1,7 @@
 import vectors { vec2 }
-import ../rules/branch { Branch, SandWeight, Tower }
+import ../rules/branch { SandWeight }
 import ../rules/castles { Castle }
+import ../rules/helpers { Changes, chain_of_towers, changed, mobile_of }
 import ../rules/mobile { Mobile }
 import ./plan { parts_of, size_of }
 
@@ -65,9 +66,7 @@ fn are_within(distance: F64, figures: [Figure], motion: Motion) -> Bool {
 
 test "the heaviest castle can be balanced, and comes to rest after a gale" {
   set_time_limit(120s)
-  var tree = Branch.bare
-  for id, tower in Tower.all { tree = :tower(id, tower, tree) }
-  var mobile = Mobile.of(tree) else panic("its ids differ")
+  var mobile = mobile_of(chain_of_towers(:bare))
   var motion = Motion(parts_of(mobile))
   for _ in 0..21 { _ = mobile.add_sandbag(9, :under(0)) }
   mobile.balance()
@@ -79,29 +78,6 @@ test "the heaviest castle can be balanced, and comes to rest after a gale" {
   for figure in copy motion.figures { motion.blow(figure.top, 1.4) }
   run(edit motion, 60.0, step: 0.05)
   expect are_within(1.0, Motion(parts_of(mobile)).figures, motion) and motion.altitude < 0.1
-}
-
-// Pieces are picked by their places in the list. `stack` hangs one under a tower.
-type Change = stack(u8, u8) | move(u8, u8) | add(SandWeight, u8) | cut(u8) | balance
-type Changes = List<Change> where it.size <= 14
-
-fn changed(castle: Castle, changes: [Change]) -> Mobile {
-  var mobile = castle.mobile()
-  for change in changes {
-    pieces = mobile.pieces()
-    towers = pieces.filter(piece => piece.kind is :tower(_))
-    match change {
-      :stack(from, to) => mobile.move(pieces[from % pieces.size].id, :under(towers[to % 7].id))
-      :move(from, to) => mobile.move(pieces[from % pieces.size].id, pieces[to % pieces.size].hook)
-      :add(weight, to) => _ = mobile.add_sandbag(weight, pieces[to % pieces.size].hook)
-      :cut(which) => mobile.cut(pieces[which % pieces.size].id)
-      :balance => mobile.balance()
-    } catch _ {
-      // A change that's refused leaves a castle that's just as good to try.
-    }
-  }
-
-  mobile
 }
 
 // Squares that cover all that's drawn of a piece, as their middles and half widths.
@@ -137,9 +113,7 @@ test "the breeze takes no part of any castle out of view" (castle: Castle, chang
 
 test "nor of one whose towers hang in a chain, from the end of any number of arms" {
   set_time_limit(120s)
-  var tree = Branch.sandbag(7, 9)
-  for id, tower in Tower.all { tree = :tower(id, tower, tree) }
-  var mobile = Mobile.of(tree) else panic("its ids differ")
+  var mobile = mobile_of(chain_of_towers(:sandbag(7, 9)))
   weight: SandWeight = each(1, 9)
   for _ in 0..each(1, 4, 20) { _ = mobile.add_sandbag(weight, :balloon) }
   if each(true, false) { mobile.balance() }

@@ -1,12 +1,12 @@
 import ../rules/branch { Branch }
-import ../rules/mobile { Mobile }
+import ../rules/helpers { mobile_of }
 import ./figures { arrange }
 import ./plan { parts_of }
 
 // It carries 14 stone, and its pivot is between two notches.
 fn track(turn: F64) -> Track {
   arm = Branch.arm(0, Pivot { left: 3, right: 1 }, :sandbag(1, 9), :sandbag(2, 5))
-  mobile = Mobile.of(arm) else panic("its ids differ")
+  mobile = mobile_of(arm)
   Track.of(arrange(parts_of(mobile), (part, _) => Pose { ..part.rest, turn })[0])
     else panic("it's an arm")
 }

@@ -1,9 +1,9 @@
 import ./branch { Branch }
+import ./helpers { mobile_of }
 import ./lever { middle }
 
 fn keep_against(right: Branch) -> Mobile {
-  Mobile.of(:tower(9, :hall, :arm(0, middle, :tower(1, :keep, :bare), right)))
-    else panic("its ids differ")
+  mobile_of(:tower(9, :hall, :arm(0, middle, :tower(1, :keep, :bare), right)))
 }
 
 test "a sandbag goes under a tower, beside a sandbag, or on an arm's lighter end" {
@@ -25,7 +25,7 @@ test "an arm whose ends weigh the same takes it on the right" {
 }
 
 fn hook_between(left: Branch, right: Branch) -> Hook {
-  hook_for_sandbag(Mobile.of(:arm(0, middle, left, right)) else panic("its ids differ"), none)
+  hook_for_sandbag(mobile_of(:arm(0, middle, left, right)), none)
 }
 
 test "with no bare hook, it goes by the sandbag with the fewest pieces above, or the first such" {

@@ -1,3 +1,4 @@
+import ./helpers { mobile_of }
 import ./lever { middle }
 
 const turret = Branch.tower(4, :turret, :bare)
@@ -6,7 +7,7 @@ const towers = Branch.arm(3, middle, turret, belfry)
 
 // The keep and its sandbag hang against a turret and a belfry.
 fn sample() -> Mobile {
-  Mobile.of(:arm(0, middle, :tower(1, :keep, :sandbag(2, 4)), towers)) else panic("its ids differ")
+  mobile_of(:arm(0, middle, :tower(1, :keep, :sandbag(2, 4)), towers))
 }
 
 test "a tree that has a piece twice isn't a mobile" {
@@ -30,7 +31,7 @@ const one_to_two = Pivot { left: 1, right: 2 }
 
 test "a move to the other end of its own arm exchanges the ends, even if that one is bare" {
   other = each(belfry, Branch.bare)
-  var mobile = Mobile.of(:arm(0, one_to_two, turret, other)) else panic("its ids differ")
+  var mobile = mobile_of(:arm(0, one_to_two, turret, other))
   mobile.move(4, :right_end(0))
   expect mobile.root == :arm(0, one_to_two, other, turret)
   mobile.move(4, :left_end(0))
@@ -41,8 +42,7 @@ test "a move to the other end of its own arm exchanges the ends, even if that on
 // had a bare end all along, and so stays.
 fn after_leaving_a_chain(hook: Hook) -> Branch {
   chain = Branch.arm(1, one_to_two, :bare, :arm(2, one_to_two, turret, :bare))
-  var mobile = Mobile.of(:arm(7, middle, :arm(0, one_to_two, chain, belfry), :bare))
-    else panic("its ids differ")
+  var mobile = mobile_of(:arm(7, middle, :arm(0, one_to_two, chain, belfry), :bare))
   mobile.move(4, hook) catch _ { panic("the move is allowed") }
   :arm(7, _, rest, :bare) = mobile.root else panic("arm 7 stays")
   rest
@@ -63,7 +63,7 @@ test "a gap closes up through each arm that it leaves bare, even the one that wa
 
 test "a gap closes no further up than a tower" {
   hall = Branch.tower(1, :hall, :arm(2, middle, turret, :bare))
-  var mobile = Mobile.of(:arm(0, middle, hall, :bare)) else panic("its ids differ")
+  var mobile = mobile_of(:arm(0, middle, hall, :bare))
   mobile.move(4, :right_end(0))
   expect mobile.root == :arm(0, middle, :tower(1, :hall, :bare), turret)
 }
@@ -128,8 +128,7 @@ test "only a sandbag can be cut, and only once" {
 test "a sandbag is halved onto a new arm, with any odd stone on the left" {
   (whole, left, right) =
     each((2, 1, 1), (3, 2, 1), (4, 2, 2), (5, 3, 2), (6, 3, 3), (7, 4, 3), (8, 4, 4), (9, 5, 4))
-  var mobile =
-    Mobile.of(:arm(0, one_to_two, :sandbag(1, whole), towers)) else panic("its ids differ")
+  var mobile = mobile_of(:arm(0, one_to_two, :sandbag(1, whole), towers))
   expect mobile.halve(1) == 2
   halves = Branch.arm(6, middle, :sandbag(1, left), :sandbag(2, right))
   expect mobile.root == :arm(0, one_to_two, halves, towers)
@@ -199,7 +198,7 @@ test "the 48th piece can be a sandbag on a bare hook" {
 
 test "balancing changes nothing if sand was added in proportion" {
   pair = Branch.arm(0, middle, :tower(1, :keep, :bare), :tower(2, :chapel, :bare))
-  var mobile = Mobile.of(pair.balanced()) else panic("its ids differ")
+  var mobile = mobile_of(pair.balanced())
   _ = mobile.add_sandbag(2, :under(1))
   _ = mobile.add_sandbag(1, :under(2))
   expect trim(mobile).is_level()

@@ -1,6 +1,7 @@
 // A second opinion on the mobile's changes, from a plain model that has no tree. It's only a list
 // of pieces, each of which names its hook, and the pivot of each arm.
 import ./branch { Id, Kind, SandWeight }
+import ./helpers { mobile_of }
 import ./lever { Pivot }
 import ./notches { Way, next_notch }
 
@@ -56,7 +57,7 @@ fn Model.hang(edit self, id: Id, kind: Kind, hook: Hook) {
   @pieces += [Piece { id: arm, kind: :arm, hook }, Piece { id, kind, hook: :right_end(arm) }]
 }
 
-// The ticket's words, in their order: the branch is hung first, and then its gap is closed.
+// The branch is hung first, and then its gap is closed. The mobile takes the arm away first.
 fn Model.move(edit self, piece: Piece, hook: Hook) {
   if hook is not :under(_) and hook.owner() == piece.hook.owner() {
     return @exchange(piece.hook, hook)
@@ -223,9 +224,8 @@ fn expect_same(mobile: Mobile, model: Model, is_just_balanced: Bool) {
 test "any run of changes agrees with the plain model" (steps: List<Step>) {
   towers =
     Branch.arm(3, Pivot { left: 3, right: 2 }, :tower(4, :turret, :bare), :tower(5, :belfry, :bare))
-  var mobile = Mobile.of(
-    :arm(0, Pivot { left: 1, right: 4 }, :tower(1, :keep, :sandbag(2, 4)), towers)
-  ) else panic("its ids differ")
+  var mobile =
+    mobile_of(:arm(0, Pivot { left: 1, right: 4 }, :tower(1, :keep, :sandbag(2, 4)), towers))
   var model = Model { pieces: mobile.pieces(), pivots: Map() }
   model.pivots[0] = (1, 4)
   model.pivots[3] = (3, 2)

@@ -1,9 +1,9 @@
 import ./branch { max_pieces }
+import ./helpers { chain_of_towers }
 import ./lever { middle }
 
 test "the deepest possible mobile is saved and read back" {
-  var tree = Branch.bare
-  for id, tower in Tower.all { tree = :tower(id, tower, tree) }
+  var tree = chain_of_towers(:bare)
   for id in Tower.all.size..max_pieces { tree = :arm(id, middle, tree, :bare) }
   expect json.decode<Voyage>(to_text(Voyage { tree })).mobile().root == tree
 }
