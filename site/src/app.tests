@@ -1,7 +1,8 @@
 import test_tabs { BrowserTab, css, wait }
 import ./helpers {
-  Pointer, choose, click_at, middle, open_on_phone, gauges, headline, loads, numbers, open_castle,
-  piece, pivot_share, position, rigging, slope,
+  Pointer, card, card_sums, chandelier_loads, choose, click_at, cut_by_card, gauges, headline,
+  loads, middle, numbers, open_castle, open_for, piece, pivot_share, position, rigging, slope,
+  start_over,
 }
 
 with test_tabs
@@ -14,7 +15,7 @@ test "each arm shows the sum of the weights that are drawn below it" {
     expect tab.texts(piece("Sandbag of {weight}")) == ["{weight}"]
   }
 
-  expect loads(tab) == ["61", "24", "16", "37", "14", "23"]
+  expect loads(tab) == chandelier_loads
   expect gauges(tab) == ["61 stone", "900 m"]
   expect headline(tab) == "Floating level."
 }
@@ -67,7 +68,7 @@ test "a marked arm is drawn with its heavy end lower, and its pivot at that end'
   expect pivot_share(tab, "Arm 3").is_near(1.0 / 4.0, 0.002)
   tab.click("Balance")
   wait(8s)
-  expect tab.texts(css(".sums b")) == ["12 × 1", ">", "2 × 5"]
+  expect card_sums(tab) == "12 × 1 > 2 × 5"
   expect tab.attribute(css(".tag"), "data-on") == "Arm 3" and slope(tab, "Arm 3") < -10.0
   for number in [1, 2, 4, 5, 6] { expect slope(tab, "Arm {number}").abs() < 0.5 }
 
@@ -80,13 +81,8 @@ test "a marked arm is drawn with its heavy end lower, and its pivot at that end'
 
 test "marks on either side are all tagged and counted, stop a mooring, and go with an Undo" {
   tab = open_castle()
-  tab.click("Start over")
-  tab.click(css("b", text: "Counterweights"))
-  for weight in [4, 5] {
-    choose(tab, "Sandbag of {weight}")
-    tab.click("Cut")
-  }
-
+  start_over(tab, "Counterweights")
+  for weight in [4, 5] { cut_by_card(tab, "Sandbag of {weight}") }
   expect tab.count(css(".tag, .stuck")) == 0
   tab.click("Balance")
   expect headline(tab) == "2 arms can’t be leveled." and tab.count(css(".tag")) == 2
@@ -102,8 +98,7 @@ test "the picture names the chosen arm and each marked one, clear of the hooks a
   if each(true, false) { tab.resize(360, 700) }
   choose(tab, "Keep")
   expect tab.count(css(".label")) == 0
-  choose(tab, "Sandbag of 2")
-  tab.click("Cut")
+  cut_by_card(tab, "Sandbag of 2")
   choose(tab, "Arm 3")
   expect tab.texts(css(".label text")) == ["Arm 3"]
   for _ in 0..2 { tab.click("Slide left") }
@@ -195,7 +190,7 @@ fn expect_double_to_act_once(tab: BrowserTab, target: Str, pointer: Pointer) {
 test "the second half of a double click on any menu's item does nothing, whatever is behind it" {
   set_time_limit(4m)
   pointer = each(Pointer.all)
-  tab = if pointer == :finger { open_on_phone() } else { open_castle() }
+  tab = open_for(pointer)
   for menu in ["Sandbag", "Start over", css("#hook"), "Swap with"] {
     for third in 1..=3 {
       choose(tab, "Sandbag of 3")

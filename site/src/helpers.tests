@@ -1,7 +1,14 @@
-// Ways for the page tests to find things in the picture, and to read them back.
+// Ways for the page tests to open the page, act on it and read it back.
 import test_tabs { BoundingBox, BrowserTab, css, open_blank_tab, open_tab, role }
+import ./rules/mobile { Mobile }
+import ./rules/voyage { Voyage, to_text }
 
+pub const picture = css(".mobile")
 pub const rigging = css("[role=tree]")
+
+// What `loads` reads on these two starting castles.
+pub const chandelier_loads: List<Text> = ["61", "24", "16", "37", "14", "23"]
+pub const cascade_loads: List<Text> = ["61", "45", "32", "21", "14", "6"]
 
 // The springs' longest step is a twentieth of a second, so more frames would only be slower.
 pub fn open_castle() -> BrowserTab {
@@ -28,11 +35,30 @@ pub fn open_with_reduced_motion() -> BrowserTab {
   tab
 }
 
+// The page takes this for another tab's save, and shows that castle.
+pub fn store_castle(tab: BrowserTab, mobile: Mobile) {
+  tab.store(:local, "voyage", to_text(Voyage { tree: mobile.root }))
+}
+
 pub fn piece(name: Str) -> Text { css("[data-name='{name}'] .body") }
 
 pub fn choose(tab: BrowserTab, name: Str) { tab.click(css("[role=treeitem] span", text: name)) }
 
-pub fn card(tab: BrowserTab) -> Text { tab.texts(css("#inspector h3"))[0] }
+// Types wherever the focus is, with Shift for a capital.
+pub fn type_name(tab: BrowserTab, name: Str) {
+  for letter in name.chars {
+    key = "{letter}".lower_ascii()
+    tab.press(
+      if letter == ' ' { "space" } else if letter is 'A'..='Z' { "shift+{key}" } else { key }
+    )
+  }
+}
+
+// The card's heading.
+pub fn card(tab: BrowserTab) -> Text {
+  [heading] = tab.texts(css("#inspector h3")) else panic("the page should have one card")
+  heading
+}
 
 // The whole text of each row that the Rigging list marks as chosen.
 pub fn chosen_rows(tab: BrowserTab) -> List<Text> {
@@ -43,6 +69,12 @@ pub fn chosen_rows(tab: BrowserTab) -> List<Text> {
 pub fn highlighted_row(tab: BrowserTab) -> Text {
   id = tab.attribute(rigging, "aria-activedescendant") else panic("no row is highlighted")
   tab.texts(css("#{id}"))[0]
+}
+
+// The card, the picture and both of the list's marks agree on this piece.
+pub fn expect_chosen(tab: BrowserTab, name: Str) {
+  expect card(tab) == name and tab.attribute(css(".piece.chosen"), "data-name") == name
+  expect highlighted_row(tab).starts_with(name) and chosen_rows(tab) == [highlighted_row(tab)]
 }
 
 pub fn hang(tab: BrowserTab, name: Str, hook: Str) {
@@ -61,6 +93,12 @@ pub fn swap_with(tab: BrowserTab, name: Str) {
 pub fn add_sandbag(tab: BrowserTab, weight: Int) {
   tab.click("Sandbag")
   tab.click(role(:menuitem, "{weight} stone"))
+}
+
+// This reaches a sandbag even if another piece hides it in the picture.
+pub fn cut_by_card(tab: BrowserTab, name: Str) {
+  choose(tab, name)
+  tab.click("Cut")
 }
 
 pub fn halve(tab: BrowserTab, name: Str) {
@@ -118,6 +156,10 @@ pub fn number_on(tab: BrowserTab, name: Str) -> Pixel {
 }
 
 pub type Pointer = mouse | finger
+
+pub fn open_for(pointer: Pointer) -> BrowserTab {
+  if pointer == :finger { open_on_phone() } else { open_castle() }
+}
 
 // Clicks or taps whatever is at this place.
 pub fn click_at(tab: BrowserTab, at: Pixel, pointer: Pointer = :mouse) {

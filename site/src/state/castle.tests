@@ -1,5 +1,7 @@
 import test_tabs { BrowserTab, css, wait }
-import ../helpers { choose, gauges, hang, headline, loads, open_castle, piece }
+import ../helpers {
+  card, cascade_loads, choose, gauges, hang, headline, loads, open_castle, piece, swap_with,
+}
 
 with test_tabs
 
@@ -23,9 +25,8 @@ test "starting over keeps the logbook, and can be undone" {
   tab = open_castle()
   tab.click(piece("Sandbag of 3"))
   tab.click("Balance")
-  tab.click("Start over")
-  tab.click(css("b", text: "Cascade"))
-  expect loads(tab) == ["61", "45", "32", "21", "14", "6"] and tab.is_visible("1 of 6 visited")
+  helpers.start_over(tab, "Cascade")
+  expect loads(tab) == cascade_loads and tab.is_visible("1 of 6 visited")
   tab.click("Undo")
   expect headline(tab) == "Moored at the monastery."
 }
@@ -53,7 +54,7 @@ fn take_step(tab: BrowserTab, step: Str) {
     "move" => hang(tab, "Turret", "Under the observatory")
     "swap" => {
       choose(tab, "Keep")
-      helpers.swap_with(tab, "Chapel")
+      swap_with(tab, "Chapel")
     }
     "slide" => {
       choose(tab, "Arm 1")
@@ -63,10 +64,7 @@ fn take_step(tab: BrowserTab, step: Str) {
       hang(tab, "Sandbag of 1", "Under the balloon")
       tab.click("Cut")
     }
-    "start over" => {
-      tab.click("Start over")
-      tab.click(css("b", text: "Cascade"))
-    }
+    "start over" => helpers.start_over(tab, "Cascade")
     else => tab.click(step)
   }
 }
@@ -210,8 +208,6 @@ fn cascade_at_the_moon() -> Text {
   to_text(Voyage { tree: Castle.cascade.mobile().root, visited: [:moon] })
 }
 
-const cascade_loads: List<Text> = ["61", "45", "32", "21", "14", "6"]
-
 test "a tab that slept through another's work doesn't erase it" {
   tab = open_castle()
   tab.store(:local, "voyage", cascade_at_the_moon(), is_heard: false)
@@ -251,7 +247,7 @@ test "a halving that gives way to another tab's castle chooses nothing in it" {
   tab.click(piece("Sandbag of 3"))
   tab.store(:local, "voyage", cascade_at_the_moon(), is_heard: false)
   take_step(tab, "halve")
-  expect loads(tab) == cascade_loads and helpers.card(tab) == "At the top: Arm 1"
+  expect loads(tab) == cascade_loads and card(tab) == "At the top: Arm 1"
 }
 
 test "a tab that couldn't save doesn't erase what another has saved since" {

@@ -1,7 +1,7 @@
 import test_tabs { css, role, wait }
 import ../helpers {
   card, card_sums, choose, gauges, hang, headline, highlighted_row, open_castle, piece, rigging,
-  swap_with,
+  swap_with, type_name,
 }
 import ../rules/branch { Tower }
 
@@ -62,14 +62,16 @@ test "the other letters still find a piece in the list" {
   tab = open_castle()
   tab.press_in(rigging, "k")
   tab.press("enter")
-  expect tab.texts(css("h3")) == ["Keep"]
+  expect card(tab) == "Keep"
 }
 
 test "typing OB for the observatory doesn't balance the castle" {
   tab = open_castle()
   tab.click(piece("Sandbag of 3"))
-  for key in ["o", "b", "enter"] { tab.press_in(rigging, key) }
-  expect tab.texts(css("h3")) == ["Observatory"] and headline(tab) == "2 arms tilt."
+  tab.focus(rigging)
+  type_name(tab, "ob")
+  tab.press("enter")
+  expect card(tab) == "Observatory" and headline(tab) == "2 arms tilt."
   tab.press("b")
   expect headline(tab) == "Moored at the monastery."
 }
@@ -78,16 +80,13 @@ test "typing a name finds that piece, and does nothing else" {
   set_time_limit(120s)
   tab = open_castle()
   tab.click(piece("Sandbag of 3"))
+  tab.focus(rigging)
   for name in Tower.all.map(tower => "{tower.title}") + ["Arm 5", "Sandbag of 6"] {
-    var keys = List<Text>()
-    for key in name.lower_ascii().chars {
-      keys.push(if key == ' ' { "space" } else { "{key}" })
-    }
-
-    if list.any(command => command.keys == keys[0]) { keys[0] = "shift+{keys[0]}" }
-    for key in keys { tab.press_in(rigging, key) }
+    // Only a name that begins with a shortcut needs its capital.
+    needs_capital = list.any(command => name.lower_ascii().starts_with(command.keys))
+    type_name(tab, if needs_capital { name } else { name.lower_ascii() })
     tab.press("enter")
-    expect tab.texts(css("h3")) == [name] and headline(tab) == "2 arms tilt."
+    expect card(tab) == name and headline(tab) == "2 arms tilt."
     expect tab.count(css(".effect > path")) == 0
     wait(1100ms)
   }
@@ -111,7 +110,7 @@ test "with nothing to undo or redo, those keys leave the same piece chosen" {
   tab = open_castle()
   choose(tab, "Keep")
   for key in ["ctrl+z", "ctrl+shift+z"] { tab.press(key) }
-  expect tab.texts(css("h3")) == ["Keep"]
+  expect card(tab) == "Keep"
 }
 
 test "the brackets slide only a chosen arm, once, wherever the focus is" {
@@ -124,7 +123,7 @@ test "the brackets slide only a chosen arm, once, wherever the focus is" {
   expect tab.is_disabled("Undo")
 
   // A bracket isn't part of the name that's just been typed.
-  for key in ["a", "r", "m", "space", "3", "]"] { tab.press_in(rigging, key) }
+  type_name(tab, "arm 3]")
   expect card(tab) == "Arm 3" and card_sums(tab) == "12 × 5 > 4 × 11"
   for place in [css("#hook"), role(:button, "Swap with"), role(:button, "Blow")] {
     tab.press_in(place, "[")
@@ -212,15 +211,10 @@ test "with Shift, B and G only begin a name" {
   set_time_limit(120s)
   tab = open_castle()
   tab.click(piece("Sandbag of 3"))
-  names = [
-    ("shift+b e l", "Belfry"),
-    ("shift+g a", "Gatehouse"),
-    ("o b", "Observatory"),
-    ("shift+o shift+b", "Observatory"),
-  ]
-
-  for (keys, name) in names {
-    for key in keys.words() { tab.press_in(rigging, key) }
+  tab.focus(rigging)
+  names = [("Bel", "Belfry"), ("Ga", "Gatehouse"), ("ob", "Observatory"), ("OB", "Observatory")]
+  for (typed, name) in names {
+    type_name(tab, typed)
     expect card(tab) == name and tab.count(css(".effect > path")) == 0
     wait(1100ms)
   }

@@ -1,13 +1,10 @@
 import test_tabs { BrowserTab, css, wait }
 import ../helpers {
-  add_sandbag, card, choose, gauges, hang, headline, loads, number_on, numbers, open_castle,
-  open_with_reduced_motion, piece, position,
+  add_sandbag, card, chandelier_loads, choose, gauges, hang, headline, loads, number_on, numbers,
+  open_castle, open_with_reduced_motion, picture, piece, position,
 }
 
 with test_tabs
-
-const picture = css(".mobile")
-const first_loads: List<Text> = ["61", "24", "16", "37", "14", "23"]
 
 // Picks up a piece and carries it to a point, without letting go.
 fn carry_to(tab: BrowserTab, name: Str, to: (F64, F64)) {
@@ -87,7 +84,7 @@ test "a branch that's let go on a piece swaps with it, as the picture and the st
   expect loads(tab) == ["61", "18", "43", "20", "16", "23"] and headline(tab) == "4 arms tilt."
   expect card(tab) == "Arm 5" and tab.count(css(".swap")) == 0
   tab.click("Undo")
-  expect loads(tab) == first_loads and tab.is_disabled("Undo")
+  expect loads(tab) == chandelier_loads and tab.is_disabled("Undo")
 }
 
 test "a piece above the one in hand isn't offered, and Escape calls off a swap" {
@@ -99,7 +96,7 @@ test "a piece above the one in hand isn't offered, and Escape calls off a swap" 
   expect headline(tab) == "Swap with Arm 4."
   tab.press("escape")
   tab.pointer_up()
-  expect loads(tab) == first_loads and tab.is_disabled("Undo")
+  expect loads(tab) == chandelier_loads and tab.is_disabled("Undo")
 }
 
 test "a branch's own hooks aren't offered to it" {
@@ -107,7 +104,7 @@ test "a branch's own hooks aren't offered to it" {
   carry_to(tab, "Arm 1", under_the_keep(tab))
   expect tab.count(css(".hook")) == 1 and headline(tab) == "Carry it to a ring."
   tab.pointer_up()
-  expect loads(tab) == first_loads and tab.count(css(".hook")) == 0
+  expect loads(tab) == chandelier_loads and tab.count(css(".hook")) == 0
 }
 
 test "Escape puts a branch back" {
@@ -115,7 +112,7 @@ test "Escape puts a branch back" {
   carry_to(tab, "Sandbag of 3", under_the_keep(tab))
   tab.press("escape")
   tab.pointer_up()
-  expect loads(tab) == first_loads and headline(tab) == "Floating level."
+  expect loads(tab) == chandelier_loads and headline(tab) == "Floating level."
 }
 
 test "a second finger neither cuts a sandbag nor drops what the first is carrying" {
@@ -126,7 +123,7 @@ test "a second finger neither cuts a sandbag nor drops what the first is carryin
   tab.finger_move(picture, to.0, to.1)
   tab.finger_down(picture, second.0, second.1 + 20.0, finger: 2)
   tab.finger_up(finger: 2)
-  expect loads(tab) == first_loads
+  expect loads(tab) == chandelier_loads
   tab.finger_up()
   expect loads(tab) == ["61", "21", "16", "40", "17", "23"]
 }
@@ -138,7 +135,7 @@ test "a touch that's interrupted moves nothing, and the next one is heard" {
   tab.finger_move(picture, to.0, to.1)
   expect headline(tab) == "Under the keep."
   tab.cancel_touch()
-  expect loads(tab) == first_loads and headline(tab) == "Floating level."
+  expect loads(tab) == chandelier_loads and headline(tab) == "Floating level."
   tab.tap(piece("Sandbag of 4"))
   expect loads(tab)[0] == "57"
 }
@@ -152,7 +149,7 @@ test "an Undo that takes away the piece in hand ends the drag" {
   tab.press("ctrl+z")
   expect tab.count(css(".hook")) == 0
   tab.pointer_up()
-  expect loads(tab) == first_loads and tab.count(css(".toast")) == 0
+  expect loads(tab) == chandelier_loads and tab.count(css(".toast")) == 0
 }
 
 test "a branch that's carried to its own arm's hook leaves that arm chosen, and nothing to undo" {
@@ -168,7 +165,7 @@ test "a branch that's carried to its own arm's hook leaves that arm chosen, and 
   tab.pointer_up()
   expect loads(tab) == moved and card(tab) == "Arm 3"
   tab.click("Undo")
-  expect loads(tab) == first_loads and tab.is_disabled("Undo")
+  expect loads(tab) == chandelier_loads and tab.is_disabled("Undo")
 }
 
 // Presses a sandbag's number, and lets go this many pixels to the right.

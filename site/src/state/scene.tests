@@ -1,8 +1,8 @@
 import test_tabs { BrowserTab, css, wait }
 import ../geometry/plan { size_of }
 import ../helpers {
-  choose, gauges, halve, headline, loads, numbers, open_castle, open_with_reduced_motion, piece,
-  position, start_over,
+  chandelier_loads, choose, cut_by_card, gauges, halve, headline, loads, numbers, open_castle,
+  open_with_reduced_motion, picture, piece, position, start_over,
 }
 import ../rules/branch { Tower }
 
@@ -56,10 +56,10 @@ test "a sweep through the air blows the way that it goes" {
   set_time_limit(120s)
   tab = open_castle()
   x = position(tab, "Observatory").0
-  tab.point_at(css(".mobile"), x, 40.0)
+  tab.point_at(picture, x, 40.0)
   tab.pointer_down()
   wait(5s)
-  tab.point_at(css(".mobile"), x - 10.0, 300.0)
+  tab.point_at(picture, x - 10.0, 300.0)
   tab.pointer_up()
   wait(300ms)
   expect swing(tab, "Observatory") < -3.0
@@ -72,18 +72,14 @@ test "Blow reaches every tower, and changes no load" {
   expect swing(tab, "Observatory") > 5.0
   wait(700ms)
   expect swing(tab, "Chapel") > 5.0
-  expect loads(tab) == ["61", "24", "16", "37", "14", "23"] and headline(tab) == "Floating level."
+  expect loads(tab) == chandelier_loads and headline(tab) == "Floating level."
 }
 
 test "the halves and their arm unreel, as any new pieces do" {
   set_time_limit(120s)
   tab = open_castle()
   start_over(tab, "Counterweights")
-  for weight in [2, 3] {
-    choose(tab, "Sandbag of {weight}")
-    tab.click("Cut")
-  }
-
+  for weight in [2, 3] { cut_by_card(tab, "Sandbag of {weight}") }
   halve(tab, "Sandbag of 5")
   names = ["Arm 3", "Sandbag of 3", "Sandbag of 2"]
   hook = numbers(tab, "[data-name='Arm 3'] .string.core", "d")

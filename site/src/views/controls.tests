@@ -1,7 +1,7 @@
 import test_tabs { css, role, wait }
 import ../helpers {
-  add_sandbag, card, choose, click_at, number_on, gauges, halve, hang, headline, swap_with,
-  start_over, loads, open_castle, piece, slope,
+  add_sandbag, card, choose, click_at, cut_by_card, gauges, halve, hang, headline, loads, number_on,
+  open_castle, piece, slope, start_over, swap_with,
 }
 
 with test_tabs
@@ -33,11 +33,7 @@ test "the status suggests removing a marked arm just when it has a bare end" {
   tab = open_castle()
   advice = css("#status span")
   start_over(tab, "Counterweights")
-  for weight in [5, 1] {
-    choose(tab, "Sandbag of {weight}")
-    tab.click("Cut")
-  }
-
+  for weight in [5, 1] { cut_by_card(tab, "Sandbag of {weight}") }
   expect tab.texts(advice) == ["Balance slides the pivots to suit the new loads."]
   choose(tab, "Gatehouse")
   add_sandbag(tab, 9)

@@ -1,12 +1,11 @@
 import test_tabs { BrowserTab, css, wait }
 import ../helpers {
   add_sandbag, card, card_sums, choose, gauges, headline, loads, middle, numbers, open_castle,
-  open_with_reduced_motion, piece, position, slope,
+  open_with_reduced_motion, picture, piece, position, rigging, slope,
 }
 
 with test_tabs
 
-const picture = css(".mobile")
 const before = "21 × 37 < 37 × 24"
 const level = "21 × 37 = 37 × 21"
 
@@ -114,7 +113,7 @@ test "a change or another choice in the middle of a drag calls it off" {
   drag_grip(tab, [37.0 / 58.0], _ => {})
   match each("down", "ctrl+z", "other tab") {
     "other tab" => open_castle().click(piece("Sandbag of 1"))
-    key => tab.press_in(css("[role=tree]"), key)
+    key => tab.press_in(rigging, key)
   }
 
   tab.point_at(picture, 200.0, 100.0)

@@ -1,24 +1,23 @@
 import test_tabs { BrowserTab, css, role, wait }
 import ../helpers {
-  add_sandbag, card, card_sums, choose, chosen_rows, gauges, halve, hang, headline, loads,
-  open_castle, open_on_phone, piece, start_over, swap_with,
+  Pointer, add_sandbag, card, card_sums, chandelier_loads, choose, chosen_rows, cut_by_card, gauges,
+  halve, hang, headline, loads, open_castle, open_for, picture, piece, start_over, swap_with,
 }
 
 with test_tabs
 
 const summary = css("#inspector .hint")
-const sums = css(".sums b")
 
 test "an arm's sums follow a cut, and then its new pivot" {
   tab = open_castle()
   choose(tab, "Arm 3")
   expect tab.texts(summary) == ["Carries 12 + 4 = 16 stone, and is level."]
-  expect tab.texts(sums) == ["12 × 1", "=", "4 × 3"]
+  expect card_sums(tab) == "12 × 1 = 4 × 3"
   tab.click(piece("Sandbag of 5"))
   expect tab.texts(summary) == ["Carries 7 + 4 = 11 stone, and sinks right."]
-  expect tab.texts(sums) == ["7 × 1", "<", "4 × 3"]
+  expect card_sums(tab) == "7 × 1 < 4 × 3"
   tab.click("Balance")
-  expect tab.texts(sums) == ["7 × 4", "=", "4 × 7"]
+  expect card_sums(tab) == "7 × 4 = 4 × 7"
 }
 
 test "a click in the picture chooses a tower, and one in the sky chooses nothing" {
@@ -26,15 +25,14 @@ test "a click in the picture chooses a tower, and one in the sky chooses nothing
   tab.click(piece("Gatehouse"))
   expect tab.texts(summary) == ["Weighs 8 stone, with 6 more below."]
   expect tab.attribute(css(".piece.chosen"), "data-name") == "Gatehouse"
-  tab.point_at(css(".mobile"), -200.0, -100.0)
+  tab.point_at(picture, -200.0, -100.0)
   tab.pointer_down()
   expect tab.count(css(".piece.chosen")) == 0
 }
 
 test "cutting the chosen sandbag goes back to the top arm" {
   tab = open_castle()
-  choose(tab, "Sandbag of 3")
-  tab.click("Cut")
+  cut_by_card(tab, "Sandbag of 3")
   expect gauges(tab) == ["58 stone", "1,200 m"] and card(tab) == "At the top: Arm 1"
 }
 
@@ -63,7 +61,7 @@ test "a cut leaves a bare end, whose arm can't be leveled but can be removed" {
   tab.click(piece("Sandbag of 5"))
   tab.click("Balance")
   expect loads(tab) == ["56", "14", "14", "42", "27", "15", "11"]
-  expect headline(tab) == "1 arm can’t be leveled." and tab.texts(css("h3")) == ["Arm 2"]
+  expect headline(tab) == "1 arm can’t be leveled." and card(tab) == "Arm 2"
   tab.click("Remove")
   expect loads(tab) == ["56", "14", "42", "27", "15", "11"] and headline(tab) == "Floating level."
 }
@@ -74,11 +72,11 @@ test "a move takes away the arm that it leaves, slides no pivot, and is one step
   expect loads(tab) == ["61", "16", "45", "22", "23"] and headline(tab) == "3 arms tilt."
   expect card(tab) == "Observatory"
   choose(tab, "Arm 2")
-  expect tab.texts(sums) == ["12 × 1", "=", "4 × 3"]
+  expect card_sums(tab) == "12 × 1 = 4 × 3"
   tab.click("Balance")
   expect headline(tab) == "Floating level."
   for _ in 0..2 { tab.click("Undo") }
-  expect loads(tab) == ["61", "24", "16", "37", "14", "23"] and headline(tab) == "Floating level."
+  expect loads(tab) == chandelier_loads and headline(tab) == "Floating level."
   expect tab.is_disabled("Undo")
 }
 
@@ -89,8 +87,8 @@ test "a move to the other end of its own arm exchanges the two ends" {
   choose(tab, "Belfry")
   expect tab.texts(css("#hook")) == ["Arm 5, left end"]
   choose(tab, "Arm 5")
-  expect tab.texts(sums) == ["4 × 2", "<", "10 × 5"]
-  expect loads(tab) == ["61", "24", "16", "37", "14", "23"] and headline(tab) == "1 arm tilts."
+  expect card_sums(tab) == "4 × 2 < 10 × 5"
+  expect loads(tab) == chandelier_loads and headline(tab) == "1 arm tilts."
 }
 
 test "a move that leaves the arm above bare takes that away too" {
@@ -214,7 +212,7 @@ test "Halve pours a sandbag into two, is one step of Undo, and outlasts a reload
   halve(tab, "Sandbag of 6")
   expect card(tab) == "Sandbag of 3" and tab.texts(css("#hook")) == ["Arm 7, right end"]
   tab.click("Undo")
-  expect loads(tab) == ["61", "24", "16", "37", "14", "23"] and tab.is_disabled("Undo")
+  expect loads(tab) == chandelier_loads and tab.is_disabled("Undo")
   expect rows_after(tab, "Gatehouse", 2) == ["Sandbag of 6", "Chapel"]
   tab.click("Redo")
   for _ in ["as it's redone", "after a reload"] {
@@ -320,7 +318,7 @@ test "Halve is beside Cut, and a sandbag's buttons all fit its card, on a phone 
 }
 
 test "sums that take two lines fit the card, with a touch screen or without" {
-  tab = if each(true, false) { open_on_phone() } else { open_castle() }
+  tab = open_for(each(Pointer.all))
   tab.resize(270, 700)
   wait(100ms)
   expect tab.bounding_box(css("#inspector .hint")).height > 30.0
@@ -356,7 +354,7 @@ test "however the choice is lost, nothing looks chosen, and the card has the top
     expect tab.attribute(css(".piece.chosen"), "data-name") == card(tab)
     match way {
       "sky" => {
-        tab.point_at(css(".mobile"), -200.0, -100.0)
+        tab.point_at(picture, -200.0, -100.0)
         tab.pointer_down()
         tab.pointer_up()
       }
@@ -367,7 +365,7 @@ test "however the choice is lost, nothing looks chosen, and the card has the top
 
     expect chosen_rows(tab).is_empty() and tab.count(css(".piece.chosen")) == 0
     expect card(tab) == "At the top: {top}"
-    expect tab.is_visible(if top == "Keep" { "Puff" } else { sums })
+    expect tab.is_visible(if top == "Keep" { "Puff" } else { css(".sums b") })
   }
 }
 

@@ -1,12 +1,12 @@
 import random
 import test_tabs { BrowserTab, css, wait }
 import ../helpers {
-  Pointer, add_sandbag, click_at, middle, open_on_phone, card, card_sums, choose, chosen_rows,
-  gauges, halve, hang, headline, highlighted_row, loads, open_castle, piece, rigging,
+  Pointer, add_sandbag, card, card_sums, choose, chosen_rows, click_at, expect_chosen, gauges,
+  halve, hang, headline, highlighted_row, loads, middle, open_castle, open_on_phone, piece, rigging,
+  store_castle, type_name,
 }
 import ../rules/ballast { hook_for_sandbag }
 import ../rules/castles { Castle }
-import ../rules/voyage { Voyage, to_text }
 
 with test_tabs
 
@@ -58,12 +58,6 @@ test "tabbing into the list chooses nothing, and End chooses the last row" {
   tab.press("b")
   expect headline(tab) == "Floating level."
   expect chosen_rows(tab).is_empty() and card(tab) == "At the top: Arm 1"
-}
-
-// The card, the picture and both of the list's marks agree on this piece.
-fn expect_chosen(tab: BrowserTab, name: Str) {
-  expect card(tab) == name and tab.attribute(css(".piece.chosen"), "data-name") == name
-  expect highlighted_row(tab).starts_with(name) and chosen_rows(tab) == [highlighted_row(tab)]
 }
 
 test "each key that moves about the list chooses its row, and changes nothing else" {
@@ -178,7 +172,7 @@ test "no click or tap on a row moves it, however the list is scrolled and whatev
   // Its rows are deep enough to scroll sideways too.
   var mobile = Castle.cascade.mobile()
   for i in 0..10 { _ = mobile.add_sandbag(9, mobile.pieces()[3 * i].hook) }
-  tab.store(:local, "voyage", to_text(Voyage { tree: mobile.root }))
+  store_castle(tab, mobile)
   var rng = random.new(1)
   for scroll in [0.0, 45.0, 2000.0, -333.0, 2000.0, -2000.0] {
     tab.scroll_by(rigging, scroll / 50.0, scroll)
@@ -242,15 +236,6 @@ test "and to a new half, even if its arm has the id of one that was folded" {
   expect card_sums(tab) == "2 × 1 > 0 × 1"
 }
 
-fn type_name(tab: BrowserTab, name: Str) {
-  for letter in name.chars {
-    key = "{letter}".lower_ascii()
-    tab.press(
-      if letter == ' ' { "space" } else if letter is 'A'..='Z' { "shift+{key}" } else { key }
-    )
-  }
-}
-
 test "typing Arm 1 chooses Arm 1, and typing on reaches Arm 10" {
   set_time_limit(120s)
   tab = open_castle()
@@ -270,7 +255,7 @@ test "in a full castle, typing any row's whole name chooses a row with just that
   }
 
   tab = open_castle()
-  tab.store(:local, "voyage", to_text(Voyage { tree: mobile.root }))
+  store_castle(tab, mobile)
   names = tab.texts(css(".tree-label"))
   expect names.size == 48 and names.has("Arm 20")
 
@@ -316,7 +301,7 @@ test "in a random run of keys on a full castle, Delete cuts just the sandbag on 
 
   _ = mobile.add_sandbag(9, hook_for_sandbag(mobile, none))
   tab = open_castle()
-  tab.store(:local, "voyage", to_text(Voyage { tree: mobile.root }))
+  store_castle(tab, mobile)
   expect tab.count(css(".piece")) == 48
   keys =
     "up down left right home end pageup pagedown enter s s a b delete delete ctrl+z".words().list()

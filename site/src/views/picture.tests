@@ -1,10 +1,9 @@
 import test_tabs { BoundingBox, BrowserTab, css, wait }
 import ../helpers {
-  Pixel, Pointer, card, click_at, hang, piece, gauges, halve, middle, number_on, open_castle,
-  open_on_phone, start_over,
+  Pixel, Pointer, card, click_at, gauges, halve, hang, middle, number_on, numbers, open_castle,
+  open_for, open_on_phone, picture, piece, start_over, store_castle,
 }
 import ../rules/castles { Castle }
-import ../rules/voyage { Voyage, to_text }
 
 with test_tabs
 
@@ -133,8 +132,8 @@ test "wherever a gust brings pieces together, a press reaches the one that's see
     _ = mobile.halve(heaviest?.id else panic("there are sandbags"))
   }
 
-  tab = if pointer == :finger { open_on_phone() } else { open_castle() }
-  tab.store(:local, "voyage", to_text(Voyage { tree: mobile.root }))
+  tab = open_for(pointer)
+  store_castle(tab, mobile)
   tab.reload()
   tab.click("Blow")
   var tried = 0
@@ -151,7 +150,7 @@ test "the scissors light up on the sandbag that a click would cut, until the mou
   (x, y) = number_on(tab, "Sandbag of 1")
   tab.point_at(css("html"), x - 22.0, y)
   expect tab.attribute(css(".hovered"), "data-name") == "Sandbag of 1"
-  expect tab.attribute(css(".mobile"), "style") == "cursor: pointer;"
+  expect tab.attribute(picture, "style") == "cursor: pointer;"
   tab.hover("Balance")
   expect tab.count(css(".hovered")) == 0
 }
