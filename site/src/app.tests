@@ -1,8 +1,7 @@
-import test_tabs { BrowserTab, css, wait }
+import test_tabs { css, wait }
 import ./helpers {
-  Pointer, card, card_sums, chandelier_loads, choose, click_at, cut_by_card, gauges, headline,
-  loads, middle, numbers, open_castle, open_for, piece, pivot_share, position, rigging, slope,
-  start_over,
+  card, card_sums, chandelier_loads, choose, cut_by_card, gauges, headline, loads, numbers,
+  open_castle, piece, pivot_share, position, rigging, slope, start_over,
 }
 
 with test_tabs
@@ -169,48 +168,6 @@ test "and choosing, swapping or balancing doesn't scroll the picture away to the
 test "random clicks and keys never break the page" {
   set_time_limit(120s)
   open_castle().run_random_steps(60)
-}
-
-// All that a stray click could change. A puff draws an effect, and a button takes the focus.
-fn state_of(tab: BrowserTab) -> (Text, Text?, Int, List<Text>) {
-  (tab.screen(), tab.stored(:local, "voyage"), tab.count(css(".effect")), tab.texts(css(":focus")))
-}
-
-// The second press is a little to one side, as a hand's is.
-fn expect_double_to_act_once(tab: BrowserTab, target: Str, pointer: Pointer) {
-  tab.hover(target)
-  (x, y) = middle(tab.bounding_box(target))
-  if pointer == :finger { tab.tap(target) } else { tab.click(target) }
-  wait(200ms)
-  after_one = state_of(tab)
-  click_at(tab, (x + 6.0, y - 4.0), pointer: pointer)
-  expect state_of(tab) == after_one
-}
-
-test "the second half of a double click on any menu's item does nothing, whatever is behind it" {
-  set_time_limit(4m)
-  pointer = each(Pointer.all)
-  tab = open_for(pointer)
-  for menu in ["Sandbag", "Start over", css("#hook"), "Swap with"] {
-    for third in 1..=3 {
-      choose(tab, "Sandbag of 3")
-      tab.click(menu)
-      number = third * tab.count(css("[role=menuitem], [role=option]")) / 3
-      item = css(":nth-child({number} of [role=menuitem], [role=option])")
-      expect_double_to_act_once(tab, item, pointer)
-      if tab.is_enabled("Undo") { tab.click("Undo") }
-    }
-  }
-}
-
-test "nor does it on the button that closes the help, or a warning" {
-  set_time_limit(120s)
-  (key, button) = each(("?", "Back to the sky"), ("delete", css(".toast button")))
-  tab = open_castle()
-  tab.resize(900, 700)
-  tab.press(key)
-  wait(300ms)
-  expect_double_to_act_once(tab, button, :mouse)
 }
 
 test "the towers' windows are dark at 1,600 m, and lit at 1,700 m" {

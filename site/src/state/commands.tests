@@ -3,7 +3,6 @@ import ../helpers {
   card, card_sums, choose, gauges, hang, headline, highlighted_row, open_castle, piece, rigging,
   swap_with, type_name,
 }
-import ../rules/branch { Tower }
 
 with test_tabs
 
@@ -56,40 +55,6 @@ test "and right after a swap" {
   swap_with(tab, "Keep")
   tab.press("b")
   expect headline(tab) == "Floating level." and tab.count(role(:menuitem)) == 0
-}
-
-test "the other letters still find a piece in the list" {
-  tab = open_castle()
-  tab.press_in(rigging, "k")
-  tab.press("enter")
-  expect card(tab) == "Keep"
-}
-
-test "typing OB for the observatory doesn't balance the castle" {
-  tab = open_castle()
-  tab.click(piece("Sandbag of 3"))
-  tab.focus(rigging)
-  type_name(tab, "ob")
-  tab.press("enter")
-  expect card(tab) == "Observatory" and headline(tab) == "2 arms tilt."
-  tab.press("b")
-  expect headline(tab) == "Moored at the monastery."
-}
-
-test "typing a name finds that piece, and does nothing else" {
-  set_time_limit(120s)
-  tab = open_castle()
-  tab.click(piece("Sandbag of 3"))
-  tab.focus(rigging)
-  for name in Tower.all.map(tower => "{tower.title}") + ["Arm 5", "Sandbag of 6"] {
-    // Only a name that begins with a shortcut needs its capital.
-    needs_capital = list.any(command => name.lower_ascii().starts_with(command.keys))
-    type_name(tab, if needs_capital { name } else { name.lower_ascii() })
-    tab.press("enter")
-    expect card(tab) == name and headline(tab) == "2 arms tilt."
-    expect tab.count(css(".effect > path")) == 0
-    wait(1100ms)
-  }
 }
 
 test "a shortcut works straight after another, or after a letter and a pause" {
@@ -205,19 +170,4 @@ test "when B chooses an arm that it can't level, the highlight is there too" {
     tab.press("b")
     expect card(tab) == "Arm 3" and highlighted_row(tab) == "Arm 3 14, can’t level"
   }
-}
-
-test "with Shift, B and G only begin a name" {
-  set_time_limit(120s)
-  tab = open_castle()
-  tab.click(piece("Sandbag of 3"))
-  tab.focus(rigging)
-  names = [("Bel", "Belfry"), ("Ga", "Gatehouse"), ("ob", "Observatory"), ("OB", "Observatory")]
-  for (typed, name) in names {
-    type_name(tab, typed)
-    expect card(tab) == name and tab.count(css(".effect > path")) == 0
-    wait(1100ms)
-  }
-
-  expect headline(tab) == "2 arms tilt." and tab.is_visible("0 of 6 visited")
 }

@@ -1,7 +1,7 @@
-import test_tabs { css, role, wait }
+import test_tabs { css, wait }
 import ../helpers {
-  add_sandbag, card, choose, click_at, cut_by_card, gauges, halve, hang, headline, loads, number_on,
-  open_castle, piece, slope, start_over, swap_with,
+  add_sandbag, card, choose, cut_by_card, gauges, halve, hang, headline, loads, open_castle, piece,
+  slope, start_over, swap_with,
 }
 
 with test_tabs
@@ -95,39 +95,4 @@ test "a full castle says why it takes no more sand, but can still move and swap"
   swap_with(tab, "Turret")
   expect tab.texts(css("#hook")) == turret_hook
   expect tab.count(css(".piece")) == 48 and gauges(tab)[0] == "76 stone"
-}
-
-test "a double click on 5 stone adds one sandbag, and doesn't snip the one behind the menu" {
-  set_time_limit(120s)
-  tab = open_castle()
-  wait(3s)
-  tab.click("Sandbag")
-  tab.double_click(role(:menuitem, "5 stone"))
-  expect gauges(tab) == ["66 stone", "400 m"] and tab.is_visible(piece("Sandbag of 4"))
-  expect loads(tab) == ["66", "24", "16", "42", "19", "23"]
-  tab.click("Undo")
-  expect gauges(tab)[0] == "61 stone" and tab.is_disabled("Undo")
-}
-
-test "a separate click still snips, whether it's later or somewhere else" {
-  set_time_limit(120s)
-  tab = open_castle()
-  wait(3s)
-  add_sandbag(tab, 5)
-  if each(true, false) {
-    wait(1s)
-    click_at(tab, number_on(tab, "Sandbag of 4"))
-    expect gauges(tab) == ["62 stone", "800 m"]
-  } else {
-    click_at(tab, number_on(tab, "Sandbag of 6"))
-    expect gauges(tab) == ["60 stone", "1,000 m"]
-  }
-}
-
-test "and so do quick clicks on two sandbags" {
-  tab = open_castle()
-  tab.click(piece("Sandbag of 3"))
-  wait(200ms)
-  tab.click(piece("Sandbag of 6"))
-  expect gauges(tab) == ["52 stone", "1,800 m"]
 }

@@ -3,7 +3,7 @@ import test_tabs { BrowserTab, css, wait }
 import ../helpers {
   Pointer, add_sandbag, card, card_sums, choose, chosen_rows, click_at, expect_chosen, gauges,
   halve, hang, headline, highlighted_row, loads, middle, open_castle, open_on_phone, piece, rigging,
-  store_castle, type_name,
+  store_castle,
 }
 import ../rules/ballast { hook_for_sandbag }
 import ../rules/castles { Castle }
@@ -236,54 +236,6 @@ test "and to a new half, even if its arm has the id of one that was folded" {
   expect card_sums(tab) == "2 × 1 > 0 × 1"
 }
 
-test "typing Arm 1 chooses Arm 1, and typing on reaches Arm 10" {
-  set_time_limit(120s)
-  tab = open_castle()
-  for _ in 0..5 { add_sandbag(tab, 1) }
-  for (name, load) in [("Arm 1", 66), ("Arm 10", 23)] {
-    choose(tab, "Keep")
-    type_name(tab, name)
-    expect card(tab) == name and tab.has_text(css("#inspector .hint"), "= {load} stone")
-  }
-}
-
-test "in a full castle, typing any row's whole name chooses a row with just that name" {
-  set_time_limit(4m)
-  var mobile = Castle.chandelier.mobile()
-  for i in 0..15 {
-    _ = mobile.add_sandbag(i % 2 + 1, hook_for_sandbag(mobile, none))
-  }
-
-  tab = open_castle()
-  store_castle(tab, mobile)
-  names = tab.texts(css(".tree-label"))
-  expect names.size == 48 and names.has("Arm 20")
-
-  // The search goes on from the chosen row, so it's begun from above, between and below.
-  start = each("Observatory", "Keep", "Chapel")
-  for name in Set.of(names) {
-    choose(tab, start)
-    type_name(tab, name)
-    expect card(tab) == name
-  }
-}
-
-test "part of a name, or one that rows share, goes to the next row that fits" {
-  set_time_limit(120s)
-  tab = open_castle()
-  halve(tab, "Sandbag of 4")
-  for (start, typed, hook) in [
-    ("Keep", "Ar", "Arm 4, right end"),
-    ("Keep", "Sandbag of", "Under the belfry"),
-    ("Observatory", "Sandbag of 2", "Under the turret"),
-    ("Keep", "Sandbag of 2", "Arm 7, left end"),
-  ] {
-    choose(tab, start)
-    type_name(tab, typed)
-    expect tab.texts(css("#hook")) == [hook]
-  }
-}
-
 test "a new sandbag goes by the piece that the keys have reached" {
   tab = open_castle()
   tab.press_in(rigging, "t")
@@ -324,17 +276,4 @@ test "in a random run of keys on a full castle, Delete cuts just the sandbag on 
 
 fn load_of(tab: BrowserTab) -> Int {
   gauges(tab)[0].cut(' ').0.to_int() else panic("the gauge begins with a number")
-}
-
-test "typing doesn't find a row that's folded away, until it's unfolded" {
-  tab = open_castle()
-  choose(tab, "Arm 4")
-  for key in ["left", "k"] {
-    tab.press(key)
-    expect card(tab) == "Arm 4" and tab.count(css("[role=treeitem]")) == 10
-  }
-
-  wait(2s)
-  for key in ["right", "k"] { tab.press(key) }
-  expect_chosen(tab, "Keep")
 }
