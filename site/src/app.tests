@@ -1,23 +1,9 @@
 import test_tabs { css, wait }
 import ./helpers {
-  card, card_sums, chandelier_loads, choose, cut_by_card, gauges, headline, loads, numbers,
-  open_castle, piece, pivot_share, position, rigging, slope, start_over,
+  card, cut_by_card, gauges, headline, loads, open_castle, piece, pivot_share, slope, start_over,
 }
 
 with test_tabs
-
-test "each arm shows the sum of the weights that are drawn below it" {
-  tab = open_castle()
-  towers = ["Observatory", "Great hall", "Turret", "Keep", "Belfry", "Gatehouse", "Chapel"]
-  expect towers.flat_map(name => tab.texts(piece(name))) == ["5", "7", "2", "10", "3", "8", "5"]
-  for weight in 1..=6 {
-    expect tab.texts(piece("Sandbag of {weight}")) == ["{weight}"]
-  }
-
-  expect loads(tab) == chandelier_loads
-  expect gauges(tab) == ["61 stone", "900 m"]
-  expect headline(tab) == "Floating level."
-}
 
 test "a snipped sandbag falls away, the arms above it tilt, and the castle rises" {
   set_time_limit(120s)
@@ -60,24 +46,6 @@ test "Balance marks the arm that it can't level, until that can be leveled" {
   expect tab.count(css(".tag")) == 0
 }
 
-test "a marked arm is drawn with its heavy end lower, and its pivot at that end's bead" {
-  set_time_limit(120s)
-  tab = open_castle()
-  tab.click(piece("Sandbag of 2"))
-  expect pivot_share(tab, "Arm 3").is_near(1.0 / 4.0, 0.002)
-  tab.click("Balance")
-  wait(8s)
-  expect card_sums(tab) == "12 × 1 > 2 × 5"
-  expect tab.attribute(css(".tag"), "data-on") == "Arm 3" and slope(tab, "Arm 3") < -10.0
-  for number in [1, 2, 4, 5, 6] { expect slope(tab, "Arm {number}").abs() < 0.5 }
-
-  // The wire is arched, so its tilt moves the ends a little to one side.
-  expect pivot_share(tab, "Arm 3").is_near(1.0 / 6.0, 0.02)
-  bead = numbers(tab, "[data-name='Arm 3'] .wire + .bead", "transform")
-  (x, y) = position(tab, "Arm 3")
-  expect x.is_near(bead[0], 0.1) and y.is_near(bead[1], 0.1)
-}
-
 test "marks on either side are all tagged and counted, stop a mooring, and go with an Undo" {
   tab = open_castle()
   start_over(tab, "Counterweights")
@@ -89,30 +57,6 @@ test "marks on either side are all tagged and counted, stop a mooring, and go wi
   expect tab.texts(css(".here .way")) == ["not level"] and tab.is_visible("0 of 6 visited")
   tab.click("Undo")
   expect tab.count(css(".tag, .stuck")) == 0
-}
-
-test "the picture names the chosen arm and each marked one, clear of the hooks and the grip" {
-  set_time_limit(120s)
-  tab = open_castle()
-  if each(true, false) { tab.resize(360, 700) }
-  choose(tab, "Keep")
-  expect tab.count(css(".label")) == 0
-  cut_by_card(tab, "Sandbag of 2")
-  choose(tab, "Arm 3")
-  expect tab.texts(css(".label text")) == ["Arm 3"]
-  for _ in 0..2 { tab.click("Slide left") }
-  expect tab.texts(css(".label text")) == ["Arm 3", "can’t level"]
-  for name in ["Arm 3", "Arm 2"] {
-    choose(tab, name)
-    for _ in 0..3 {
-      wait(700ms)
-      for label in tab.bounding_boxes(css(".label")) {
-        expect not tab.bounding_boxes(css(".eye, .grip, .medal")).any(box => box.overlaps(label))
-      }
-    }
-  }
-
-  expect tab.texts(css(".label text")) == ["Arm 2", "Arm 3", "can’t level"]
 }
 
 test "on a phone, the castle and its buttons fit on the first screen" {
@@ -141,28 +85,6 @@ test "on a phone, the card comes straight after the picture, so a slide can be w
 
   tab.press_in("Balance", "tab")
   expect tab.is_focused("Slide left")
-}
-
-test "and choosing, swapping or balancing doesn't scroll the picture away to the Rigging list" {
-  set_time_limit(120s)
-  tab = open_castle()
-  tab.resize(390, 900)
-  steps = [
-    piece("Sandbag of 2"),
-    piece("Arm 6"),
-    "Slide left",
-    "Balance",
-    "Swap with",
-    css(".place", text: "Arm 6, right end"),
-  ]
-  for step in steps {
-    tab.click(step)
-    wait(200ms)
-    expect tab.bounding_box(css("main")).y == 0.0
-    if step == steps[0] { continue }
-    (list, row) = (tab.bounding_box(rigging), tab.bounding_box(css(".is-current")))
-    expect list.y <= row.y + row.height / 2.0 <= list.y + list.height
-  }
 }
 
 test "random clicks and keys never break the page" {

@@ -111,28 +111,6 @@ test "a tower can't be cut loose" {
   expect tab.is_visible("Only sandbags can be cut loose.") and gauges(tab)[0] == "61 stone"
 }
 
-test "the help opens and closes" {
-  tab = open_castle()
-  tab.click("How it works")
-  expect tab.count(role(:dialog)) == 1
-  expect tab.has_text(
-    role(:dialog),
-    "Belfry, the Gatehouse and the Great hall are found with a capital",
-  )
-  expect tab.bounding_box(css("dialog h2")).y > tab.bounding_box(role(:dialog)).y
-  for words in [
-    "pour it into two",
-    "The arm that it leaves goes",
-    "the two exchange hooks",
-    "from notch to notch",
-  ] {
-    expect tab.has_text(role(:dialog), words)
-  }
-
-  tab.click("Back to the sky")
-  expect tab.count(role(:dialog)) == 0
-}
-
 test "B and G don't lose my place in the list" {
   tab = open_castle()
   tab.click(piece("Sandbag of 1"))

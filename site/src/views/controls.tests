@@ -1,7 +1,7 @@
 import test_tabs { css, wait }
 import ../helpers {
-  add_sandbag, card, choose, cut_by_card, gauges, halve, hang, headline, loads, open_castle, piece,
-  slope, start_over, swap_with,
+  add_sandbag, choose, cut_by_card, gauges, hang, headline, loads, open_castle, piece, slope,
+  start_over, swap_with,
 }
 
 with test_tabs
@@ -65,18 +65,6 @@ test "with nothing chosen, new sandbags spread out" {
   expect loads(tab) == ["70", "30", "9", "6", "16", "40", "17", "23"]
   tab.click("Balance")
   expect headline(tab) == "Moored at the village."
-}
-
-test "a castle of 47 pieces says why a sandbag can't be halved" {
-  set_time_limit(120s)
-  tab = open_castle()
-  for _ in 0..14 { add_sandbag(tab, 1) }
-  halve(tab, "Sandbag of 6")
-  expect tab.count(css(".piece")) == 48
-  tab.click("Cut")
-  halve(tab, "Sandbag of 4")
-  expect tab.is_visible("There’s no wire left. Cut a sandbag or remove a spare arm first.")
-  expect tab.count(css(".piece")) == 47 and card(tab) == "Sandbag of 4"
 }
 
 test "a full castle says why it takes no more sand, but can still move and swap" {

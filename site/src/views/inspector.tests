@@ -301,6 +301,18 @@ test "a sandbag of 1 isn't halved, and stays chosen" {
   expect tab.texts(css("#hook")) == ["Under the belfry"] and tab.is_disabled("Undo")
 }
 
+test "a castle of 47 pieces says why a sandbag can't be halved" {
+  set_time_limit(120s)
+  tab = open_castle()
+  for _ in 0..14 { add_sandbag(tab, 1) }
+  halve(tab, "Sandbag of 6")
+  expect tab.count(css(".piece")) == 48
+  tab.click("Cut")
+  halve(tab, "Sandbag of 4")
+  expect tab.is_visible("There’s no wire left. Cut a sandbag or remove a spare arm first.")
+  expect tab.count(css(".piece")) == 47 and card(tab) == "Sandbag of 4"
+}
+
 test "Halve is beside Cut, and a sandbag's buttons all fit its card, on a phone too" {
   tab = open_castle()
   tab.resize(each(320, 360, 1280), 700)
