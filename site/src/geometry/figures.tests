@@ -46,7 +46,7 @@ test "any arm is drawn as its sums say, before and after Balance" (
   expect_true_arms(mobile)
 }
 
-test "so is an arm at or near either bead, with a bare end, or very nearly level" {
+test "an arm is drawn as its sums say at or near either bead, with a bare end, or nearly level" {
   (left, right) = each((1, 5), (5, 1), (2, 9), (9, 2), (1, 1), (9999, 10_000), (10_000, 9999))
   for left_load in 0..=9 {
     for right_load in 0..=9 {

@@ -111,7 +111,7 @@ test "the breeze takes no part of any castle out of view" (castle: Castle, chang
   expect_to_stay_in_view(changed(castle, changes))
 }
 
-test "nor of one whose towers hang in a chain, from the end of any number of arms" {
+test "the breeze takes no part of a chain of towers out of view, under any number of arms" {
   set_time_limit(120s)
   var mobile = mobile_of(chain_of_towers(:sandbag(7, 9)))
   weight: SandWeight = each(1, 9)

@@ -27,7 +27,7 @@ test "a click on a sandbag's number cuts it, though the breeze has brought anoth
   expect gauges(tab) == ["59 stone", "1,100 m"]
 }
 
-test "so does a click on the part of one that shows, after a gust" {
+test "after a gust, a click on the part of a sandbag that shows cuts that sandbag" {
   set_time_limit(120s)
   tab = open_castle()
   start_over(tab, "Cascade")

@@ -124,7 +124,7 @@ test "a repeated warning shows once, and again after it has gone or been dismiss
   }
 }
 
-test "so does the warning that a change couldn't be saved" {
+test "the warning that a change couldn't be saved shows once, however many fail" {
   tab = open_castle()
   tab.set_storage_full(true)
   choose(tab, "Arm 1")

@@ -49,7 +49,7 @@ test "B balances right after a move, and doesn't open the list of hooks again" {
   expect tab.is_focused(css("#hook"))
 }
 
-test "and right after a swap" {
+test "B balances right after a swap, and doesn't open the menu again" {
   tab = open_castle()
   choose(tab, "Arm 3")
   swap_with(tab, "Keep")

@@ -50,7 +50,7 @@ test "the second half of a double click on any menu's item does nothing, whateve
   }
 }
 
-test "nor does it on the button that closes the help, or a warning" {
+test "a double click on the button that closes the help, or a warning, acts only once" {
   set_time_limit(120s)
   (key, button) = each(("?", "Back to the sky"), ("delete", css(".toast button")))
   tab = open_castle()
@@ -60,7 +60,7 @@ test "nor does it on the button that closes the help, or a warning" {
   expect_double_to_act_once(tab, button, :mouse)
 }
 
-test "a separate click still snips, whether it's later or somewhere else" {
+test "a click after one on a menu's item snips, if it's later or somewhere else" {
   set_time_limit(120s)
   tab = open_castle()
   wait(3s)
@@ -75,7 +75,7 @@ test "a separate click still snips, whether it's later or somewhere else" {
   }
 }
 
-test "and so do quick clicks on two sandbags" {
+test "quick clicks on two sandbags snip both" {
   tab = open_castle()
   tab.click(piece("Sandbag of 3"))
   wait(200ms)

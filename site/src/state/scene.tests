@@ -21,7 +21,7 @@ test "the arms turn by themselves" {
   expect (position(tab, "Chapel").0 - before).abs() > 5.0
 }
 
-test "they keep still for someone who has asked for less motion" {
+test "the arms keep still for someone who has asked for less motion" {
   set_time_limit(120s)
   tab = open_with_reduced_motion()
   before = position(tab, "Chapel")
@@ -102,7 +102,7 @@ test "no sandbag falls for a halving, its Undo or its Redo, but a half that's cu
   expect tab.texts(css(".effect")) == ["2"]
 }
 
-test "sandbags still fall on starting over with a castle that weighs the same" {
+test "sandbags fall on starting over, even with a castle that weighs the same" {
   tab = open_castle()
   halve(tab, "Sandbag of 6")
   start_over(tab, "Cascade")

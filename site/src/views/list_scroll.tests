@@ -96,7 +96,7 @@ test "the room that a fold leaves at the end of the list goes when a key moves, 
   expect middle(tab.bounding_box(last)).1 > list.y + list.height - 20.0
 }
 
-test "and choosing, swapping or balancing doesn't scroll the picture away to the Rigging list" {
+test "on a phone, choosing, swapping or balancing doesn't scroll the picture out of view" {
   set_time_limit(120s)
   tab = open_castle()
   tab.resize(390, 900)

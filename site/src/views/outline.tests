@@ -134,7 +134,7 @@ test "the highlight follows the chosen piece into a folded branch" {
   expect_chosen(tab, "Sandbag of 3")
 }
 
-test "and to a new half, even if its arm has the id of one that was folded" {
+test "the highlight goes to a new half, even if its arm has the id of one that was folded" {
   tab = open_castle()
   halve(tab, "Sandbag of 4")
   choose(tab, "Arm 7")

@@ -10,7 +10,7 @@ import ../state/commands
 
 with test_tabs
 
-test "the other letters still find a piece in the list" {
+test "a letter that isn't a shortcut finds a piece in the list" {
   tab = open_castle()
   tab.press_in(rigging, "k")
   tab.press("enter")
