@@ -44,24 +44,14 @@ pub fn status_in_hand(mobile: Mobile, parts: [Part], id: Id, target: Target?) ->
   }
 }
 
-// This tries the move, since the piece that's on the hook now may be an arm that would go.
 fn outcome_of_move(mobile: Mobile, parts: [Part], id: Id, hook: Hook) -> Text {
-  var after = copy mobile
-  after.move(id, hook) catch refusal { return reason_for(refusal) }
-  if after == mobile { return "This is where it was." }
-  if hook.arm() is some(arm) and parts.any(part => part.id == id and part.hook.arm() == arm) {
-    return "Let go, and the two ends of its arm change places."
+  moved = mobile.foresee_move(id, hook) catch refusal { return reason_for(refusal) }
+  match moved.landing {
+    :where_it_was => "This is where it was."
+    :on_the_other_end => "Let go, and the two ends of its arm change places."
+    :alone => "Let go to hang it here."
+    :beside(other) => "Let go, and it shares a new arm with {name_of(parts, other)}."
   }
-
-  for piece in after.pieces() {
-    :arm(arm, _, left, right) = after.root.find(piece.id) else continue
-    is_new = not mobile.root.has(arm) or mobile.arm_left_by(id, hook) == arm
-    if is_new and right.id() == id and left.id() is some(other) {
-      return "Let go, and it shares a new arm with {name_of(parts, other)}."
-    }
-  }
-
-  "Let go to hang it here."
 }
 
 // The castle isn't said to moor until the grip is let go.

@@ -26,6 +26,13 @@ pub type Refusal =
   | not_an_arm
   | not_a_spare_arm
 
+// How a moved branch ends up. `beside` names the piece that it shares a new arm with.
+pub type Landing = where_it_was | on_the_other_end | alone | beside(Id)
+
+// What a move did. `lost_arm` is the arm that the branch left, if that went. A new arm may have
+// its id, so this can't be told from the mobile afterward.
+pub data Moved { landing: Landing, lost_arm: Id? = none }
+
 pub type Mobile { pub readonly root: Branch }
   // No piece hangs in two places.
   claim every id in 0..max_pieces { copies(@root, id) <= 1 }
@@ -113,7 +120,7 @@ spec fn shares_a_new_arm(
 }
 
 // Hangs a piece, and all that's below it, from another hook. If it leaves an arm, that arm goes.
-pub fn Mobile.move(edit self, top: Id, hook: Hook) {
+pub fn Mobile.move(edit self, top: Id, hook: Hook) -> ignorable Moved {
   claim never panics except ["deep recursion"]
   spec before = old @root
   spec moved = branch_at(before, top)
@@ -155,8 +162,11 @@ pub fn Mobile.move(edit self, top: Id, hook: Hook) {
   from = hook_of(@root, :balloon, top)
   proof each_piece_uses_one_id(@root)
   if from.arm() is some(arm) {
-    if hook != from { @move_off_arm(arm, top, hook) }
-    return
+    return if hook == from {
+      Moved { landing: :where_it_was }
+    } else {
+      @move_off_arm(arm, top, hook)
+    }
   }
 
   rest = replaced(@root, top, :bare)
@@ -166,9 +176,11 @@ pub fn Mobile.move(edit self, top: Id, hook: Hook) {
   prove if is_in_use(before, :balloon, hook, top) and spare is some(arm) {
     shares_a_new_arm(before, @root, hook, moved, arm)
   }
+
+  Moved { landing: if hook == from { :where_it_was } else { landing_in(@root, spare) } }
 }
 
-fn Mobile.move_off_arm(edit self, arm: Id, top: Id, hook: Hook) {
+fn Mobile.move_off_arm(edit self, arm: Id, top: Id, hook: Hook) -> Moved {
   proved require copies(@root, top) > 0 and hook_at(@root, :balloon, top).arm() == arm
   proved require hook == :balloon or has_hook(@root, hook)
   proved require not has_hook(branch_at(@root, top), hook)
@@ -190,25 +202,39 @@ fn Mobile.move_off_arm(edit self, arm: Id, top: Id, hook: Hook) {
   :arm(_, pivot, left, right) = @root.find(arm) else panic("the piece hangs from this arm")
   if hook.arm() == arm {
     @root = replaced(@root, arm, :arm(arm, pivot, right, left))
-    return
+    return Moved { landing: :on_the_other_end }
   }
 
   // The arm goes first, so that even a full mobile has an id for a new one.
   (branch, other) = if left.id() == top { (left, right) } else { (right, left) }
   prove branch == branch_at(before, top)
   gap = hook_of(@root, :balloon, arm)
+
+  // On its own arm's hook, a branch may get a new arm that's just like the old one.
+  is_rebuilt = hook == gap and pivot == middle and right.id() == top and left is not :bare
   proof hook_is_outside(before, :balloon, arm)
   proof closing_last_is_the_same(before, :balloon, move, other, gap)
   rest = replaced(@root, arm, other)
   hung = tied(rest, :balloon, hook, branch, arm) else panic("it has a spare id")
   @root = closed(hung, gap)
+  if is_rebuilt { return Moved { landing: :where_it_was } }
+  Moved { landing: landing_in(@root, arm), lost_arm: arm }
 }
 
-// The arm that's taken away first if this piece moves to `hook`. A new arm would have its id.
-pub fn Mobile.arm_left_by(self, top: Id, hook: Hook) -> Id? {
-  if not @root.has(top) { return none }
-  arm = hook_of(@root, :balloon, top).arm()
-  if arm == hook.arm() { none } else { arm }
+// `spare` is the id that was kept for a new arm, which has the moved branch on its right end.
+fn landing_in(tree: Branch, spare: Id?) -> Landing {
+  arm = spare else return :alone
+  if tree.find(arm) is :arm(_, _, left, _) and left.id() is some(other) {
+    :beside(other)
+  } else {
+    :alone
+  }
+}
+
+// What `move` would do, or why it would be refused.
+pub fn Mobile.foresee_move(self, top: Id, hook: Hook) -> Moved {
+  var trial = copy self
+  trial.move(top, hook)
 }
 
 // The pieces that this one can swap with, in their listed order.

@@ -81,6 +81,22 @@ test "a branch that's moved to its own hook stays as it was" {
   expect mobile == sample()
 }
 
+test "a move says how the branch landed, and which arm it lost" {
+  (top, hook, moved) = each(
+    (2, Hook.under(1), Moved { landing: :where_it_was }),
+    (4, Hook.left_end(3), Moved { landing: :where_it_was }),
+    (5, Hook.right_end(0), Moved { landing: :where_it_was }),
+    (4, Hook.right_end(3), Moved { landing: :on_the_other_end }),
+    (2, Hook.under(4), Moved { landing: :alone }),
+    (4, Hook.under(5), Moved { landing: :alone, lost_arm: 3 }),
+    (2, Hook.balloon, Moved { landing: :beside(0) }),
+    (4, Hook.right_end(0), Moved { landing: :beside(5), lost_arm: 3 }),
+  )
+  var mobile = sample()
+  expect mobile.foresee_move(top, hook) == moved and mobile.move(top, hook) == moved
+  expect (mobile == sample()) == (moved.landing == :where_it_was)
+}
+
 test "a branch can't hang from itself, however far down" {
   var mobile = sample()
   expect mobile.move(3, :left_end(3)) fails Refusal.from_itself

@@ -3,6 +3,7 @@
 import ./branch { Id, Kind, SandWeight }
 import ./helpers { mobile_of }
 import ./lever { Pivot }
+import ./mobile { Moved }
 import ./notches { Way, next_notch }
 
 // The numbers pick from the pieces and the hooks that there are at the time.
@@ -58,9 +59,10 @@ fn Model.hang(edit self, id: Id, kind: Kind, hook: Hook) {
 }
 
 // The branch is hung first, and then its gap is closed. The mobile takes the arm away first.
-fn Model.move(edit self, piece: Piece, hook: Hook) {
+fn Model.move(edit self, piece: Piece, hook: Hook) -> Moved {
   if hook is not :under(_) and hook.owner() == piece.hook.owner() {
-    return @exchange(piece.hook, hook)
+    @exchange(piece.hook, hook)
+    return Moved { landing: :on_the_other_end }
   }
 
   @pieces.retain(other => other != piece)
@@ -71,8 +73,16 @@ fn Model.move(edit self, piece: Piece, hook: Hook) {
     gap = @take_away(arm)
   }
 
-  // The mobile gives a new arm the id of the first one that went.
-  if piece.hook is :left_end(arm) | :right_end(arm) { @rename(new_arm, arm) }
+  neighbor = @pieces.first_where(other => other.hook == :left_end(new_arm))
+  var moved = Moved { landing: if neighbor is some(other) { :beside(other.id) } else { :alone } }
+  if piece.hook is :left_end(arm) | :right_end(arm) {
+    if not @pieces.any(other => other.id == arm) { moved.lost_arm = arm }
+
+    // The mobile gives a new arm the id of the first one that went.
+    @rename(new_arm, arm)
+  }
+
+  moved
 }
 
 fn Model.exchange(edit self, first: Hook, second: Hook) {
@@ -131,8 +141,9 @@ fn move_in_both(edit mobile: Mobile, edit model: Model, piece: Piece, hook: Hook
   }
 
   bare_ends = model.bare_ends()
-  mobile.move(piece.id, hook)
-  model.move(piece, hook)
+  before = copy mobile
+  (moved, expected) = (mobile.move(piece.id, hook), model.move(piece, hook))
+  expect moved == if mobile == before { Moved { landing: :where_it_was } } else { expected }
   expect model.bare_ends() <= bare_ends
 }
 

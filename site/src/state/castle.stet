@@ -109,11 +109,7 @@ pub fn add_sandbag(weight: SandWeight) {
 }
 
 pub fn move(id: Id, hook: Hook) {
-  before = @current
-  change(it => it.move(id, hook))
-
-  // A new arm may have the id of the one that went, and isn't the piece that was chosen.
-  if @current != before and @chosen == before.arm_left_by(id, hook) { @chosen = none }
+  change(it => if it.move(id, hook).lost_arm == @chosen { @chosen = none })
 }
 
 pub fn swap(first: Id, second: Id) { change(it => it.swap(first, second)) }
