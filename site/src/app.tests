@@ -37,26 +37,26 @@ test "Balance slides the pivots until every arm is drawn level" {
 test "Balance marks the arm that it can't level, until that can be leveled" {
   tab = open_castle()
   tab.click(piece("Sandbag of 2"))
-  expect tab.count(css(".tag")) == 0
+  expect tab.count(css(".label.marked")) == 0
   tab.click("Balance")
   expect headline(tab) == "1 arm can’t be leveled."
-  expect tab.attribute(css(".tag"), "data-on") == "Arm 3"
-  expect tab.texts(css(".stuck .load")) == ["14"]
+  expect tab.attribute(css(".label.marked"), "data-on") == "Arm 3"
+  expect tab.texts(css(".arm.marked .load")) == ["14"]
   tab.click(piece("Sandbag of 5"))
-  expect tab.count(css(".tag")) == 0
+  expect tab.count(css(".label.marked")) == 0
 }
 
-test "marks on either side are all tagged and counted, stop a mooring, and go with an Undo" {
+test "marks on either side are all shown and counted, stop a mooring, and go with an Undo" {
   tab = open_castle()
   start_over(tab, "Counterweights")
   for weight in [4, 5] { cut_by_card(tab, "Sandbag of {weight}") }
-  expect tab.count(css(".tag, .stuck")) == 0
+  expect tab.count(css(".label.marked, .arm.marked")) == 0
   tab.click("Balance")
-  expect headline(tab) == "2 arms can’t be leveled." and tab.count(css(".tag")) == 2
-  for arm in ["Arm 2", "Arm 6"] { expect tab.count(css(".tag[data-on='{arm}']")) == 1 }
+  expect headline(tab) == "2 arms can’t be leveled." and tab.count(css(".label.marked")) == 2
+  for arm in ["Arm 2", "Arm 6"] { expect tab.count(css(".label.marked[data-on='{arm}']")) == 1 }
   expect tab.texts(css(".here .way")) == ["not level"] and tab.is_visible("0 of 6 visited")
   tab.click("Undo")
-  expect tab.count(css(".tag, .stuck")) == 0
+  expect tab.count(css(".label.marked, .arm.marked")) == 0
 }
 
 test "on a phone, the castle and its buttons fit on the first screen" {

@@ -1,5 +1,5 @@
 // What the page calls things.
-import ./geometry/plan { Part }
+import ./geometry/plan { Part, last_marked }
 import ./geometry/targets { Target }
 import ./rules/branch { Hook, Id }
 import ./rules/flight { Place, Trim, altitude }
@@ -18,7 +18,7 @@ pub fn name_of(parts: [Part], id: Id) -> Text {
 
 pub fn state_of(lever: Lever) -> Text {
   if lever.is_level() { return "is level" }
-  if lever.is_stuck() { return "can’t level" }
+  if lever.is_marked() { return "can’t level" }
   if lever.torque() > 0 { "sinks right" } else { "sinks left" }
 }
 
@@ -78,8 +78,8 @@ pub table reason_for(refusal: Refusal) -> Str {
 // Returns a headline, and what to do about it.
 pub fn status_of(parts: [Part], trim: Trim, mooring: Place?) -> (Text, Text) {
   if mooring is some(place) { return ("Moored at {place.title}.", place.greeting) }
-  if trim.stuck > 0 {
-    return ("{trim.stuck.with_noun("arm", "arms")} can’t be leveled.", advice_on_marks(parts))
+  if trim.marked > 0 {
+    return ("{trim.marked.with_noun("arm", "arms")} can’t be leveled.", advice_on_marks(parts))
   }
 
   if trim.tilted > 0 {
@@ -92,12 +92,14 @@ pub fn status_of(parts: [Part], trim: Trim, mooring: Place?) -> (Text, Text) {
   ("Floating level.", "Snip a sandbag, blow on a tower, or drag a branch to a new hook.")
 }
 
-// Balance chooses the last marked arm, so that's the one to name if several have a bare end.
 fn advice_on_marks(parts: [Part]) -> Text {
-  marked = parts.filter(part => part.lever is some(lever) and lever.is_stuck())
-  spare = marked.last_where(arm => parts.count(part => part.hook.arm() == arm.id) < 2)
+  spare = last_marked(parts.filter(part => has_a_bare_end(part, parts)))
     else return "One end carries over {most_leverage} times the other. Hang more on the light end."
-  "{name_of(parts, spare.id)} has a bare end. Choose it and press Remove, or hang something there."
+  "{name_of(parts, spare)} has a bare end. Choose it and press Remove, or hang something there."
+}
+
+fn has_a_bare_end(part: Part, parts: [Part]) -> Bool {
+  part.kind == :arm and parts.count(other => other.hook.arm() == part.id) < 2
 }
 
 pub fn way_to(place: Place, load: Load, trim: Trim) -> Text {

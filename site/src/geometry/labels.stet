@@ -46,7 +46,7 @@ pub fn labels_of(figures: [Figure], chosen: Id?, view: Frame, grip_zoom: F64) ->
   zoom = min(grip_zoom, most_zoom)
   var labels = List<Label>()
   for arm in arms {
-    is_marked = arm.part.lever is some(lever) and lever.is_stuck()
+    is_marked = arm.part.is_marked()
     if not is_marked and arm.id != chosen { continue }
     box = room_near(arm, label_size(is_marked) * zoom, taken, view)
     taken.push(box)

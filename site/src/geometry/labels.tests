@@ -21,7 +21,7 @@ test "the chosen arm and each marked one have a label, which is clear of every h
   figures = arrange(parts, (part, _) => Pose { ..part.rest, turn: F64(Int(twist) * part.id).sin() })
   arms = figures.filter(figure => figure.part.kind == :arm)
   chosen = arms[choice % arms.size]
-  marked = parts.filter(part => part.lever is some(lever) and lever.is_stuck()).map(part => part.id)
+  marked = parts.filter(part => part.is_marked()).map(part => part.id)
   for zoom in [1.0, 1.8, 5.0] {
     labels = labels_of(figures, chosen.id, Frame.around(parts), zoom)
     expect labels.filter(label => label.is_marked).map(label => label.id) == marked

@@ -40,6 +40,12 @@ pub fn Part.next_notch(self, way: Way) -> Pivot? {
   notches.next_notch(try @lever?.pivot, @load, way)
 }
 
+// Only an arm can be marked.
+pub fn Part.is_marked(self) -> Bool { @lever is some(lever) and lever.is_marked() }
+
+// Of several marked arms, this is the one that Balance chooses and the status names.
+pub fn last_marked(parts: [Part]) -> Id? { parts.last_where(part => part.is_marked())?.id }
+
 // A part always comes after the one that it hangs from.
 pub fn parts_of(mobile: Mobile) -> List<Part> {
   claim result.map(part => Piece { id: part.id, kind: part.kind, hook: part.hook })

@@ -37,7 +37,7 @@ pub fn Place.load(self) -> Load {
 }
 
 // How many arms there are, how many of those tilt, and how many of those can't be leveled.
-pub data Trim { arms: Int, tilted: Int, stuck: Int }
+pub data Trim { arms: Int, tilted: Int, marked: Int }
 
 pub fn Trim.is_level(self) -> Bool { @tilted == 0 }
 
@@ -45,21 +45,21 @@ pub fn Trim.is_level(self) -> Bool { @tilted == 0 }
 spec fn is_trim_of(counts: Trim, tree: Branch, pieces: [Piece]) -> Bool {
   counts.arms == pieces.count(piece => branch_at(tree, piece.id) is :arm(_, _, _, _))
     and counts.tilted == pieces.count(piece => tilts(branch_at(tree, piece.id)))
-    and counts.stuck == pieces.count(piece => is_marked(branch_at(tree, piece.id)))
+    and counts.marked == pieces.count(piece => is_marked(branch_at(tree, piece.id)))
 }
 
 pub fn trim(mobile: Mobile) -> Trim {
   claim is_trim_of(result, mobile.root, listed(mobile.root, :balloon))
 
   pieces = mobile.pieces()
-  var counts = Trim { arms: 0, tilted: 0, stuck: 0 }
+  var counts = Trim { arms: 0, tilted: 0, marked: 0 }
   for at, piece in pieces {
     invariant is_trim_of(counts, mobile.root, pieces[..at])
 
     lever = mobile.root.find(piece.id).lever() else continue
     counts.arms += 1
     if not lever.is_level() { counts.tilted += 1 }
-    if lever.is_stuck() { counts.stuck += 1 }
+    if lever.is_marked() { counts.marked += 1 }
   }
 
   counts

@@ -31,7 +31,7 @@ pub fn Lever.is_level(self) -> Bool {
 
 // The mark that balancing leaves: the pivot is against a bead, and that end still sinks. It's
 // worked out and not stored, so it can't outlive the loads that caused it.
-pub fn Lever.is_stuck(self) -> Bool {
+pub fn Lever.is_marked(self) -> Bool {
   claim result
     == ((@left_load > 5 * @right_load and @pivot.right == 5 * @pivot.left)
       or (@right_load > 5 * @left_load and @pivot.left == 5 * @pivot.right))
@@ -44,7 +44,7 @@ pub fn Lever.is_stuck(self) -> Bool {
 pub fn best_pivot(left_load: Load, right_load: Load) -> Pivot {
   claim {
     lever = Lever { pivot: result, left_load, right_load }
-    lever.is_level() != lever.is_stuck()
+    lever.is_level() != lever.is_marked()
   }
 
   if left_load == right_load { return middle }
@@ -57,7 +57,7 @@ pub fn best_pivot(left_load: Load, right_load: Load) -> Pivot {
 pub fn Lever.balanced_pivot(self) -> Pivot {
   claim {
     lever = Lever { ..self, pivot: result }
-    lever.is_level() != lever.is_stuck()
+    lever.is_level() != lever.is_marked()
   }
 
   claim if @pivot.left * result.right == @pivot.right * result.left { result == @pivot }
@@ -67,8 +67,8 @@ pub fn Lever.balanced_pivot(self) -> Pivot {
 }
 
 // Nobody is told to give up on an arm that some pivot would level.
-pub proof fn a_stuck_arm_has_no_level_pivot(lever: Lever, other: Pivot) {
-  claim if lever.is_stuck() {
+pub proof fn a_marked_arm_has_no_level_pivot(lever: Lever, other: Pivot) {
+  claim if lever.is_marked() {
     lever.left_load * other.left != lever.right_load * other.right
   }
 }

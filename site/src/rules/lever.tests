@@ -14,14 +14,14 @@ test "the heavier end sinks" {
 
 test "five to one is the most that an arm can level" {
   expect balanced(10, 2).is_level() and balanced(2, 10).is_level()
-  expect balanced(11, 2).is_stuck() and balanced(2, 11).is_stuck()
+  expect balanced(11, 2).is_marked() and balanced(2, 11).is_marked()
 }
 
-test "an arm with one bare end is stuck, and one with two is level" {
-  expect balanced(0, 1).is_stuck()
+test "an arm with one bare end is marked, and one with two is level" {
+  expect balanced(0, 1).is_marked()
   expect balanced(0, 0).is_level()
 }
 
 test "an arm isn't marked until its pivot has gone as far as it can" {
-  expect not Lever { pivot: middle, left_load: 0, right_load: 9 }.is_stuck()
+  expect not Lever { pivot: middle, left_load: 0, right_load: 9 }.is_marked()
 }

@@ -445,14 +445,15 @@ pub fn Mobile.balance(edit self) {
   // An arm is marked if no pivot could level it, and is level otherwise.
   claim every id: Id {
     if @root.find(id).lever() is some(lever) {
-      lever.is_stuck() == is_lopsided(branch_at(@root, id)) and lever.is_level() != lever.is_stuck()
+      lever.is_marked() == is_lopsided(branch_at(@root, id))
+        and lever.is_level() != lever.is_marked()
     }
   }
 
   // The headline counts those same arms.
   claim if trim(self) returns counts {
     lopsided = listed(@root, :balloon).count(piece => is_lopsided(branch_at(@root, piece.id)))
-    counts.stuck == lopsided and counts.tilted == lopsided
+    counts.marked == lopsided and counts.tilted == lopsided
   }
 
   @root = @root.balanced()

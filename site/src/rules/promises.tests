@@ -227,7 +227,7 @@ fn expect_same(mobile: Mobile, model: Model, is_just_balanced: Bool) {
     expect lever.pivot.left * lengths.1 == lever.pivot.right * lengths.0
     if is_just_balanced {
       can_level = left <= 5 * right and right <= 5 * left
-      expect lever.is_level() == can_level and lever.is_stuck() != can_level
+      expect lever.is_level() == can_level and lever.is_marked() != can_level
     }
   }
 }

@@ -2,7 +2,7 @@
 import storage
 import extra/undo { History }
 import widgets/toasts
-import ../geometry/plan { parts_of }
+import ../geometry/plan { last_marked, parts_of }
 import ../rules/ballast { hook_for_sandbag }
 import ../rules/branch { Hook, Id, SandWeight }
 import ../rules/castles { Castle }
@@ -129,8 +129,7 @@ pub fn remove_arm(id: Id) { change(it => it.remove_arm(id)) }
 // An arm that can't be leveled is then chosen, so that its sums are in view.
 pub fn balance() {
   change(it => it.balance())
-  stuck = @parts.last_where(part => part.lever is some(lever) and lever.is_stuck()) else return
-  select(stuck.id)
+  if last_marked(@parts) is some(arm) { select(arm) }
 }
 
 pub fn start_over(castle: Castle) {

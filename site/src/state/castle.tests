@@ -43,7 +43,7 @@ test "the castle, its pivots and the logbook outlast a reload" {
 
 // Enough of the page to tell these castles apart: the loads, the tilts, the marks and the logbook.
 fn summary(tab: BrowserTab) -> List<Text> {
-  loads(tab) + tab.texts(css("#status strong, .tag, aside h2 small"))
+  loads(tab) + tab.texts(css("#status strong, .label.marked, aside h2 small"))
 }
 
 fn take_step(tab: BrowserTab, step: Str) {
@@ -192,7 +192,7 @@ test "the deepest castle is drawn, balanced and saved in the browser too" {
   expect headline(tab) == "41 arms tilt."
   tab.click("Balance")
   tab.reload()
-  expect headline(tab) == "41 arms can’t be leveled." and tab.count(css(".tag")) == 41
+  expect headline(tab) == "41 arms can’t be leveled." and tab.count(css(".label.marked")) == 41
 }
 
 test "two tabs share one castle, and neither can undo the other's work" {

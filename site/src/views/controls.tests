@@ -18,11 +18,11 @@ test "more sand brings the castle down, as far as the ground" {
   expect gauges(tab) == ["73 stone", "0 m"] and headline(tab) == "Moored at the village."
 }
 
-test "the advice on a stuck arm works" {
+test "the advice on a marked arm works" {
   tab = open_castle()
   tab.click(piece("Sandbag of 2"))
   tab.click("Balance")
-  expect tab.count(css(".tag")) == 1
+  expect tab.count(css(".label.marked")) == 1
   add_sandbag(tab, 1)
   tab.click("Balance")
   expect headline(tab) == "Floating level."

@@ -67,7 +67,7 @@ test "the pivot and the tilt follow the grip, and the whole drag is one step of 
   expect position(tab, "Arm 1").0.is_near(bead, 0.5) and slope(tab, "Arm 1") < -20.0
   tab.pointer_up()
   expect card_sums(tab) == "21 × 5 > 37 × 1" and card(tab) == "Arm 1"
-  expect tab.count(css(".tag, .stuck")) == 0 and tab.is_visible("0 of 6 visited")
+  expect tab.count(css(".label.marked, .arm.marked")) == 0 and tab.is_visible("0 of 6 visited")
   tab.click("Undo")
   expect card_sums(tab) == before and headline(tab) == "1 arm tilts."
 }

@@ -180,9 +180,9 @@ test "a slide to the bead marks a lopsided arm, goes no further, and can be take
   expect card_sums(tab) == "12 × 3 > 2 × 11" and headline(tab) == "3 arms tilt."
   tab.click("Slide left")
   expect card_sums(tab) == "12 × 1 > 2 × 5" and headline(tab) == "1 arm can’t be leveled."
-  expect tab.attribute(css(".tag"), "data-on") == "Arm 3" and tab.is_disabled("Slide left")
+  expect tab.attribute(css(".label.marked"), "data-on") == "Arm 3" and tab.is_disabled("Slide left")
   tab.click("Slide right")
-  expect tab.count(css(".tag")) == 0 and card(tab) == "Arm 3"
+  expect tab.count(css(".label.marked")) == 0 and card(tab) == "Arm 3"
 
   // The keys are still heard once the button that had the focus is disabled.
   tab.click("Slide left")

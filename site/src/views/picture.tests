@@ -27,7 +27,7 @@ test "a marked arm is drawn with its heavy end lower, and its pivot at that end'
   tab.click("Balance")
   wait(8s)
   expect card_sums(tab) == "12 × 1 > 2 × 5"
-  expect tab.attribute(css(".tag"), "data-on") == "Arm 3" and slope(tab, "Arm 3") < -10.0
+  expect tab.attribute(css(".label.marked"), "data-on") == "Arm 3" and slope(tab, "Arm 3") < -10.0
   for number in [1, 2, 4, 5, 6] { expect slope(tab, "Arm {number}").abs() < 0.5 }
 
   // The wire is arched, so its tilt moves the ends a little to one side.

@@ -7,7 +7,7 @@
 
 .arm { --metal: var(--gold); --medal: var(--cream) }
 .arm.tilted { --metal: #f58a4b; --medal: #ffc59a }
-.arm.stuck { --metal: #e23b3b; --medal: #ffb0a8 }
+.arm.marked { --metal: #e23b3b; --medal: #ffb0a8 }
 
 .glow { fill: none; stroke: #fff3a6; stroke-width: 14; stroke-linecap: round; pointer-events: none }
 
@@ -22,7 +22,7 @@
 .label, .leader { pointer-events: none }
 .label rect { fill: var(--ink); stroke: var(--cream); stroke-width: 1.4 }
 .label text { fill: #fff; font-size: 14px }
-.tag rect { fill: #c22a2a }
+.label.marked rect { fill: #c22a2a }
 .leader { stroke: var(--ink); stroke-width: 3; stroke-linecap: round }
 .leader.marked { stroke: #c22a2a }
 

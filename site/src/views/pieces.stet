@@ -65,7 +65,7 @@ view Scissors() {
   </g>
 }
 
-// An arm's name, with a tag if it can't be leveled. A line leads to it from the edge of its load.
+// An arm's name, and its mark if it has one. A line leads to it from the edge of its load.
 pub view ArmLabel(label: Label, name: Str) {
   (box, size) = (label.box, label_size(label.is_marked))
   corner = vec2(
@@ -77,7 +77,7 @@ pub view ArmLabel(label: Label, name: Str) {
   <path class="leader" class.marked={label.is_marked} d="M{xy(edge)} L{xy(corner)}"/>
   <g
     class="label"
-    class.tag={label.is_marked}
+    class.marked={label.is_marked}
     data-on={name}
     transform="translate({xy(vec2(box.left, box.top))}) scale({label.zoom.to_fixed(3)})"
   >
@@ -117,7 +117,7 @@ view Arm(figure: Figure, lever: Lever, is_chosen: Bool) {
   curve = curve_of(figure)
   bead = 1.0 / F64(most_leverage + 1)
 
-  <g class="arm" class.tilted={not lever.is_level()} class.stuck={lever.is_stuck()}>
+  <g class="arm" class.tilted={not lever.is_level()} class.marked={lever.is_marked()}>
     if is_chosen { <Notches figure={figure}/> }
     <path class="wire" d={curve}/>
     <path class="wire core" d={curve}/>
