@@ -6,13 +6,13 @@ import ./state/double_click
 import ./state/drag
 import ./state/scene
 import ./views/backdrop { Backdrop }
+import ./views/card { Card }
 import ./views/controls { Controls }
 import ./views/help { Help }
-import ./views/inspector { Inspector }
 import ./views/logbook { Logbook }
-import ./views/outline { Outline }
 import ./views/picture { Picture }
 import ./views/places { Cliffs }
+import ./views/rigging_list { RiggingList }
 
 const lamps_lit_above = 1650.0
 
@@ -50,10 +50,10 @@ view Page() {
       <Controls/>
     </main>
     <aside>
-      if @is_narrow { <Inspector part={castle.on_card}/> }
+      if @is_narrow { <Card part={castle.on_card}/> }
       <Logbook/>
-      <Outline/>
-      if not @is_narrow { <Inspector part={castle.on_card}/> }
+      <RiggingList/>
+      if not @is_narrow { <Card part={castle.on_card}/> }
     </aside>
     if commands.shows_help { <Help on.close={commands.show_help(false)}/> }
     <toasts.ToastList/>

@@ -77,7 +77,7 @@ test "on a phone, the card comes straight after the picture, so a slide can be w
   for _ in ["once it's narrowed", "when it's opened"] {
     wait(100ms)
     expect tab.texts(css("aside :is(h2, h3)"))[0] == "At the top: Arm 1"
-    (sky, card) = (tab.bounding_box(css("main")), tab.bounding_box(css("#inspector")))
+    (sky, card) = (tab.bounding_box(css("main")), tab.bounding_box(css("#card")))
     expect 0.0 <= card.y - (sky.y + sky.height) <= 16.0
     expect card.y + card.height - tab.bounding_box(piece("Arm 1")).y <= 700.0
     tab.reload()

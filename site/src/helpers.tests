@@ -56,7 +56,7 @@ pub fn type_name(tab: BrowserTab, name: Str) {
 
 // The card's heading.
 pub fn card(tab: BrowserTab) -> Text {
-  [heading] = tab.texts(css("#inspector h3")) else panic("the page should have one card")
+  [heading] = tab.texts(css("#card h3")) else panic("the page should have one card")
   heading
 }
 

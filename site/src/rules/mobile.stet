@@ -7,13 +7,13 @@ import ./lemmas {
   a_swap_keeps_the_pivots, closing_last_is_the_same, hook_is_outside, is_on_its_arm,
 }
 import ./lever { Pivot, middle }
-import ./rigging { closed, hook_of, offers, replaced, swapped, tied }
 import ./specs {
   Move, a_hook_is_on_a_listed_piece, after_move, after_swap, are_apart, bare_ends, hook_at,
   keeps_weights, with_branch, branch_at, carries, carries_on_arm, copies, hangs, has_hook,
   has_no_repeats, has_pivot, is_balanced, is_hook_of, is_in_use, is_lopsided, is_marked,
   keeps_pivots, keeps_towers, listed, making_room, no_pivot_slid, piece_count, tilts, total_weight,
 }
+import ./tying { closed, hook_of, offers, replaced, swapped, tied }
 
 pub type Refusal =
   | no_such_piece

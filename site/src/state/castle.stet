@@ -129,7 +129,7 @@ pub fn remove_arm(id: Id) { change(it => it.remove_arm(id)) }
 // An arm that can't be leveled is then chosen, so that its sums are in view.
 pub fn balance() {
   change(it => it.balance())
-  if last_marked(@parts) is some(arm) { select(arm) }
+  if last_marked(@parts) is some(arm) { choose(arm) }
 }
 
 pub fn start_over(castle: Castle) {
@@ -153,4 +153,4 @@ pub fn step_forward() {
   after_change()
 }
 
-pub fn select(id: Id?) { @chosen = id }
+pub fn choose(id: Id?) { @chosen = id }

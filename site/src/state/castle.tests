@@ -1,6 +1,6 @@
 import test_tabs { BrowserTab, css, wait }
 import ../helpers {
-  card, cascade_loads, choose, gauges, hang, headline, loads, open_castle, piece, swap_with,
+  card, cascade_loads, gauges, hang, headline, loads, open_castle, piece, swap_with,
 }
 
 with test_tabs
@@ -53,11 +53,11 @@ fn take_step(tab: BrowserTab, step: Str) {
     "halve" => helpers.halve(tab, "Sandbag of 6")
     "move" => hang(tab, "Turret", "Under the observatory")
     "swap" => {
-      choose(tab, "Keep")
+      helpers.choose(tab, "Keep")
       swap_with(tab, "Chapel")
     }
     "slide" => {
-      choose(tab, "Arm 1")
+      helpers.choose(tab, "Arm 1")
       tab.click("Slide right")
     }
     "leave an end bare" => {
@@ -99,7 +99,7 @@ test "a change that's refused leaves Undo and Redo as they were" {
   tab.click("Undo")
   tab.press("delete")
   expect tab.is_visible("Choose a sandbag to cut.")
-  choose(tab, "Arm 1")
+  helpers.choose(tab, "Arm 1")
   tab.press("delete")
   expect tab.is_visible("Only sandbags can be cut loose.")
   expect tab.is_disabled("Undo") and tab.is_enabled("Redo")
@@ -112,7 +112,7 @@ test "a repeated warning shows once, and again after it has gone or been dismiss
   for _ in 0..3 { tab.press("delete") }
   expect tab.count(toast) == 1
   tab.click("Dismiss")
-  choose(tab, "Keep")
+  helpers.choose(tab, "Keep")
   for key in ["delete", "]", "delete", "["] { tab.press(key) }
   expect tab.count(toast) == 2
   wait(6s)
@@ -127,7 +127,7 @@ test "a repeated warning shows once, and again after it has gone or been dismiss
 test "the warning that a change couldn't be saved shows once, however many fail" {
   tab = open_castle()
   tab.set_storage_full(true)
-  choose(tab, "Arm 1")
+  helpers.choose(tab, "Arm 1")
   for _ in 0..3 { tab.press("]") }
   expect tab.screen().split_text("couldn't be saved").list().size == 2
 }

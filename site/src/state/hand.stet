@@ -65,7 +65,7 @@ fn press_grip(event: PointerEvent) {
 fn press_air(event: PointerEvent) {
   point = point_of(event)
   drag.follow(event.id, :fanning(point))
-  castle.select(none)
+  castle.choose(none)
   scene.puff(point, if point.x > 0.0 { -1.0 } else { 1.0 })
 }
 
@@ -118,7 +118,7 @@ pub fn cancel(event: PointerEvent) {
 
 fn tap(id: Id) {
   if castle.current.root.find(id) is :sandbag(_, _) { return castle.cut(id) }
-  castle.select(id)
+  castle.choose(id)
   scene.blow_on(id)
 }
 

@@ -66,7 +66,7 @@ test "typing Arm 1 chooses Arm 1, and typing on reaches Arm 10" {
   for (name, load) in [("Arm 1", 66), ("Arm 10", 23)] {
     choose(tab, "Keep")
     type_name(tab, name)
-    expect card(tab) == name and tab.has_text(css("#inspector .hint"), "= {load} stone")
+    expect card(tab) == name and tab.has_text(css("#card .hint"), "= {load} stone")
   }
 }
 

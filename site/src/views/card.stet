@@ -11,8 +11,8 @@ import ../state/commands
 import ../state/scene
 import ../words { name_of, place_of, state_of }
 
-pub view Inspector(part: Part) {
-  <section id="inspector" aria-label="Chosen piece" tabindex="-1">
+pub view Card(part: Part) {
+  <section id="card" aria-label="Chosen piece" tabindex="-1">
     <h3>
       if castle.chosen is none { "At the top: " } {name_of(castle.parts, part.id)}
     </h3>

@@ -1,4 +1,5 @@
-// The mobile as a nested list, which is also the way to reach a piece by the keyboard.
+// The mobile as a nested list, whose rows choose its pieces. It's also the way to reach one by the
+// keyboard.
 import extra/tree_view
 import extra/viewers/trees
 import ../geometry/plan { Part }
@@ -9,7 +10,7 @@ import ../words { name_of, state_of }
 import ./list_scroll { list_scroll }
 import ./typed_name { TypedName }
 
-pub view Outline() {
+pub view RiggingList() {
   var typed_name = TypedName()
   live content = trees.from_items(items_under(castle.parts, none))
   live chosen_row = castle.chosen.map(id => "{id}")
@@ -81,7 +82,7 @@ pub view Outline() {
 }
 
 fn choose_row(id: Str) {
-  castle.select(id.to_int() else panic("a row's id is its piece's"))
+  castle.choose(id.to_int() else panic("a row's id is its piece's"))
 }
 
 fn items_under(parts: [Part], parent: Id?) -> List<tree_view.Item> {

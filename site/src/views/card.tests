@@ -6,7 +6,7 @@ import ../helpers {
 
 with test_tabs
 
-const summary = css("#inspector .hint")
+const summary = css("#card .hint")
 
 test "an arm's sums follow a cut, and then its new pivot" {
   tab = open_castle()
@@ -317,9 +317,9 @@ test "Halve is beside Cut, and a sandbag's buttons all fit its card, on a phone 
   tab = open_castle()
   tab.resize(each(320, 360, 1280), 700)
   wait(100ms)
-  height = tab.bounding_box(css("#inspector")).height
+  height = tab.bounding_box(css("#card")).height
   choose(tab, "Sandbag of 6")
-  (box, cut) = (tab.bounding_box(css("#inspector")), tab.bounding_box("Cut"))
+  (box, cut) = (tab.bounding_box(css("#card")), tab.bounding_box("Cut"))
   expect box.height <= height and not tab.overflows_horizontally(css("html"))
   expect tab.bounding_box("Halve").y == cut.y
   for label in ["Swap with", "Cut", "Halve"] {
@@ -333,8 +333,8 @@ test "sums that take two lines fit the card, with a touch screen or without" {
   tab = open_for(each(Pointer.all))
   tab.resize(270, 700)
   wait(100ms)
-  expect tab.bounding_box(css("#inspector .hint")).height > 30.0
-  (box, last) = (tab.bounding_box(css("#inspector")), tab.bounding_box("Swap with"))
+  expect tab.bounding_box(css("#card .hint")).height > 30.0
+  (box, last) = (tab.bounding_box(css("#card")), tab.bounding_box("Swap with"))
   expect last.y + last.height + 12.0 <= box.y + box.height
 }
 
