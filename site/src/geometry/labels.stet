@@ -2,8 +2,8 @@
 import vectors { vec2 }
 import ../rules/branch { Id }
 import ./figures { Figure, balloon_eye }
-import ./frame { Frame }
 import ./plan { Point }
+import ./rect { Rect }
 import ./track { grip_of }
 
 // Labels grow with the grip, but not so far that a few of them would hide a crowded castle.
@@ -20,7 +20,7 @@ const longest_detour = 250.0
 const directions = [(1.0, -0.5), (0.6, -1.0), (-1.0, -0.5), (-0.6, -1.0), (1.0, 0.5), (-1.0, 0.5)]
 
 // `arm` is where the arm's load is drawn.
-pub data Label { key id: Id, is_marked: Bool, arm: Point, box: Frame, zoom: F64 }
+pub data Label { key id: Id, is_marked: Bool, arm: Point, box: Rect, zoom: F64 }
 
 // A marked arm's label has a second line.
 pub fn label_size(is_marked: Bool) -> Point {
@@ -29,7 +29,7 @@ pub fn label_size(is_marked: Bool) -> Point {
 
 // No label covers a hook, the grip, an arm's load or another label. They keep off the wires
 // too, which are tried every so often along their length.
-pub fn labels_of(figures: [Figure], chosen: Id?, view: Frame, grip_zoom: F64) -> List<Label> {
+pub fn labels_of(figures: [Figure], chosen: Id?, frame: Rect, grip_zoom: F64) -> List<Label> {
   arms = figures.filter(figure => figure.part.kind == :arm)
   eyes = [balloon_eye] + figures.flat_map(figure => figure.eyes())
   var taken =
@@ -48,7 +48,7 @@ pub fn labels_of(figures: [Figure], chosen: Id?, view: Frame, grip_zoom: F64) ->
   for arm in arms {
     is_marked = arm.part.is_marked()
     if not is_marked and arm.id != chosen { continue }
-    box = room_near(arm, label_size(is_marked) * zoom, taken, view)
+    box = room_near(arm, label_size(is_marked) * zoom, taken, frame)
     taken.push(box)
     labels.push(Label { id: arm.id, is_marked, arm: arm.top, box, zoom })
   }
@@ -56,8 +56,8 @@ pub fn labels_of(figures: [Figure], chosen: Id?, view: Frame, grip_zoom: F64) ->
   labels
 }
 
-fn square(center: Point, half: F64) -> Frame {
-  Frame {
+fn square(center: Point, half: F64) -> Rect {
+  Rect {
     left: center.x - half,
     top: center.y - half,
     right: center.x + half,
@@ -66,7 +66,7 @@ fn square(center: Point, half: F64) -> Frame {
 }
 
 // This looks further and further out, so it always finds room in the end.
-fn room_near(arm: Figure, size: Point, taken: [Frame], view: Frame) -> Frame {
+fn room_near(arm: Figure, size: Point, taken: [Rect], frame: Rect) -> Rect {
   outward = if arm.part.hook is :left_end(_) { -1.0 } else { 1.0 }
   var reach = load_room + 2.0
   loop {
@@ -74,8 +74,8 @@ fn room_near(arm: Figure, size: Point, taken: [Frame], view: Frame) -> Frame {
       corner = arm.top + vec2(x * outward, y) * reach
       left = if x * outward > 0.0 { corner.x } else { corner.x - size.x }
       top = if y > 0.0 { corner.y } else { corner.y - size.y }
-      box = Frame { left, top, right: left + size.x, bottom: top + size.y }
-      is_near_enough = view.holds(box) or reach > longest_detour
+      box = Rect { left, top, right: left + size.x, bottom: top + size.y }
+      is_near_enough = frame.holds(box) or reach > longest_detour
       if is_near_enough and not taken.any(other => other.overlaps(box)) { return box }
     }
 

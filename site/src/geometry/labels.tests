@@ -1,9 +1,10 @@
 import ../rules/castles { Castle }
 import ../rules/helpers { Sandbags, adding_then_cutting, changed }
 import ./figures { arrange }
+import ./frame { frame_around }
 import ./plan { Pose, parts_of }
 
-fn covers(box: Frame, point: Point, radius: F64) -> Bool {
+fn covers(box: Rect, point: Point, radius: F64) -> Bool {
   box.left - radius < point.x < box.right + radius
     and box.top - radius < point.y < box.bottom + radius
 }
@@ -23,7 +24,7 @@ test "the chosen arm and each marked one have a label, which is clear of every h
   chosen = arms[choice % arms.size]
   marked = parts.filter(part => part.is_marked()).map(part => part.id)
   for zoom in [1.0, 1.8, 5.0] {
-    labels = labels_of(figures, chosen.id, Frame.around(parts), zoom)
+    labels = labels_of(figures, chosen.id, frame_around(parts), zoom)
     expect labels.filter(label => label.is_marked).map(label => label.id) == marked
     expect labels.size == marked.size + Int(not marked.has(chosen.id))
     expect labels.any(label => label.id == chosen.id)
@@ -44,13 +45,13 @@ test "the chosen arm and each marked one have a label, which is clear of every h
 
 test "in a starting castle, an arm's name is in view and beside it" {
   parts = parts_of(each(Castle.all).mobile())
-  (figures, view) = (arrange(parts, (part, _) => part.rest), Frame.around(parts))
+  (figures, frame) = (arrange(parts, (part, _) => part.rest), frame_around(parts))
   zoom = each(1.0, 2.0)
   for part in parts {
-    labels = labels_of(figures, part.id, view, zoom)
+    labels = labels_of(figures, part.id, frame, zoom)
     expect labels.size == Int(part.kind == :arm)
     for label in labels {
-      expect view.holds(label.box) and covers(label.box, label.arm, 50.0 * zoom)
+      expect frame.holds(label.box) and covers(label.box, label.arm, 50.0 * zoom)
     }
   }
 }

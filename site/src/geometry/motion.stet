@@ -4,7 +4,8 @@ import ../rules/branch { Id }
 import ../rules/flight
 import ./body { Body, breeze_on, hop_time }
 import ./figures { Figure, arrange }
-import ./frame { Frame }
+import ./frame { frame_around }
+import ./rect { Rect }
 import ./track { Track }
 import ./plan { Part, Point }
 
@@ -19,8 +20,8 @@ pub type Motion {
   pub readonly altitude: F64,
   pub readonly time: F64 = 0.0,
   bodies: Map<Id, Body>,
-  frame: Frame,
-  frame_aim: Frame,
+  steady_frame: Rect,
+  frame_aim: Rect,
   altitude_aim: F64,
   climb: F64 = 0.0,
 }
@@ -28,8 +29,16 @@ pub type Motion {
 pub fn Motion.new(parts: [Part]) -> Motion {
   figures = arrange(parts, (part, _) => part.rest)
   bodies = Map.of(figures, it => (it.id, Body { pose: it.pose, aim: it.pose, support: it.anchor }))
-  (frame, altitude) = (Frame.around(parts), altitude_of(parts))
-  Motion { parts, figures, altitude, bodies, frame, frame_aim: frame, altitude_aim: altitude }
+  (frame, altitude) = (frame_around(parts), altitude_of(parts))
+  Motion {
+    parts,
+    figures,
+    altitude,
+    bodies,
+    steady_frame: frame,
+    frame_aim: frame,
+    altitude_aim: altitude,
+  }
 }
 
 fn altitude_of(parts: [Part]) -> F64 { F64(flight.altitude(parts.first()?.load else 0)) }
@@ -43,10 +52,10 @@ pub fn Motion.just_reached(self, seconds: F64) -> List<Part> {
   @parts.filter(part => -seconds <= @bodies[part.id].news_in < 0.0)
 }
 
-// The view lags behind a climb, so the castle is seen to lurch.
-pub fn Motion.view(self) -> Frame {
+// The frame lags behind a climb, so the castle is seen to lurch.
+pub fn Motion.frame(self) -> Rect {
   lag = 34.0 * (@climb / 250.0).tanh()
-  @frame + Frame { left: 0.0, top: lag, right: 0.0, bottom: lag }
+  @steady_frame + Rect { left: 0.0, top: lag, right: 0.0, bottom: lag }
 }
 
 // The pieces that a new arrangement leaves behind. A halving only pours sand from bag to bag, and
@@ -87,7 +96,7 @@ pub fn Motion.follow(edit self, parts: [Part]) {
   @send_news(parts)
   @figures = figures
   @parts = parts
-  @frame_aim = Frame.around(parts)
+  @frame_aim = frame_around(parts)
 }
 
 // Each changed part hears one hop later than the changed parts below it.
@@ -140,7 +149,10 @@ pub fn Motion.advance(
     body.pose
   })
 
-  if held is none and track is none { @frame += (@frame_aim - @frame) * (2.0 * seconds) }
+  if held is none and track is none {
+    @steady_frame += (@frame_aim - @steady_frame) * (2.0 * seconds)
+  }
+
   @float(seconds)
 }
 

@@ -98,10 +98,10 @@ fn expect_to_stay_in_view(mobile: Mobile) {
   for step in 0..2400 {
     motion.advance(0.05, true)
     if step < 200 or step % 10 != 0 { continue }
-    view = motion.view()
+    frame = motion.frame()
     for (at, half) in motion.figures.flat_map(outline_of) {
-      expect view.left <= at.x - half and at.x + half <= view.right
-      expect view.top <= at.y - half and at.y + half <= view.bottom
+      expect frame.left <= at.x - half and at.x + half <= frame.right
+      expect frame.top <= at.y - half and at.y + half <= frame.bottom
     }
   }
 }
@@ -126,6 +126,7 @@ test "the starting castles are framed closely, so that they look large" {
     (Castle.cascade, 888.0, 937.0),
     (Castle.counterweights, 992.0, 947.0),
   )
-  view = Motion(parts_of(castle.mobile())).view()
-  expect view.width().is_near(width, 0.04 * width) and view.height().is_near(height, 0.04 * height)
+  frame = Motion(parts_of(castle.mobile())).frame()
+  expect frame.width().is_near(width, 0.04 * width)
+    and frame.height().is_near(height, 0.04 * height)
 }

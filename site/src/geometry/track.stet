@@ -3,8 +3,8 @@ import ../rules/branch { Id }
 import ../rules/lever { Pivot }
 import ../rules/notches
 import ./figures { Figure, Wire }
-import ./frame { Frame }
 import ./plan { Pose, share_of }
+import ./rect { Rect }
 
 // This is far enough down to clear the load.
 const grip_drop = 25.0
@@ -13,9 +13,9 @@ const grip_drop = 25.0
 const widest_turn = 0.9
 
 // Where an arm's grip is drawn, when it's enlarged by `zoom`.
-pub fn grip_of(figure: Figure, zoom: F64) -> Frame {
+pub fn grip_of(figure: Figure, zoom: F64) -> Rect {
   (x, top) = (figure.top.x, figure.top.y + grip_drop)
-  Frame { left: x - 20.0 * zoom, top, right: x + 20.0 * zoom, bottom: top + 20.0 * zoom }
+  Rect { left: x - 20.0 * zoom, top, right: x + 20.0 * zoom, bottom: top + 20.0 * zoom }
 }
 
 // An arm's wire stays where it was when the grip was taken, so the pivot can follow the pointer.

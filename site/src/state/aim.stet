@@ -16,11 +16,11 @@ var hovering: PointerEvent? = none
 pub var hovered = Aim.sky
 
 pub fn point_of(event: PointerEvent) -> Point {
-  scene.motion.view().point_at(vec2(event.x, event.y), vec2(event.width, event.height))
+  scene.motion.frame().point_at(vec2(event.x, event.y), vec2(event.width, event.height))
 }
 
 pub fn units_per_pixel(event: PointerEvent) -> F64 {
-  scene.motion.view().units_per_pixel(vec2(event.width, event.height))
+  scene.motion.frame().units_per_pixel(vec2(event.width, event.height))
 }
 
 // This doesn't go by the event's target, since a browser may move that to something near a finger.

@@ -1,8 +1,8 @@
 // Draws the chosen arm's notches, and the grip that slides its pivot.
 import vectors { vec2 }
 import ../geometry/figures { Figure }
-import ../geometry/frame { Frame }
 import ../geometry/plan { share_of }
+import ../geometry/rect { Rect }
 import ../rules/notches { every_notch }
 import ./pieces { xy }
 
@@ -15,7 +15,7 @@ pub view Notches(figure: Figure) {
 }
 
 // `box` is the grip's own. This makes it easier to hit.
-pub view GripReach(box: Frame) {
+pub view GripReach(box: Rect) {
   margin = 0.6 * box.height()
 
   <rect
@@ -27,7 +27,7 @@ pub view GripReach(box: Frame) {
   />
 }
 
-pub view Grip(figure: Figure, box: Frame) {
+pub view Grip(figure: Figure, box: Rect) {
   <path class="stem" d="M{xy(figure.top + vec2(0.0, 20.0))} V{box.top}"/>
   <g class="grip" transform="translate({box.left} {box.top}) scale({box.width() / 40.0})">
     <rect width="40" height="20" rx="10"/>

@@ -16,7 +16,7 @@ import ./pieces { ArmLabel, HangingPiece, SwapMark, xy }
 
 pub view Picture() {
   var size = vec2(960.0, 700.0)
-  live frame = scene.motion.view()
+  live frame = scene.motion.frame()
   live figures =
     scene.motion.figures.sorted_by(it => (hand.branch.has(it.id), it.depth.to_int_clamped()))
 
