@@ -1,7 +1,8 @@
 // Where a new sandbag goes.
 import ./branch { Hook, Id, Piece }
+import ./lemmas { a_hook_is_on_a_listed_piece }
 import ./mobile { Mobile }
-import ./specs { a_hook_is_on_a_listed_piece, hangs, has_hook }
+import ./specs { hangs, has_hook }
 
 // It goes by the chosen piece. If there's none, it takes a bare hook, and an arm's before a
 // tower's. Failing that, it goes by the first of the sandbags that have the fewest pieces above.

@@ -1,10 +1,10 @@
-// The inductions that the claims on moving, swapping and sliding rest on. None of this runs.
+// The lemmas that the claims rest on. None of this runs.
 import ./branch { Branch, Hook, Id, Kind, Piece, Tower }
 import ./lever { Pivot }
 import ./specs {
-  Move, what_stays, with_arrival, after_move, branch_at, carries, has_pivot, piece_count,
-  tower_count, weight_count, copies, hangs, has_hook, has_no_repeats, hook_at, listed, with_branch,
-  with_gap_closed, with_swap,
+  Move, after_move, branch_at, carries, copies, hangs, has_hook, has_no_repeats, has_pivot, hook_at,
+  is_balanced, is_hook_of, is_in_use, is_lopsided, is_marked, listed, piece_count, tilts,
+  tower_count, weight_count, what_stays, with_arrival, with_branch, with_gap_closed, with_swap,
 }
 
 // A piece that's on an arm's end is at the top of one of that arm's two branches.
@@ -312,5 +312,32 @@ pub proof fn a_swap_undoes_itself(tree: Branch, first: Id, a: Branch, second: Id
       a_swap_undoes_itself(left, first, a, second, b)
       a_swap_undoes_itself(right, first, a, second, b)
     }
+  }
+}
+
+pub proof fn a_hook_is_on_a_listed_piece(tree: Branch, here: Hook, hook: Hook) {
+  claim has_hook(tree, hook) == listed(tree, here).any(piece => is_hook_of(hook, piece))
+}
+
+pub proof fn a_hook_goes_with_its_piece(tree: Branch, top: Id, hook: Hook) {
+  require has_no_repeats(tree)
+
+  spec branch = branch_at(tree, top)
+  claim every id: Int { copies(branch, id) <= copies(tree, id) }
+  claim if has_hook(tree, hook) and hook.owner() is some(owner) {
+    has_hook(branch, hook) == (copies(branch, owner) > 0)
+  }
+}
+
+pub proof fn an_absent_piece_is_no_exception(tree: Branch, here: Hook, hook: Hook, absent: Id) {
+  require copies(tree, absent) == 0
+  claim is_in_use(tree, here, hook, absent) == is_in_use(tree, here, hook, none)
+}
+
+pub proof fn only_lopsided_arms_tilt(tree: Branch) {
+  require is_balanced(tree)
+  claim every id: Int {
+    arm = branch_at(tree, id)
+    tilts(arm) == is_lopsided(arm) and is_marked(arm) == is_lopsided(arm)
   }
 }

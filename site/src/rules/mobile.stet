@@ -1,17 +1,19 @@
-// The whole mobile, and every change that can be made to it.
+// The whole mobile: first what can be asked of it, and then every change that can be made to it.
 import ./branch { Branch, Hook, Id, Piece, SandWeight, max_pieces }
 import ./flight { trim }
 import ./ids { each_piece_uses_one_id, unused_id }
 import ./lemmas {
-  a_branch_hangs_whole, a_pivot_is_not_listed, a_swap_keeps_the_counts, a_swap_keeps_the_hooks,
-  a_swap_keeps_the_pivots, closing_last_is_the_same, hook_is_outside, is_on_its_arm,
+  a_branch_hangs_whole, a_hook_goes_with_its_piece, a_hook_is_on_a_listed_piece,
+  a_pivot_is_not_listed, a_swap_keeps_the_counts, a_swap_keeps_the_hooks, a_swap_keeps_the_pivots,
+  an_absent_piece_is_no_exception, closing_last_is_the_same, hook_is_outside, is_on_its_arm,
+  only_lopsided_arms_tilt,
 }
 import ./lever { Pivot, middle }
 import ./specs {
-  Move, a_hook_is_on_a_listed_piece, after_move, after_swap, are_apart, bare_ends, hook_at,
-  keeps_weights, with_branch, branch_at, carries, carries_on_arm, copies, hangs, has_hook,
-  has_no_repeats, has_pivot, is_balanced, is_hook_of, is_in_use, is_lopsided, is_marked,
-  keeps_pivots, keeps_towers, listed, making_room, no_pivot_slid, piece_count, tilts, total_weight,
+  Move, after_move, after_swap, are_apart, bare_ends, branch_at, carries, copies, hangs, has_hook,
+  has_no_repeats, has_pivot, hook_at, is_balanced, is_halved, is_hook_of, is_in_use, is_lopsided,
+  is_tied, keeps_pivots, keeps_towers, keeps_weights, listed, no_pivot_slid, piece_count,
+  shares_a_new_arm, total_weight, with_branch,
 }
 import ./tying { closed, hook_of, offers, replaced, swapped, tied }
 
@@ -88,35 +90,26 @@ pub fn Mobile.hooks_for(self, id: Id) -> List<Hook> {
   hooks
 }
 
-// The whole of `branch` has come to `hook`, and the other pieces are where they were. If one of
-// them had that hook, a new arm hangs there, with that piece on its left end and `branch` on its
-// right.
-spec fn is_tied(before: Branch, after: Branch, hook: Hook, branch: Branch) -> Bool {
-  if is_in_use(before, :balloon, hook, branch.id()) {
-    any arm: Id { shares_a_new_arm(before, after, hook, branch, arm) }
-  } else {
-    carries(after, :balloon, hook, branch) and every piece: Piece {
-      if hangs(before, :balloon, piece) and branch.id() != piece.id {
-        hangs(after, :balloon, piece)
-      }
-    }
-  }
+// The pieces that this one can swap with, in their listed order.
+pub fn Mobile.swaps_for(self, id: Id) -> List<Piece> {
+  claim result == listed(@root, :balloon).filter(piece => are_apart(@root, id, piece.id))
+
+  @pieces().filter(piece => @can_swap(id, piece.id))
 }
 
-spec fn shares_a_new_arm(
-  before: Branch,
-  after: Branch,
-  hook: Hook,
-  branch: Branch,
-  arm: Id,
-) -> Bool {
-  copies(before, arm) == 0
-    and carries_on_arm(after, :balloon, hook, branch, arm)
-    and every piece: Piece {
-      if hangs(before, :balloon, piece) and branch.id() != piece.id {
-        hangs(after, :balloon, making_room(piece, hook, arm))
-      }
-    }
+fn Mobile.can_swap(self, first: Id, second: Id) -> Bool {
+  claim result == are_apart(@root, first, second)
+
+  @root.has(first)
+    and @root.has(second)
+    and not @root.find(first).has(second)
+    and not @root.find(second).has(first)
+}
+
+// What `move` would do, or why it would be refused.
+pub fn Mobile.foresee_move(self, top: Id, hook: Hook) -> Moved {
+  var trial = copy self
+  trial.move(top, hook)
 }
 
 // Hangs a piece, and all that's below it, from another hook. If it leaves an arm, that arm goes.
@@ -231,28 +224,6 @@ fn landing_in(tree: Branch, spare: Id?) -> Landing {
   }
 }
 
-// What `move` would do, or why it would be refused.
-pub fn Mobile.foresee_move(self, top: Id, hook: Hook) -> Moved {
-  var trial = copy self
-  trial.move(top, hook)
-}
-
-// The pieces that this one can swap with, in their listed order.
-pub fn Mobile.swaps_for(self, id: Id) -> List<Piece> {
-  claim result == listed(@root, :balloon).filter(piece => are_apart(@root, id, piece.id))
-
-  @pieces().filter(piece => @can_swap(id, piece.id))
-}
-
-fn Mobile.can_swap(self, first: Id, second: Id) -> Bool {
-  claim result == are_apart(@root, first, second)
-
-  @root.has(first)
-    and @root.has(second)
-    and not @root.find(first).has(second)
-    and not @root.find(second).has(first)
-}
-
 // Two pieces exchange hooks, each with all that's below it.
 pub fn Mobile.swap(edit self, first: Id, second: Id) {
   claim never panics except ["deep recursion"]
@@ -364,18 +335,6 @@ pub fn Mobile.halve(edit self, id: Id) -> Id {
   right
 }
 
-// A new arm hangs from its middle in the sandbag's place, with a sandbag on each end. They share
-// its sand as evenly as whole stones can, and the left is never the lighter.
-spec fn is_halved(before: Branch, after: Branch, id: Id, arm: Id, right: Id) -> Bool {
-  copies(before, arm) == 0
-    and copies(before, right) == 0
-    and branch_at(before, id) is :sandbag(_, whole)
-    and SandWeight.of(whole / 2) is some(east)
-    and SandWeight.of((whole + 1) / 2) is some(west)
-    and after
-      == with_branch(before, id, :arm(arm, middle, :sandbag(id, west), :sandbag(right, east)))
-}
-
 // Takes away an arm that has a bare end. What hung from its other end takes its place.
 pub fn Mobile.remove_arm(edit self, id: Id) {
   claim never panics except ["deep recursion"]
@@ -458,27 +417,4 @@ pub fn Mobile.balance(edit self) {
 
   @root = @root.balanced()
   proof only_lopsided_arms_tilt(@root)
-}
-
-proof fn only_lopsided_arms_tilt(tree: Branch) {
-  require is_balanced(tree)
-  claim every id: Int {
-    arm = branch_at(tree, id)
-    tilts(arm) == is_lopsided(arm) and is_marked(arm) == is_lopsided(arm)
-  }
-}
-
-proof fn an_absent_piece_is_no_exception(tree: Branch, here: Hook, hook: Hook, absent: Id) {
-  require copies(tree, absent) == 0
-  claim is_in_use(tree, here, hook, absent) == is_in_use(tree, here, hook, none)
-}
-
-proof fn a_hook_goes_with_its_piece(tree: Branch, top: Id, hook: Hook) {
-  require has_no_repeats(tree)
-
-  spec branch = branch_at(tree, top)
-  claim every id: Int { copies(branch, id) <= copies(tree, id) }
-  claim if has_hook(tree, hook) and hook.owner() is some(owner) {
-    has_hook(branch, hook) == (copies(branch, owner) > 0)
-  }
 }

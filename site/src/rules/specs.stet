@@ -1,6 +1,6 @@
 // The words that the claims are written in. None of this runs, and it's kept apart from the code
 // that it judges, so that one slip can't change both.
-import ./branch { Branch, Hook, Id, Kind, Piece, Tower }
+import ./branch { Branch, Hook, Id, Kind, Piece, SandWeight, Tower }
 import ./lever { Pivot, middle }
 
 // Every piece of a branch that hangs from `hook`, each with its own hook.
@@ -277,6 +277,49 @@ pub spec fn making_room(piece: Piece, hook: Hook, arm: Id) -> Piece {
   if piece.hook == hook { Piece { ..piece, hook: :left_end(arm) } } else { piece }
 }
 
+// The whole of `branch` has come to `hook`, and the other pieces are where they were. If one of
+// them had that hook, a new arm hangs there, with that piece on its left end and `branch` on its
+// right.
+pub spec fn is_tied(before: Branch, after: Branch, hook: Hook, branch: Branch) -> Bool {
+  if is_in_use(before, :balloon, hook, branch.id()) {
+    any arm: Id { shares_a_new_arm(before, after, hook, branch, arm) }
+  } else {
+    carries(after, :balloon, hook, branch) and every piece: Piece {
+      if hangs(before, :balloon, piece) and branch.id() != piece.id {
+        hangs(after, :balloon, piece)
+      }
+    }
+  }
+}
+
+pub spec fn shares_a_new_arm(
+  before: Branch,
+  after: Branch,
+  hook: Hook,
+  branch: Branch,
+  arm: Id,
+) -> Bool {
+  copies(before, arm) == 0
+    and carries_on_arm(after, :balloon, hook, branch, arm)
+    and every piece: Piece {
+      if hangs(before, :balloon, piece) and branch.id() != piece.id {
+        hangs(after, :balloon, making_room(piece, hook, arm))
+      }
+    }
+}
+
+// A new arm hangs from its middle in the sandbag's place, with a sandbag on each end. They share
+// its sand as evenly as whole stones can, and the left is never the lighter.
+pub spec fn is_halved(before: Branch, after: Branch, id: Id, arm: Id, right: Id) -> Bool {
+  copies(before, arm) == 0
+    and copies(before, right) == 0
+    and branch_at(before, id) is :sandbag(_, whole)
+    and SandWeight.of(whole / 2) is some(east)
+    and SandWeight.of((whole + 1) / 2) is some(west)
+    and after
+      == with_branch(before, id, :arm(arm, middle, :sandbag(id, west), :sandbag(right, east)))
+}
+
 // Whether the tree has this arm, with its pivot here.
 pub spec fn has_pivot(tree: Branch, arm: Int, pivot: Pivot) -> Bool {
   claim if result { copies(tree, arm) > 0 }
@@ -398,8 +441,4 @@ pub spec fn is_hook_of(hook: Hook, piece: Piece) -> Bool {
     :under(id) => id == piece.id and piece.kind is :tower(_)
     :left_end(id) | :right_end(id) => id == piece.id and piece.kind is :arm
   }
-}
-
-pub proof fn a_hook_is_on_a_listed_piece(tree: Branch, here: Hook, hook: Hook) {
-  claim has_hook(tree, hook) == listed(tree, here).any(piece => is_hook_of(hook, piece))
 }
