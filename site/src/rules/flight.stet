@@ -1,8 +1,7 @@
 // How high the castle floats, whether it floats level, and where it can moor.
-import ./branch { Branch, Piece }
 import ./lever { Load }
 import ./mobile { Mobile }
-import ./specs { branch_at, is_marked, listed, tilts, total_weight }
+import ./specs { branch_at, is_trim_of, listed, tilts, total_weight }
 
 // The balloon lifts this many stone at the ground, and less as the air thins.
 const lift = 70
@@ -13,11 +12,6 @@ pub fn altitude(load: Load) -> Int {
   claim result == if load >= 70 { 0 } else { 100 * (70 - load) }
 
   max(lift - load, 0) * meters_per_stone
-}
-
-pub proof fn a_lighter_castle_floats_higher(lighter: Load, heavier: Load) {
-  require lighter < heavier
-  claim altitude(lighter) > altitude(heavier) or altitude(lighter) == 0 and lighter >= 70
 }
 
 pub table Place | title: Str      | altitude: Int | greeting: Str {
@@ -40,13 +34,6 @@ pub fn Place.load(self) -> Load {
 pub data Trim { arms: Int, tilted: Int, marked: Int }
 
 pub fn Trim.is_level(self) -> Bool { @tilted == 0 }
-
-// Whether these are the counts for these pieces of the tree.
-spec fn is_trim_of(counts: Trim, tree: Branch, pieces: [Piece]) -> Bool {
-  counts.arms == pieces.count(piece => branch_at(tree, piece.id) is :arm(_, _, _, _))
-    and counts.tilted == pieces.count(piece => tilts(branch_at(tree, piece.id)))
-    and counts.marked == pieces.count(piece => is_marked(branch_at(tree, piece.id)))
-}
 
 pub fn trim(mobile: Mobile) -> Trim {
   claim is_trim_of(result, mobile.root, listed(mobile.root, :balloon))

@@ -1,10 +1,11 @@
-// The lemmas that the claims rest on. None of this runs.
-import ./branch { Branch, Hook, Id, Kind, Piece, Tower }
+// The lemmas that the claims rest on, and the words that only they use. None of this runs.
+import ./branch { Branch, Hook, Id, Kind, Piece, Tower, max_pieces }
 import ./lever { Pivot }
 import ./specs {
   Move, after_move, branch_at, carries, copies, hangs, has_hook, has_no_repeats, has_pivot, hook_at,
   is_balanced, is_hook_of, is_in_use, is_lopsided, is_marked, listed, piece_count, tilts,
-  tower_count, weight_count, what_stays, with_arrival, with_branch, with_gap_closed, with_swap,
+  total_weight, tower_count, unused_count, weight_count, what_stays, with_arrival, with_branch,
+  with_gap_closed, with_swap,
 }
 
 // A piece that's on an arm's end is at the top of one of that arm's two branches.
@@ -339,5 +340,61 @@ pub proof fn only_lopsided_arms_tilt(tree: Branch) {
   claim every id: Int {
     arm = branch_at(tree, id)
     tilts(arm) == is_lopsided(arm) and is_marked(arm) == is_lopsided(arm)
+  }
+}
+
+pub proof fn each_piece_uses_one_id(root: Branch) {
+  require has_no_repeats(root)
+  claim piece_count(root) + unused_count(root, 0) == max_pieces
+
+  ids_add_up(root, 0)
+}
+
+proof fn ids_add_up(root: Branch, from: Int) {
+  require has_no_repeats(root) and 0 <= from <= max_pieces
+  decreases max_pieces - from
+  claim count_from(root, from) + unused_count(root, from) == max_pieces - from
+
+  if from < max_pieces {
+    count_from_steps(root, from)
+    ids_add_up(root, from + 1)
+  }
+}
+
+proof fn count_from_steps(tree: Branch, from: Int) {
+  claim count_from(tree, from) == copies(tree, from) + count_from(tree, from + 1)
+}
+
+// How many pieces have an id from `from` on.
+spec fn count_from(tree: Branch, from: Int) -> Int {
+  claim if from <= 0 { result == piece_count(tree) }
+  claim if from >= max_pieces { result == 0 }
+
+  match tree {
+    :bare => 0
+    :sandbag(id, _) => Int(id >= from)
+    :tower(id, _, below) => Int(id >= from) + count_from(below, from)
+    :arm(id, _, left, right) => Int(id >= from) + count_from(left, from) + count_from(right, from)
+  }
+}
+
+pub proof fn no_id_is_out_of_range(tree: Branch) {
+  claim every id: Int { 0 <= id < max_pieces or copies(tree, id) == 0 }
+}
+
+pub proof fn no_piece_is_over_ten_stone(tree: Branch, id: Id) {
+  claim total_weight(branch_at(tree, id)) <= total_weight(tree) <= 10 * piece_count(tree)
+}
+
+pub proof fn hook_is_above(tree: Branch, here: Hook, piece: Piece) {
+  require every id in 0..max_pieces { copies(tree, id) <= 1 }
+  require not has_hook(tree, here)
+  claim if hangs(tree, here, piece) { not has_hook(branch_at(tree, piece.id), piece.hook) }
+
+  if tree is :tower(id, _, below) { hook_is_above(below, :under(id), piece) }
+
+  if tree is :arm(id, _, left, right) {
+    hook_is_above(left, :left_end(id), piece)
+    hook_is_above(right, :right_end(id), piece)
   }
 }

@@ -65,10 +65,3 @@ pub fn Lever.balanced_pivot(self) -> Pivot {
   best = best_pivot(@left_load, @right_load)
   if @pivot.left * best.right == @pivot.right * best.left { @pivot } else { best }
 }
-
-// Nobody is told to give up on an arm that some pivot would level.
-pub proof fn a_marked_arm_has_no_level_pivot(lever: Lever, other: Pivot) {
-  claim if lever.is_marked() {
-    lever.left_load * other.left != lever.right_load * other.right
-  }
-}

@@ -1,12 +1,12 @@
 // The whole mobile: first what can be asked of it, and then every change that can be made to it.
 import ./branch { Branch, Hook, Id, Piece, SandWeight, max_pieces }
 import ./flight { trim }
-import ./ids { each_piece_uses_one_id, unused_id }
+import ./ids { unused_id }
 import ./lemmas {
   a_branch_hangs_whole, a_hook_goes_with_its_piece, a_hook_is_on_a_listed_piece,
   a_pivot_is_not_listed, a_swap_keeps_the_counts, a_swap_keeps_the_hooks, a_swap_keeps_the_pivots,
-  an_absent_piece_is_no_exception, closing_last_is_the_same, hook_is_outside, is_on_its_arm,
-  only_lopsided_arms_tilt,
+  an_absent_piece_is_no_exception, closing_last_is_the_same, each_piece_uses_one_id,
+  hook_is_outside, is_on_its_arm, only_lopsided_arms_tilt,
 }
 import ./lever { Pivot, middle }
 import ./specs {

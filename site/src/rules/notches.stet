@@ -1,6 +1,7 @@
 // Where a pivot can be slid by hand. An arm that carries N stone has a notch at every Nth of its
 // length between the beads, and one at each bead.
-import ./lever { Lever, Load, Pivot, middle, most_leverage }
+import ./lever { Load, Pivot, middle, most_leverage }
+import ./specs { is_notch, is_step, lies_between }
 
 pub type Way = left | right
 
@@ -48,47 +49,3 @@ fn next_to_the_right(pivot: Pivot, load: Load) -> Pivot? {
 }
 
 fn mirrored(pivot: Pivot) -> Pivot { Pivot { left: pivot.right, right: pivot.left } }
-
-spec fn is_notch(pivot: Pivot, load: Int) -> Bool {
-  pivot.left + pivot.right == load
-    or (pivot.left == pivot.right and load > 0 and load % 2 == 0)
-    or pivot.left == 5 * pivot.right
-    or pivot.right == 5 * pivot.left
-}
-
-// `first` is left of `second`, and no Nth of the arm's length lies between them.
-spec fn is_step(first: Pivot, second: Pivot, load: Int) -> Bool {
-  first.left * second.right < second.left * first.right
-    and every nths: Int { not lies_between(first, second, nths, load) }
-}
-
-spec fn lies_between(first: Pivot, second: Pivot, nths: Int, load: Int) -> Bool {
-  nths * (first.left + first.right) > load * first.left
-    and nths * (second.left + second.right) < load * second.left
-}
-
-// If Balance could level an arm, there's always another notch toward the end that sinks, and that
-// never tips it the other way. The notches run out, so sliding on that way levels it exactly.
-pub proof fn sliding_never_misses_level(lever: Lever, load: Load) {
-  require load == lever.left_load + lever.right_load and not lever.is_level()
-  require lever.left_load <= 5 * lever.right_load and lever.right_load <= 5 * lever.left_load
-
-  spec way = if lever.torque() > 0 { Way.right } else { Way.left }
-  claim next_notch(lever.pivot, load, way) is some(next)
-    and if way == :right {
-      lever.left_load * next.left <= lever.right_load * next.right
-    } else {
-      lever.left_load * next.left >= lever.right_load * next.right
-    }
-
-  // The level notch is this many Nths from the left end.
-  nths = lever.right_load
-  from = lever.pivot
-  if next_notch(from, load, way) is some(next) {
-    prove if way == :right {
-      not lies_between(from, next, nths, load)
-    } else {
-      not lies_between(next, from, nths, load)
-    }
-  }
-}

@@ -1,11 +1,16 @@
-// The brief's rules about hanging, stated of any mobile at all, whatever was done to make it.
-import ./branch { Branch, Hook, Id, Piece, max_pieces }
-import ./ids { each_piece_uses_one_id }
-import ./lemmas { a_swap_undoes_itself }
-import ./lever { Load }
+// The rules that aren't about any one call. They hold of any mobile at all, whatever was done to
+// make it.
+import ./branch { Id, Piece }
+import ./flight { altitude }
+import ./lemmas {
+  a_swap_undoes_itself, each_piece_uses_one_id, hook_is_above, no_id_is_out_of_range,
+  no_piece_is_over_ten_stone,
+}
+import ./lever { Lever, Load, Pivot }
 import ./mobile { Mobile }
+import ./notches { Way, next_notch }
 import ./specs {
-  after_swap, are_apart, branch_at, copies, hangs, has_hook, piece_count, total_weight,
+  after_swap, are_apart, branch_at, hangs, has_hook, lies_between, piece_count, total_weight,
 }
 
 // A piece's hook is really there, and the piece is on no other.
@@ -50,23 +55,40 @@ pub proof fn every_load_is_in_range(mobile: Mobile, id: Id) {
   no_piece_is_over_ten_stone(mobile.root, id)
 }
 
-proof fn no_id_is_out_of_range(tree: Branch) {
-  claim every id: Int { 0 <= id < max_pieces or copies(tree, id) == 0 }
-}
-
-proof fn no_piece_is_over_ten_stone(tree: Branch, id: Id) {
-  claim total_weight(branch_at(tree, id)) <= total_weight(tree) <= 10 * piece_count(tree)
-}
-
-proof fn hook_is_above(tree: Branch, here: Hook, piece: Piece) {
-  require every id in 0..max_pieces { copies(tree, id) <= 1 }
-  require not has_hook(tree, here)
-  claim if hangs(tree, here, piece) { not has_hook(branch_at(tree, piece.id), piece.hook) }
-
-  if tree is :tower(id, _, below) { hook_is_above(below, :under(id), piece) }
-
-  if tree is :arm(id, _, left, right) {
-    hook_is_above(left, :left_end(id), piece)
-    hook_is_above(right, :right_end(id), piece)
+// Nobody is told to give up on an arm that some pivot would level.
+pub proof fn a_marked_arm_has_no_level_pivot(lever: Lever, other: Pivot) {
+  claim if lever.is_marked() {
+    lever.left_load * other.left != lever.right_load * other.right
   }
+}
+
+// If Balance could level an arm, there's always another notch toward the end that sinks, and that
+// never tips it the other way. The notches run out, so sliding on that way levels it exactly.
+pub proof fn sliding_never_misses_level(lever: Lever, load: Load) {
+  require load == lever.left_load + lever.right_load and not lever.is_level()
+  require lever.left_load <= 5 * lever.right_load and lever.right_load <= 5 * lever.left_load
+
+  spec way = if lever.torque() > 0 { Way.right } else { Way.left }
+  claim next_notch(lever.pivot, load, way) is some(next)
+    and if way == :right {
+      lever.left_load * next.left <= lever.right_load * next.right
+    } else {
+      lever.left_load * next.left >= lever.right_load * next.right
+    }
+
+  // The level notch is this many Nths from the left end.
+  nths = lever.right_load
+  from = lever.pivot
+  if next_notch(from, load, way) is some(next) {
+    prove if way == :right {
+      not lies_between(from, next, nths, load)
+    } else {
+      not lies_between(next, from, nths, load)
+    }
+  }
+}
+
+pub proof fn a_lighter_castle_floats_higher(lighter: Load, heavier: Load) {
+  require lighter < heavier
+  claim altitude(lighter) > altitude(heavier) or altitude(lighter) == 0 and lighter >= 70
 }

@@ -1,10 +1,8 @@
 // A second opinion on the mobile's changes, from a plain model that has no tree. It's only a list
 // of pieces, each of which names its hook, and the pivot of each arm.
-import ./branch { Id, Kind, SandWeight }
+import ./branch { Branch, Hook, Kind, SandWeight, max_pieces }
 import ./helpers { mobile_of }
-import ./lever { Pivot }
 import ./mobile { Moved }
-import ./notches { Way, next_notch }
 
 // The numbers pick from the pieces and the hooks that there are at the time.
 type Step =

@@ -1,6 +1,7 @@
 // The words that the claims are written in. None of this runs, and it's kept apart from the code
 // that it judges, so that one slip can't change both.
-import ./branch { Branch, Hook, Id, Kind, Piece, SandWeight, Tower }
+import ./branch { Branch, Hook, Id, Kind, Piece, SandWeight, Tower, max_pieces }
+import ./flight { Trim }
 import ./lever { Pivot, middle }
 
 // Every piece of a branch that hangs from `hook`, each with its own hook.
@@ -374,6 +375,14 @@ pub spec fn piece_count(tree: Branch) -> Int {
   }
 }
 
+// How many ids from `from` on no piece has.
+pub spec fn unused_count(root: Branch, from: Int) -> Int {
+  decreases max_pieces - from
+  claim result >= 0
+
+  if from >= max_pieces { 0 } else { Int(copies(root, from) == 0) + unused_count(root, from + 1) }
+}
+
 // Whether a piece other than `except` is on `hook`, in a tree that hangs from `here`.
 pub spec fn is_in_use(tree: Branch, here: Hook, hook: Hook, except: Id?) -> Bool {
   claim if result { here == hook or has_hook(tree, hook) }
@@ -416,6 +425,13 @@ pub spec fn is_marked(branch: Branch) -> Bool {
     }
 }
 
+// Whether these are the counts for these pieces of the tree.
+pub spec fn is_trim_of(counts: Trim, tree: Branch, pieces: [Piece]) -> Bool {
+  counts.arms == pieces.count(piece => branch_at(tree, piece.id) is :arm(_, _, _, _))
+    and counts.tilted == pieces.count(piece => tilts(branch_at(tree, piece.id)))
+    and counts.marked == pieces.count(piece => is_marked(branch_at(tree, piece.id)))
+}
+
 // How many of this tower the tree has.
 pub spec fn tower_count(tree: Branch, wanted: Tower) -> Int {
   claim every hook: Hook {
@@ -427,6 +443,10 @@ pub spec fn tower_count(tree: Branch, wanted: Tower) -> Int {
     :tower(_, tower, below) => Int(tower == wanted) + tower_count(below, wanted)
     :arm(_, _, left, right) => tower_count(left, wanted) + tower_count(right, wanted)
   }
+}
+
+pub spec fn has_each_tower_once(tree: Branch) -> Bool {
+  every tower in Tower.all { tower_count(tree, tower) == 1 }
 }
 
 // A saved castle is only taken back if it has each tower once, so every change has to keep them.
@@ -441,4 +461,22 @@ pub spec fn is_hook_of(hook: Hook, piece: Piece) -> Bool {
     :under(id) => id == piece.id and piece.kind is :tower(_)
     :left_end(id) | :right_end(id) => id == piece.id and piece.kind is :arm
   }
+}
+
+pub spec fn is_notch(pivot: Pivot, load: Int) -> Bool {
+  pivot.left + pivot.right == load
+    or (pivot.left == pivot.right and load > 0 and load % 2 == 0)
+    or pivot.left == 5 * pivot.right
+    or pivot.right == 5 * pivot.left
+}
+
+// `first` is left of `second`, and no Nth of the arm's length lies between them.
+pub spec fn is_step(first: Pivot, second: Pivot, load: Int) -> Bool {
+  first.left * second.right < second.left * first.right
+    and every nths: Int { not lies_between(first, second, nths, load) }
+}
+
+pub spec fn lies_between(first: Pivot, second: Pivot, nths: Int, load: Int) -> Bool {
+  nths * (first.left + first.right) > load * first.left
+    and nths * (second.left + second.right) < load * second.left
 }

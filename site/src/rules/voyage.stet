@@ -4,7 +4,7 @@ import ./branch { Branch, Tower }
 import ./castles { Castle }
 import ./flight { Place, mooring }
 import ./mobile { Mobile }
-import ./specs { has_no_repeats, tower_count }
+import ./specs { has_each_tower_once, has_no_repeats }
 
 pub data Voyage { tree: Branch = :bare, visited: List<Place> = [] }
 pub Voyage is Json
@@ -77,10 +77,6 @@ pub fn Voyage.record(edit self, seen: Voyage, mobile: Mobile) -> Bool {
   @visited += seen.visited.filter(place => not @visited.has(place))
   if mooring(mobile) is some(place) and not @visited.has(place) { @visited.push(place) }
   true
-}
-
-spec fn has_each_tower_once(tree: Branch) -> Bool {
-  every tower in Tower.all { tower_count(tree, tower) == 1 }
 }
 
 fn is_whole(mobile: Mobile) -> Bool {
