@@ -73,7 +73,7 @@ test "the heaviest castle can be balanced, and comes to rest after a gale" {
   expect mobile.pieces().size == 48 and mobile.root.load() == 229
 
   // The arms carry from 1 to 20 sandbags against one, and five to one is the most that levels.
-  expect flight.trim(mobile) == flight.Trim { arms: 20, tilted: 15, marked: 15 }
+  expect flight.trim(mobile) == flight.Trim { tilted: 15, marked: 15 }
   motion.follow(parts_of(mobile))
   for figure in copy motion.figures { motion.blow(figure.top, 1.4) }
   run(edit motion, 60.0, step: 0.05)

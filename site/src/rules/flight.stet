@@ -30,8 +30,8 @@ pub fn Place.load(self) -> Load {
   lift - @altitude / meters_per_stone
 }
 
-// How many arms there are, how many of those tilt, and how many of those can't be leveled.
-pub data Trim { arms: Int, tilted: Int, marked: Int }
+// How many arms tilt, and how many of those are marked.
+pub data Trim { tilted: Int, marked: Int }
 
 pub fn Trim.is_level(self) -> Bool { @tilted == 0 }
 
@@ -39,12 +39,11 @@ pub fn trim(mobile: Mobile) -> Trim {
   claim is_trim_of(result, mobile.root, listed(mobile.root, :balloon))
 
   pieces = mobile.pieces()
-  var counts = Trim { arms: 0, tilted: 0, marked: 0 }
+  var counts = Trim { tilted: 0, marked: 0 }
   for at, piece in pieces {
     invariant is_trim_of(counts, mobile.root, pieces[..at])
 
     lever = mobile.root.find(piece.id).lever() else continue
-    counts.arms += 1
     if not lever.is_level() { counts.tilted += 1 }
     if lever.is_marked() { counts.marked += 1 }
   }

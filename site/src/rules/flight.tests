@@ -14,7 +14,7 @@ test "a cut tilts just the arms above it, and the castle moors once they're leve
   var mobile = Castle.chandelier.mobile()
   expect mooring(mobile) is none
   cut_sandbag(edit mobile, 3)
-  expect trim(mobile) == Trim { arms: 6, tilted: 2, marked: 0 }
+  expect trim(mobile) == Trim { tilted: 2, marked: 0 }
   expect mooring(mobile) is none
   mobile.balance()
   expect mooring(mobile) == Place.monastery
@@ -26,6 +26,6 @@ test "a marked arm keeps the castle from mooring" {
   cut_sandbag(edit mobile, 5)
   mobile.balance()
   expect altitude(mobile.root.load()) == Place.eyrie.altitude
-  expect trim(mobile) == Trim { arms: 7, tilted: 2, marked: 2 }
+  expect trim(mobile) == Trim { tilted: 2, marked: 2 }
   expect mooring(mobile) is none
 }

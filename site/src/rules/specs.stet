@@ -427,8 +427,7 @@ pub spec fn is_marked(branch: Branch) -> Bool {
 
 // Whether these are the counts for these pieces of the tree.
 pub spec fn is_trim_of(counts: Trim, tree: Branch, pieces: [Piece]) -> Bool {
-  counts.arms == pieces.count(piece => branch_at(tree, piece.id) is :arm(_, _, _, _))
-    and counts.tilted == pieces.count(piece => tilts(branch_at(tree, piece.id)))
+  counts.tilted == pieces.count(piece => tilts(branch_at(tree, piece.id)))
     and counts.marked == pieces.count(piece => is_marked(branch_at(tree, piece.id)))
 }
 
