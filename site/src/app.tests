@@ -5,6 +5,16 @@ import ./helpers {
 
 with test_tabs
 
+test "README.md's example goes from a snip to a mooring" {
+  tab = open_castle()
+  expect gauges(tab) == ["61 stone", "900 m"]
+  expect tab.texts(css("#places li:nth-child(4) :is(b, .way)")) == ["monastery", "drop 3"]
+  tab.click(piece("Sandbag of 3"))
+  expect gauges(tab) == ["58 stone", "1,200 m"] and headline(tab) == "2 arms tilt."
+  tab.click("Balance")
+  expect headline(tab) == "Moored at the monastery." and tab.is_visible("1 of 6 visited")
+}
+
 test "a snipped sandbag falls away, the arms above it tilt, and the castle rises" {
   set_time_limit(120s)
   tab = open_castle()
